@@ -1,0 +1,39 @@
+import ../rules/people { crew }
+import ../rules/version { Detail, Version, whole }
+
+test "a retelling has the words of its sharp details, and of no others" (version: Version) {
+  for story in stories {
+    for detail in Detail.all {
+      expect story.retold(version).contains(story.phrase(detail, whole)) == version.has(detail)
+    }
+  }
+}
+
+expect marit.the_ring.retold(Version.keeping([:what, :place]))
+  == "Someone has lost a wedding ring behind the vent in Node Two for one reason or another."
+
+test "every trouble lasts long enough to pass on, and has two colleagues who could help" {
+  for story in stories {
+    expect story.due - story.starts >= 6
+    expect Set.of(story.remedies.map(remedy => remedy.helper)).size == story.remedies.size >= 2
+    expect story.remedy_by(story.owner) is none and story.lapse.hurts != story.owner
+  }
+}
+
+test "no witness already knows enough to help, or knows the whole story" {
+  for story in stories {
+    for witness in story.witnesses {
+      expect witness.member != story.owner and witness.knows != whole
+      if story.remedy_by(witness.member) is some(remedy) {
+        expect not witness.knows.covers(remedy.needs)
+      }
+    }
+  }
+}
+
+test "an owner names just the colleagues who are witnesses" {
+  for story in stories {
+    named = crew.filter(member => story.who_knows.contains(member.label))
+    expect named == story.witnesses.map(witness => witness.member)
+  }
+}
