@@ -35,6 +35,10 @@ pub fn Secret.heard_by(self, person: Person) -> List<Version> {
   @tellings.filter(telling => telling.listener == person).map(telling => telling.version)
 }
 
+pub fn Secret.has_reached(self, person: Person, version: Version) -> Bool {
+  @tellings.any(telling => telling.listener == person and telling.version == version)
+}
+
 // Two partial versions can't be spliced into a fuller one, since that would gain detail.
 pub fn Secret.can_retell(self, teller: Person, version: Version) -> Bool {
   @tellings.any(telling => telling.listener == teller and telling.version.covers(version))
@@ -84,8 +88,8 @@ pub fn Secret.confide(edit self, listener: Person, version: Version, week: Int) 
 
 // Someone repeats the secret behind its owner's back.
 pub fn Secret.retell(edit self, telling: Telling) {
-  require telling.teller != @owner and telling.listener != @owner
-  require @can_retell(telling.teller, telling.version)
+  proved require telling.teller != @owner and telling.listener != @owner
+  proved require @can_retell(telling.teller, telling.version)
   claim @tellings == old @tellings + [telling]
 
   // The owner can't read minds, so this puts nobody under suspicion.
@@ -97,7 +101,7 @@ pub fn Secret.retell(edit self, telling: Telling) {
 // The secret comes back to its owner, and this returns the suspects. From then on, the owner also
 // counts the bearer as knowing what they brought.
 pub fn Secret.bring_back(edit self, bearer: Crew, version: Version, week: Int) -> List<Person> {
-  require @can_retell(bearer, version)
+  proved require @can_retell(bearer, version)
   claim every person: Person {
     result.has(person) == (old self).could_have_told(person, version)
   }
@@ -110,7 +114,7 @@ pub fn Secret.bring_back(edit self, bearer: Crew, version: Version, week: Int) -
 }
 
 pub fn Secret.act_on(edit self, helper: Crew, version: Version) {
-  require @tellings.any(telling => telling.listener == helper and telling.version == version)
+  proved require @has_reached(helper, version)
   claim @help == Help { helper, version } and @tellings == old @tellings
 
   @help = Help { helper, version }

@@ -1,0 +1,162 @@
+// Everything that happens between haircuts: secrets travel, people help, and owners count suspects.
+import ./people { Crew, Person }
+import ./secret { Telling }
+import ./story { Story }
+import ./ties { Ties }
+import ./trouble { Trouble }
+import ./version { Version }
+
+// A gossip holds out this long with something that the owner told them in person.
+const weeks_a_confidence_keeps = 4
+
+// Changes of warmth. The ones for blame are in ties.stet.
+const warmth_for_helper = 2
+const trust_for_good_luck = 1
+const trust_for_discretion = 1
+const trust_after_betraying_a_friend = -1
+const warmth_after_lapse = -2
+
+// A position in the station's troubles.
+pub type TroubleId = Size
+
+pub type Happening =
+  | told(listener: Crew, version: Version)
+  | gossiped(teller: Crew, listener: Crew, version: Version)
+  | helped(helper: Crew)
+  | refused(helper: Crew)
+  | came_back(Reckoning)
+  | lapsed
+
+pub data Reckoning { bearer: Crew, version: Version, suspects: List<Person> }
+pub data Event { week: Int, trouble: TroubleId, happening: Happening }
+
+pub type Station {
+  pub readonly week: Int = 1,
+  pub readonly troubles: List<Trouble>,
+  pub readonly ties: Ties,
+  pub readonly events: List<Event> = [],
+}
+
+pub fn Station.new(stories: [Story]) -> Station {
+  Station { troubles: stories.map(story => Trouble(story)), ties: Ties.at_launch() }
+}
+
+pub fn Station.can_tell(self, id: TroubleId, listener: Crew, version: Version) -> Bool {
+  trouble = @troubles.get(id) else return false
+  trouble.is_open(@week)
+    and listener != trouble.secret.owner
+    and not version.is_blank()
+    and trouble.secret.can_retell(:barber, version)
+}
+
+// The barber hears a secret, from its owner or at second hand.
+pub fn Station.hear(edit self, id: TroubleId, teller: Crew, version: Version) {
+  proved require id < @troubles.size
+  proved require teller == @troubles[id].secret.owner
+    or @troubles[id].secret.can_retell(teller, version)
+
+  week = @week
+  edit secret = @troubles[id].secret
+  if teller == secret.owner {
+    secret.confide(:barber, version, week)
+  } else {
+    secret.retell(Telling { teller, listener: :barber, version, week })
+  }
+}
+
+pub fn Station.tell(edit self, id: TroubleId, listener: Crew, version: Version) {
+  proved require @can_tell(id, listener, version)
+
+  @troubles[id].secret.retell(Telling { teller: :barber, listener, version, week: @week })
+  @record(id, :told(listener, version))
+}
+
+// A client notices when the barber repeats nothing about anyone.
+pub fn Station.keep_quiet(edit self, client: Crew) {
+  @ties.shift(client, :barber, trust_for_discretion)
+}
+
+pub fn Station.pass_week(edit self) {
+  for id in 0..@troubles.size { @pass_week_of(id) }
+
+  @week += 1
+}
+
+fn Station.pass_week_of(edit self, id: TroubleId) {
+  // The record grows as it's read, but nothing that's added is acted on until a later week.
+  var at = 0
+  while @troubles[id].is_open(@week) and @troubles[id].secret.tellings.get(at) is some(telling) {
+    if acting_week(telling, @troubles[id].secret.owner) == @week { @follow_up(id, telling) }
+    at += 1
+  }
+
+  if @troubles[id].is_open(@week) and @troubles[id].story.due == @week { @lapse(id) }
+}
+
+// The week in which a listener does something about what they heard.
+fn acting_week(telling: Telling, owner: Crew) -> Int {
+  if telling.teller == :barber { return telling.week }
+  telling.week + (if telling.teller == owner { weeks_a_confidence_keeps } else { 1 })
+}
+
+fn Station.follow_up(edit self, id: TroubleId, heard: Telling) {
+  proved require id < @troubles.size and @troubles[id].secret.tellings.has(heard)
+
+  member = Crew.of(heard.listener) else return
+  if member == @troubles[id].secret.owner { return }
+  match @troubles[id].deed(member, heard, @ties) else return {
+    :help => @help(id, member, heard.version)
+    :refuse => @record(id, :refused(member))
+    :tell_owner(version) => @bring_back(id, member, version)
+    :gossip(listener, version) => {
+      @troubles[id].secret.retell(Telling { teller: member, listener, version, week: @week })
+      @record(id, :gossiped(member, listener, version))
+    }
+  }
+}
+
+// Nobody can help without showing how much they've heard, so that version comes back too.
+fn Station.help(edit self, id: TroubleId, helper: Crew, version: Version) {
+  proved require id < @troubles.size and @troubles[id].secret.has_reached(helper, version)
+
+  owner = @troubles[id].secret.owner
+  @troubles[id].secret.act_on(helper, version)
+  @ties.shift(owner, helper, warmth_for_helper)
+  @ties.shift(owner, :barber, trust_for_good_luck)
+  @record(id, :helped(helper))
+  @bring_back(id, helper, version)
+}
+
+fn Station.bring_back(edit self, id: TroubleId, bearer: Crew, version: Version) {
+  proved require id < @troubles.size and @troubles[id].secret.can_retell(bearer, version)
+  spec before = old @troubles[id].secret
+  claim @events.last()?.happening is some(:came_back(reckoning)) and every person: Person {
+    reckoning.suspects.has(person) == before.could_have_told(person, version)
+  }
+
+  // The owner never cools toward someone who, as far as they know, couldn't have told.
+  claim every person: Person {
+    before.could_have_told(person, version)
+      or @ties.between(before.owner, person) == (old @ties).between(before.owner, person)
+  }
+
+  owner = @troubles[id].secret.owner
+  suspects = @troubles[id].secret.bring_back(bearer, version, @week)
+  @ties.blame(owner, suspects)
+  if suspects == [:barber] { warn_friends(edit @ties, owner) }
+  @record(id, :came_back(Reckoning { bearer, version, suspects }))
+}
+
+fn warn_friends(edit ties: Ties, owner: Crew) {
+  friends = ties.colleagues(owner, :friends)
+  for friend in friends { ties.shift(friend, :barber, trust_after_betraying_a_friend) }
+}
+
+fn Station.lapse(edit self, id: TroubleId) {
+  @ties.shift(@troubles[id].secret.owner, @troubles[id].story.lapse.hurts, warmth_after_lapse)
+  @record(id, :lapsed)
+}
+
+fn Station.record(edit self, id: TroubleId, take happening: Happening) {
+  @events.push(Event { week: @week, trouble: id, happening })
+}
