@@ -1,0 +1,131 @@
+// The six months as a game: whose turn it is in the chair, and the moves that the barber can make.
+import json { Json }
+import ./people { Crew }
+import ./station { Station, TroubleId }
+import ./story { Story, last_week }
+import ./ties { Shift, Ties }
+import ./version { Detail, Version }
+import ./visit { Account, Visit }
+
+const weeks_between_cuts = 3
+
+pub type Move =
+  | seat(Crew)
+  | finish_cut
+  | tell(TroubleId, Version)
+  | answer
+  | shrug
+  | keep_quiet
+  | next_week
+
+pub Move is Json
+
+// A client who is one detail short of helping asks for it.
+pub data Question { so_far: Account, detail: Detail }
+
+pub fn Question.answered(self) -> Account {
+  Account { ..@so_far, version: @so_far.version.adding(@detail) }
+}
+
+pub type Stage =
+  | booking
+  | cutting(Visit)
+  | sharing(Visit)
+  | asked(Visit, Question)
+  | review(Report)
+  | landed
+
+// A finished week, and how it changed the ties aboard.
+pub data Report { week: Int, client: Crew, shifts: List<Shift> }
+
+pub type Season {
+  pub readonly station: Station,
+  pub readonly stage: Stage = :booking,
+  pub readonly cuts: List<Visit> = [],
+  pub readonly reports: List<Report> = [],
+}
+
+pub fn Season.new(stories: [Story]) -> Season { Season { station: Station(stories) } }
+
+// Nothing is left to chance, so the moves are all that a saved game needs.
+pub fn Season.replay(stories: [Story], moves: [Move]) -> Season {
+  var season = Season(stories)
+  for move in moves { _ = season.play(move) }
+
+  season
+}
+
+// Returns false if the move can't be made now.
+pub fn Season.play(edit self, move: Move) -> Bool {
+  claim result or identical(self, old self)
+
+  match (copy @stage, move) {
+    (:booking, :seat(client)) if @weeks_to_regrow(client) == 0 =>
+      @stage = :cutting(Visit(@station, client))
+    (:cutting(visit), :finish_cut) => @finish_cut(visit)
+    (:sharing(visit), :tell(trouble, version)) => return @offer(visit, Account { trouble, version })
+    (:sharing(visit), :keep_quiet) => @keep_quiet(visit.client)
+    (:asked(visit, question), :answer) => return @tell(visit.client, question.answered())
+    (:asked(visit, question), :shrug) => return @tell(visit.client, question.so_far)
+    (:review(report), :next_week) => @stage = if report.week < last_week {
+      :booking
+    } else {
+      :landed
+    }
+    else => return false
+  }
+
+  true
+}
+
+pub fn Season.weeks_to_regrow(self, member: Crew) -> Int {
+  cut = @cuts.last_where(visit => visit.client == member) else return 0
+  max(cut.week + weeks_between_cuts - @station.week, 0)
+}
+
+fn Season.finish_cut(edit self, visit: Visit) {
+  for share in [visit.confidence, visit.hearsay] {
+    if share is some(account) {
+      @station.hear(account.trouble, visit.client, account.version)
+    }
+  }
+
+  @cuts.push(visit)
+  @stage = :sharing(visit)
+}
+
+fn Season.offer(edit self, visit: Visit, account: Account) -> Bool {
+  question = @question(visit.client, account) else return @tell(visit.client, account)
+  @stage = :asked(visit, question)
+  true
+}
+
+// There's only a question if the barber would be able to answer it.
+fn Season.question(self, client: Crew, account: Account) -> Question? {
+  if not @station.can_tell(account.trouble, client, account.version) { return none }
+  reaction = @station.troubles[account.trouble].reaction(client, account.version, @station.ties)
+  :needs_more([detail]) = reaction else return none
+  if not @station.can_tell(account.trouble, client, account.version.adding(detail)) { return none }
+  Question { so_far: account, detail }
+}
+
+fn Season.tell(edit self, client: Crew, account: Account) -> Bool {
+  if not @station.can_tell(account.trouble, client, account.version) { return false }
+  @station.tell(account.trouble, client, account.version)
+  @end_week(client, copy @station.ties)
+  true
+}
+
+fn Season.keep_quiet(edit self, client: Crew) {
+  ties_before = copy @station.ties
+  @station.keep_quiet(client)
+  @end_week(client, ties_before)
+}
+
+fn Season.end_week(edit self, client: Crew, ties_before: Ties) {
+  week = @station.week
+  @station.pass_week()
+  report = Report { week, client, shifts: @station.ties.shifts_since(ties_before) }
+  @reports.push(report)
+  @stage = :review(report)
+}
