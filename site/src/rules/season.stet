@@ -5,7 +5,7 @@ import ./station { Station, TroubleId }
 import ./story { Story, last_week }
 import ./ties { Shift, Ties }
 import ./version { Detail, Version }
-import ./visit { Account, Visit }
+import ./visit { Account, Visit, listen }
 
 const weeks_between_cuts = 3
 
@@ -84,12 +84,7 @@ pub fn Season.weeks_to_regrow(self, member: Crew) -> Int {
 }
 
 fn Season.finish_cut(edit self, visit: Visit) {
-  for share in [visit.confidence, visit.hearsay] {
-    if share is some(account) {
-      @station.hear(account.trouble, visit.client, account.version)
-    }
-  }
-
+  listen(edit @station, visit.client)
   @cuts.push(visit)
   @stage = :sharing(visit)
 }

@@ -10,14 +10,19 @@ pub data Account { trouble: TroubleId, version: Version }
 pub data Visit { week: Int, client: Crew, mood: Mood, confidence: Account?, hearsay: Account? }
 
 pub fn Visit.new(station: Station, client: Crew) -> Visit {
-  mood = station.ties.mood(client)
   Visit {
     week: station.week,
     client,
-    mood,
+    mood: station.ties.mood(client),
     confidence: confidence(station, client),
-    hearsay: if mood == :chatty { hearsay(station, client) } else { none },
+    hearsay: hearsay(station, client),
   }
+}
+
+// The barber hears all that this client has to share.
+pub fn listen(edit station: Station, client: Crew) {
+  if hearsay(station, client) is some(other) { station.hear(other.trouble, client, other.version) }
+  if confidence(station, client) is some(own) { station.hear(own.trouble, client, own.version) }
 }
 
 table confided_when(mood: Mood) -> Version {
@@ -37,12 +42,20 @@ fn confidence(station: Station, client: Crew) -> Account? {
   Account { trouble: id, version }
 }
 
-// Something that has reached the client about a colleague, and would be news to the barber.
+// Something that has reached a chatty client about a colleague, and would be news to the barber.
 fn hearsay(station: Station, client: Crew) -> Account? {
+  claim if result is some(account) {
+    account.trouble < station.troubles.size
+      and station.troubles[account.trouble].secret.can_retell(client, account.version)
+  }
+
+  if station.ties.mood(client) != :chatty { return none }
   for id, trouble in station.troubles {
     if trouble.secret.owner == client or not trouble.is_open(station.week) { continue }
-    for version in trouble.secret.heard_by(client) {
-      if not trouble.secret.can_retell(:barber, version) { return Account { trouble: id, version } }
+    for telling in trouble.secret.tellings {
+      if telling.listener == client and not trouble.secret.can_retell(:barber, telling.version) {
+        return Account { trouble: id, version: telling.version }
+      }
     }
   }
 
