@@ -83,6 +83,11 @@ pub fn Season.weeks_to_regrow(self, member: Crew) -> Int {
   max(cut.week + weeks_between_cuts - @station.week, 0)
 }
 
+// This runs from 0 for hair that has just been cut to 1 for hair that's due.
+pub fn Season.hair_growth(self, member: Crew) -> F64 {
+  1.0 - F64(@weeks_to_regrow(member)) / F64(weeks_between_cuts)
+}
+
 fn Season.finish_cut(edit self, visit: Visit) {
   listen(edit @station, visit.client)
   @cuts.push(visit)

@@ -1,0 +1,28 @@
+// The game that's being played. Only its moves are stored, and the rest follows from them.
+import json { Json }
+import storage
+import ./rules/season { Move, Season }
+import ./stories/all { stories }
+
+data Save { moves: List<Move> = [] }
+Save is Json
+
+live save = storage.slot("season", Save {})
+
+pub live season = Season.replay(stories, @save.value.moves)
+pub live station = @season.station
+
+pub fn play(move: Move) {
+  var trial = copy @season
+  if not trial.play(move) { return }
+
+  // If another tab has moved meanwhile, this move was chosen for a game that no longer exists.
+  seen = copy @save.value.moves
+  @save.change(it => if it.moves == seen { it.moves.push(move) })
+}
+
+// A move can't be taken back, so the second half of a double click mustn't land on whatever the
+// first half has put under the pointer.
+pub fn play_on_click(click: PointerEvent, move: Move) {
+  if click.click_count <= 1 { play(move) }
+}

@@ -1,0 +1,46 @@
+// The start of a week, when the barber chooses a client.
+import ../game
+import ../pictures/face { Portrait }
+import ../rules/people { Crew, crew }
+import ../rules/visit { Visit }
+import ./parts { Name, Trust }
+
+pub view Booking() {
+  if game.season.cuts.is_empty() {
+    <p class="prose">
+      "Six people, six months, one chair. They'll tell you things that a colleague could put right. "
+      "Pass on enough to help, but never so much that you're the only one who could have told."
+    </p>
+  }
+  <ul class="pile">
+    for member in crew { <li><Client member={member}/></li> }
+  </ul>
+}
+
+view Client(member: Crew) {
+  live weeks = game.season.weeks_to_regrow(member)
+  live has_news = @weeks == 0 and Visit(game.station, member).confidence is not none
+
+  <button
+    class="plain client"
+    aria-label="Seat {member.label}"
+    aria-describedby="state-{member.name}"
+    disabled={@weeks > 0}
+    on.click={game.play_on_click(event, :seat(member))}
+  >
+    <Portrait person={member} mood={game.station.ties.mood(member)}/>
+    <span class="about">
+      <span><Name person={member}/>" " <small>{member.job}</small></span>
+      <small id="state-{member.name}" class="state" class.news={@has_news}>
+        if @weeks > 0 {
+          "Due again in {@weeks.with_noun("week", "weeks")}"
+        } else if @has_news {
+          "Has something to tell you"
+        } else {
+          "Could use a trim"
+        }
+      </small>
+    </span>
+    <Trust member={member}/>
+  </button>
+}

@@ -1,0 +1,33 @@
+// The shop between haircuts, with the crew floating around the empty chair.
+import ../game
+import ../rules/people { crew }
+import ./shop { Chair, Floater, Room }
+
+// Each has an x, a y and a tilt in degrees, in the same order as the crew.
+const places = [
+  (262, 118, -14), (84, 322, 16), (376, 84, 62), (520, 128, 12), (192, 296, -10), (530, 296, -22),
+]
+
+pub view WaitingRoom() {
+  <svg
+    class="scene"
+    viewBox="0 0 720 440"
+    role="img"
+    aria-label="The crew float around an empty barber's chair"
+  >
+    <Room/>
+    <Chair/>
+    for i, member in crew key i {
+      (x, y, tilt) = places[i]
+      growth = game.season.hair_growth(member)
+      <g
+        class="waiting-{member.name}"
+        class.due={growth == 1.0}
+        transform="translate({x} {y}) rotate({tilt}) scale(0.37)"
+        on.click={game.play_on_click(event, :seat(member))}
+      >
+        <Floater member={member} mood={game.station.ties.mood(member)} growth={growth}/>
+      </g>
+    }
+  </svg>
+}
