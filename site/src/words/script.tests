@@ -1,0 +1,45 @@
+import ../rules/season { Move }
+import ../rules/ties { Mood }
+import ../rules/version { Version, whole }
+import ../stories/all { stories }
+import ../stories/marit { the_ring }
+
+fn marits_lines(mood: Mood, version: Version) -> List<Text> {
+  confidence = Account { trouble: 0, version }
+  visit = Visit { week: 1, client: :marit, mood, confidence, hearsay: none }
+  script(Season(stories), visit).map(it => it.text)
+}
+
+test "an open client gives the reason, a guarded one doesn't, and a silent one says nothing" {
+  expect marits_lines(:open, whole).has(the_ring.why.said)
+  guarded = marits_lines(:guarded, whole.blurring(:why))
+  expect guarded.has(the_ring.place.said) and not guarded.has(the_ring.why.said)
+  expect not marits_lines(:silent, whole).has(the_ring.what.said)
+}
+
+test "hearsay is spoken as the version that it is" {
+  hearsay = Account { trouble: 0, version: Version { what: true } }
+  visit = Visit { week: 1, client: :tavi, mood: :chatty, confidence: none, hearsay }
+  expect script(Season(stories), visit).last()?.text
+    == "You didn't get this from me. Someone has lost a wedding ring somewhere aboard for one reason or another."
+}
+
+fn week(client: Crew, move: Move) -> List<Move> { [:seat(client), :finish_cut, move, :next_week] }
+
+fn marits_remark_after(version: Version) -> Text? {
+  moves = week(:marit, :keep_quiet) + week(:kit, :tell(0, version)) + week(:dov, :keep_quiet)
+  season = Season.replay(stories, moves)
+  aftermath(season, Visit(season.station, :marit))
+}
+
+test "a client remarks on how their secret came back" {
+  expect marits_remark_after(Version { place: true }) == voice_of(:marit).relieved
+  expect marits_remark_after(whole) == voice_of(:marit).betrayed
+  expect marits_remark_after(whole.blurring(:why))?.contains("you or Noor") == true
+}
+
+test "a sideline is known once the haircut in which it came out is over" {
+  expect known_sidelines(Season.replay(stories, [:seat(:kit)]), :kit).is_empty()
+  season = Season.replay(stories, [:seat(:kit), :finish_cut])
+  expect known_sidelines(season, :kit) == ["Fits down any duct"]
+}
