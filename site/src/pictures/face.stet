@@ -1,9 +1,7 @@
 // The crew's heads. Each is drawn around the origin, and takes its colors from style.css.
+import ../rules/haircut { lock_angles }
 import ../rules/people { Person }
 import ../rules/ties { Mood }
-
-// The angles, in degrees from straight up, at which uncut hair floats away from the head.
-pub const lock_angles = [-78.0, -52.0, -26.0, 0.0, 26.0, 52.0, 78.0]
 
 table lock_shape(person: Person) -> Str {
   :dov or :tavi   => "M-16-58a15 15 0 0 1-5-26a15 15 0 0 1 3-25a18 18 0 0 1 36 0a15 15 0 0 1 3 25a15 15 0 0 1-5 26z"
