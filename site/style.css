@@ -58,10 +58,12 @@
 }
 
 h1, h2, h3, p { margin: 0; }
-h2 { font-size: 1.55rem; font-weight: 500; }
+h2 { font: 1.6rem/1.2 var(--font-heading); }
 h2:focus { outline: none; }
 
 .scene { display: block; width: 100%; user-select: none; }
+
+@keyframes appear { from { opacity: 0; translate: 0 0.3rem; } }
 
 @media (prefers-reduced-motion: reduce) {
   *, ::before, ::after { animation: none !important; transition: none !important; }

@@ -7,19 +7,7 @@ main {
   align-items: start;
 }
 
-.stage { grid-area: stage; overflow: hidden; border-radius: 18px; background: var(--deck); }
-
-.panel {
-  grid-area: panel;
-  display: grid;
-  gap: 1rem;
-  padding: 1.25rem;
-  border-radius: 18px;
-  background: var(--deck);
-}
-
 @media (max-width: 56rem) {
   .page { padding-inline: 0.6rem; }
   main { grid-template: "stage" "panel" "notebook" / minmax(0, 1fr); gap: 0.6rem; }
-  .panel { padding: 1rem; }
 }

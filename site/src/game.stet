@@ -19,6 +19,7 @@ pub fn play(move: Move) {
   // If another tab has moved meanwhile, this move was chosen for a game that no longer exists.
   seen = copy @save.value.moves
   @save.change(it => if it.moves == seen { it.moves.push(move) })
+  Window.scroll("html", 0, 0)
 }
 
 // A move can't be taken back, so the second half of a double click mustn't land on whatever the

@@ -1,7 +1,8 @@
 // The barbershop, which is one end of a padded module with a good window.
+import ../rules/haircut { head }
 import ../rules/people { Crew }
 import ../rules/ties { Mood }
-import ./face { Head }
+import ./face { Head, Lock }
 
 pub view Room() {
   <defs>
@@ -84,13 +85,33 @@ view Shelf() {
 
 pub view Chair() {
   <rect x="350" y="240" width="20" height="70" fill="#c9d2d8"/>
-  <rect x="306" y="208" width="108" height="54" rx="24" class="leather"/>
+  <rect x="306" y="194" width="108" height="54" rx="24" class="leather"/>
   <rect x="262" y="286" width="196" height="190" rx="44" class="leather"/>
   <path d="M312 304V440M360 300V440M408 304V440" stroke="#96302b" stroke-width="3"/>
   <path d="M262 396H458" stroke="#33415f" stroke-width="18"/>
   <rect x="342" y="382" width="36" height="28" rx="6" fill="#d9a752"/>
   <rect x="222" y="404" width="54" height="60" rx="20" class="leather"/>
   <rect x="444" y="404" width="54" height="60" rx="20" class="leather"/>
+}
+
+// The client in the chair, under a cape that won't hang down.
+pub view Sitter(member: Crew, mood: Mood, locks: [F64] = []) {
+  <g class="is-{member.name}" transform="translate({head.x} {head.y})">
+    <rect class="neck" x="-22" y="50" width="44" height="50"/>
+    <g class="cape">
+      <path
+        fill="#fbf4e4"
+        d="M-28 84C-80 92-104 116-128 160C-140 180-156 186-166 184C-150 222-112 200-84 218C-50 240-30 212 0 222C36 236 56 208 88 216C122 224 150 206 162 176C148 182 136 174 126 156C104 116 80 92 28 84z"
+      />
+      <path
+        class="pinstripes"
+        d="M-24 94Q-96 124-124 204M-14 98Q-52 150-62 222M0 100V218M14 98Q52 150 62 212M24 94Q96 124 120 210"
+      />
+    </g>
+    <path fill="#35609f" d="M-29 78Q0 92 29 78V91Q0 106-29 91z"/>
+    for angle in locks key "{angle}" { <Lock person={member} angle={angle}/> }
+    <Head person={member} mood={mood}/>
+  </g>
 }
 
 // A whole crew member, adrift.

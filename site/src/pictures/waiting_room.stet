@@ -5,7 +5,7 @@ import ./shop { Chair, Floater, Room }
 
 // Each has an x, a y and a tilt in degrees, in the same order as the crew.
 const places = [
-  (262, 118, -14), (84, 322, 16), (376, 84, 62), (520, 128, 12), (192, 296, -10), (530, 296, -22),
+  (262, 100, -6), (76, 322, 14), (376, 92, -52), (556, 96, 8), (190, 300, -4), (508, 268, -8),
 ]
 
 pub view WaitingRoom() {

@@ -44,9 +44,9 @@ pub fn Haircut.new() -> Haircut { Haircut {} }
 
 pub fn Haircut.is_done(self) -> Bool { @caught == total_clippings }
 
-// The first line comes at once, and the last with the last clipping.
+// The first line comes at once, and the second with the first clipping that's caught.
 pub fn Haircut.lines_spoken(self, line_count: Size) -> Int {
-  min(line_count, 1 + @caught * (line_count - 1) / total_clippings)
+  min(line_count, 1 + (@caught * (line_count - 1)).ceil_div(total_clippings))
 }
 
 // Cuts the nearest lock, and returns false if there's none in reach.

@@ -1,20 +1,24 @@
 // The start of a week, when the barber chooses a client.
 import ../game
 import ../pictures/face { Portrait }
+import ../pictures/waiting_room { WaitingRoom }
 import ../rules/people { Crew, crew }
 import ../rules/visit { Visit }
-import ./parts { Name, Trust }
+import ./parts { Name, Panel, Stage, Trust }
 
 pub view Booking() {
-  if game.season.cuts.is_empty() {
-    <p class="prose">
-      "Six people, six months, one chair. They'll tell you things that a colleague could put right. "
-      "Pass on enough to help, but never so much that you're the only one who could have told."
-    </p>
-  }
-  <ul class="pile">
-    for member in crew { <li><Client member={member}/></li> }
-  </ul>
+  <Stage><WaitingRoom/></Stage>
+  <Panel title="Who's next?">
+    if game.season.cuts.is_empty() {
+      <p class="prose">
+        "Six people, six months, one chair. They'll tell you things that a colleague could put right. "
+        "Pass on enough to help, but never so much that you're the only one who could have told."
+      </p>
+    }
+    <ul class="pile">
+      for member in crew { <li><Client member={member}/></li> }
+    </ul>
+  </Panel>
 }
 
 view Client(member: Crew) {
