@@ -3,6 +3,7 @@ import widgets/tooltips { Tooltips }
 import ./game
 import ./screens/booking { Booking }
 import ./screens/cutting { Cutting }
+import ./screens/sharing { Sharing }
 
 view Page() {
   <div class="page dark">
@@ -11,6 +12,7 @@ view Page() {
       match game.season.stage {
         :booking => <Booking/>
         :cutting(visit) => <Cutting key="{visit.week} {visit.client.name}" visit={visit}/>
+        :sharing(visit) => <Sharing key="{visit.week} {visit.client.name}" visit={visit}/>
         else => {}
       }
     </main>

@@ -114,6 +114,14 @@ pub view Sitter(member: Crew, mood: Mood, locks: [F64] = []) {
   </g>
 }
 
+pub view Trimmed(member: Crew, mood: Mood) {
+  <svg class="scene" viewBox="0 0 720 440" role="img" aria-label="{member.label}, freshly trimmed">
+    <Room/>
+    <Chair/>
+    <Sitter member={member} mood={mood}/>
+  </svg>
+}
+
 // A whole crew member, adrift.
 pub view Floater(member: Crew, mood: Mood, growth: F64) {
   <g class="adrift is-{member.name}" style.animation-delay="{Int(member) * -1700}ms">

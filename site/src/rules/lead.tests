@@ -1,0 +1,11 @@
+import ../stories/all { stories }
+import ./version { whole }
+
+test "leads are what the barber has heard, the most urgent first" {
+  var station = Station(stories)
+  expect leads(station).is_empty()
+  station.hear(0, :tavi, Version.keeping([:what, :place]))
+  station.hear(1, :dov, whole)
+  expect leads(station).map(lead => (lead.title, lead.owner, lead.is_first_hand(), lead.weeks_left))
+    == [("The shakes", :dov, true, 7), ("The ring", none, false, 8)]
+}

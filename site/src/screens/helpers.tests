@@ -1,0 +1,25 @@
+// Ways to open the page partway through a season.
+import json
+import test_tabs { BrowserTab, open_blank_tab }
+import ../rules/people { Crew }
+import ../rules/season { Move }
+
+pub fn open_after(moves: List<Move>) -> BrowserTab {
+  tab = open_blank_tab()
+  tab.store(:local, "season", "\{\"moves\":{json.encode(moves)}}")
+  tab.visit("/")
+  tab
+}
+
+pub fn quiet_weeks(clients: [Crew]) -> List<Move> {
+  clients.flat_map(client => haircut(client) + [:keep_quiet, :next_week])
+}
+
+pub fn haircut(client: Crew) -> List<Move> { [:seat(client), :finish_cut] }
+
+// Marit has told the barber about her ring, and it's the barber's turn to talk to the next client.
+pub fn ring_for(client: Crew) -> BrowserTab {
+  tab = open_after(quiet_weeks([:marit]) + haircut(client))
+  tab.click("The ring")
+  tab
+}

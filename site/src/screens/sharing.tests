@@ -1,0 +1,48 @@
+import test_tabs { css }
+import ./helpers { haircut, open_after, quiet_weeks, ring_for }
+
+with test_tabs
+
+test "each detail that's blurred changes the words, and widens the suspects" {
+  tab = ring_for(:dov)
+  expect tab.texts(css(".forecast")) == ["Only you could have told. Marit would be sure of it."]
+  expect tab.texts(css(".knows"))
+    == ["who · what · where · why", "what · where", "who · what · where"]
+  expect tab.texts(css(".finding"))
+    == ["could have told", "didn't know who or why", "didn't know why"]
+  tab.click("Say why")
+  expect tab.texts(css(".forecast")) == ["Marit would suspect you and Noor, and cool toward both."]
+  expect tab.is_visible("Dov isn't speaking to Marit, and won't help if you give the name.")
+  tab.click("Say who")
+  expect tab.texts(css(".suspect .name")) == ["You", "Tavi", "Noor"]
+    and tab.count(css(".feud")) == 0
+  expect tab.texts(css(".words")).join(" ")
+    == "Someone has lost a wedding ring behind the vent in Node Two for one reason or another"
+}
+
+test "a version with no details can't be told" {
+  tab = ring_for(:dov)
+  for detail in Detail.all { tab.click("Say {detail.label}") }
+
+  expect tab.is_disabled("Tell Dov")
+  tab.click("Say where")
+  expect not tab.is_disabled("Tell Dov")
+}
+
+test "a client isn't offered their own secret, and each draft starts afresh" {
+  tab = open_after(quiet_weeks([:marit, :dov]) + haircut(:kit))
+  expect tab.texts(css(".offers small")) == ["Dov · 5 weeks left", "Marit · 6 weeks left"]
+  tab.click("The ring")
+  tab.click("Say who")
+  tab.click("The shakes")
+  expect tab.texts(css(".words"))[..2] == ["Dov", "has been hiding a shaking hand"]
+}
+
+test "hearsay can't be given a detail that it came without" {
+  tab = open_after(quiet_weeks([:dov, :marit, :kit, :dov, :marit, :kit, :dov]) + haircut(:noor))
+
+  // This went from Kit, who left out the name, to Tavi, who left out the place, to a chatty Dov.
+  tab.click("The helmet")
+  expect tab.texts(css(".words"))[0] == "Someone" and tab.count(css(".lineup")) == 0
+  expect Detail.all.filter(detail => tab.is_disabled("Say {detail.label}")) == [:who, :place, :why]
+}

@@ -1,0 +1,36 @@
+// Short pieces of wording that several screens share.
+import ../rules/people { Crew, Person }
+import ../rules/trouble { habit_of }
+
+// This gives "a", "a and b", or "a, b and c".
+pub fn in_words(items: [Text], conjunction: Str = "and") -> Text {
+  if items.size < 2 { return items.join("") }
+  "{items[..items.size - 1].join(", ")} {conjunction} {items[items.size - 1]}"
+}
+
+pub fn names(people: [Person]) -> Text {
+  in_words(people.map(person => if person == :barber { "you" } else { "{person.label}" }))
+}
+
+pub fn habit_note(member: Crew) -> Text {
+  match habit_of(member) {
+    :keeps_it => "Never repeats anything"
+    :asks_the_owner => "Goes straight to anyone you name"
+    :gossips(left_out) => "Gossips to a friend, leaving out {left_out.label}"
+  }
+}
+
+pub fn time_left(weeks: Int) -> Text {
+  if weeks == 1 { "last chance" } else { "{weeks} weeks left" }
+}
+
+pub fn forecast(owner: Crew, suspects: [Person]) -> Text {
+  match suspects.size {
+    1 => "Only {names(suspects)} could have told. {owner.label} would be sure of it."
+    2 => "{owner.label} would suspect {names(suspects)}, and cool toward both."
+    else => "{owner.label} would suspect {names(suspects)}: too many to blame."
+  }
+}
+
+expect names([:barber]) == "you" and names([:barber, :dov, :kit]) == "you, Dov and Kit"
+expect time_left(1) == "last chance" and time_left(2) == "2 weeks left"
