@@ -1,6 +1,7 @@
 // The page: a picture on one side, and on the other whatever the barber has to decide.
 import widgets/tooltips { Tooltips }
 import ./game
+import ./screens/asked { Asked }
 import ./screens/booking { Booking }
 import ./screens/cutting { Cutting }
 import ./screens/sharing { Sharing }
@@ -13,6 +14,7 @@ view Page() {
         :booking => <Booking/>
         :cutting(visit) => <Cutting key="{visit.week} {visit.client.name}" visit={visit}/>
         :sharing(visit) => <Sharing key="{visit.week} {visit.client.name}" visit={visit}/>
+        :asked(visit, question) => <Asked visit={visit} question={question}/>
         else => {}
       }
     </main>

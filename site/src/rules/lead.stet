@@ -13,8 +13,6 @@ pub data Lead {
   weeks_left: Int,  // This counts the present week.
 }
 
-pub fn Lead.is_first_hand(self) -> Bool { @wish is not none }
-
 // The open troubles that have reached the barber, the most urgent first.
 pub fn leads(station: Station) -> List<Lead> {
   var found = List<Lead>()

@@ -6,6 +6,7 @@ test "leads are what the barber has heard, the most urgent first" {
   expect leads(station).is_empty()
   station.hear(0, :tavi, Version.keeping([:what, :place]))
   station.hear(1, :dov, whole)
-  expect leads(station).map(lead => (lead.title, lead.owner, lead.is_first_hand(), lead.weeks_left))
+  expect leads(station)
+      .map(lead => (lead.title, lead.owner, lead.wish is not none, lead.weeks_left))
     == [("The shakes", :dov, true, 7), ("The ring", none, false, 8)]
 }

@@ -6,7 +6,18 @@ import ../rules/version { Version }
 import ../words/phrases { forecast, in_words }
 import ./parts { Name }
 
+// Only the owner can tell the barber who else they think knows.
 pub view Lineup(secret: Secret, version: Version) {
+  if secret.belief_about(:barber).is_blank() {
+    <p>
+      "You have this at second hand. Its owner won't suspect you, so any blame will fall on others."
+    </p>
+  } else {
+    <Suspects secret={secret} version={version}/>
+  }
+}
+
+view Suspects(secret: Secret, version: Version) {
   live suspects = secret.suspects(version)
 
   <ul class="lineup">

@@ -82,12 +82,8 @@ view Draft(lead: Lead, client: Crew) {
     <h3 class="eyebrow">"If it gets back"</h3>
     if @version.is_blank() {
       <p>"That's too vague to be worth saying. Keep at least one detail."</p>
-    } else if lead.is_first_hand() {
-      <Lineup secret={@secret} version={@version}/>
     } else {
-      <p>
-        "You have this at second hand. Its owner won't suspect you, so any blame will fall on others."
-      </p>
+      <Lineup secret={@secret} version={@version}/>
     }
   </div>
   <MoveButton class="primary" disabled={@version.is_blank()} move={:tell(lead.id, @version)}>

@@ -46,3 +46,14 @@ test "hearsay can't be given a detail that it came without" {
   expect tab.texts(css(".words"))[0] == "Someone" and tab.count(css(".lineup")) == 0
   expect Detail.all.filter(detail => tab.is_disabled("Say {detail.label}")) == [:who, :place, :why]
 }
+
+test "a client who asks for a detail is shown with the cost of each answer" {
+  tab = ring_for(:dov)
+  for label in ["Say who", "Say where", "Say why", "Tell Dov"] { tab.click(label) }
+
+  expect tab.is_visible("Dov wants to know where")
+  expect tab.texts(css(".panel .prose")) == [
+    "“Someone has lost a wedding ring behind the vent in Node Two for one reason or another.”",
+    "“Someone has lost a wedding ring somewhere aboard for one reason or another.”",
+  ]
+}
