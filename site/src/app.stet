@@ -4,6 +4,7 @@ import ./game
 import ./screens/asked { Asked }
 import ./screens/booking { Booking }
 import ./screens/cutting { Cutting }
+import ./screens/review { Review }
 import ./screens/sharing { Sharing }
 
 view Page() {
@@ -15,6 +16,7 @@ view Page() {
         :cutting(visit) => <Cutting key="{visit.week} {visit.client.name}" visit={visit}/>
         :sharing(visit) => <Sharing key="{visit.week} {visit.client.name}" visit={visit}/>
         :asked(visit, question) => <Asked visit={visit} question={question}/>
+        :review(report) => <Review report={report}/>
         else => {}
       }
     </main>

@@ -4,6 +4,7 @@ import ./people { Crew }
 import ./station { Station, TroubleId }
 import ./story { Story, last_week }
 import ./ties { Shift, Ties }
+import ./trouble { Reaction }
 import ./version { Detail, Version }
 import ./visit { Account, Visit, listen }
 
@@ -35,8 +36,8 @@ pub type Stage =
   | review(Report)
   | landed
 
-// A finished week, and how it changed the ties aboard.
-pub data Report { week: Int, client: Crew, shifts: List<Shift> }
+// A finished week. There's no reaction if the barber kept quiet.
+pub data Report { week: Int, client: Crew, reaction: Reaction?, shifts: List<Shift> }
 
 pub type Season {
   pub readonly station: Station,
@@ -111,21 +112,23 @@ fn Season.question(self, client: Crew, account: Account) -> Question? {
 
 fn Season.tell(edit self, client: Crew, account: Account) -> Bool {
   if not @station.can_tell(account.trouble, client, account.version) { return false }
+  ties_before = copy @station.ties
+  reaction = @station.troubles[account.trouble].reaction(client, account.version, ties_before)
   @station.tell(account.trouble, client, account.version)
-  @end_week(client, copy @station.ties)
+  @end_week(client, reaction, ties_before)
   true
 }
 
 fn Season.keep_quiet(edit self, client: Crew) {
   ties_before = copy @station.ties
   @station.keep_quiet(client)
-  @end_week(client, ties_before)
+  @end_week(client, none, ties_before)
 }
 
-fn Season.end_week(edit self, client: Crew, ties_before: Ties) {
+fn Season.end_week(edit self, client: Crew, reaction: Reaction?, ties_before: Ties) {
   week = @station.week
   @station.pass_week()
-  report = Report { week, client, shifts: @station.ties.shifts_since(ties_before) }
+  report = Report { week, client, reaction, shifts: @station.ties.shifts_since(ties_before) }
   @reports.push(report)
   @stage = :review(report)
 }

@@ -55,7 +55,12 @@ test "a client who is one detail short asks, and helps only if answered" {
 test "a client who is two details short doesn't ask" {
   var season = ready_to_tell(:dov)
   season.play_all([:tell(ring, Version { why: true })])
-  expect season.stage is :review(Report { week: 2, client: :dov, shifts: [] })
+  expect season.stage is :review(Report {
+    week: 2,
+    client: :dov,
+    reaction: some(:needs_more([:what, :place])),
+    shifts: [],
+  })
 }
 
 test "a move that's out of turn, or a secret that wasn't heard, is refused" {

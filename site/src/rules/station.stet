@@ -64,11 +64,14 @@ pub fn Station.hear(edit self, id: TroubleId, teller: Crew, version: Version) {
   }
 }
 
+// The listener acts at once, before anything else this week can change what the barber foresaw.
 pub fn Station.tell(edit self, id: TroubleId, listener: Crew, version: Version) {
   proved require @can_tell(id, listener, version)
 
-  @troubles[id].secret.retell(Telling { teller: :barber, listener, version, week: @week })
+  telling = Telling { teller: :barber, listener, version, week: @week }
+  @troubles[id].secret.retell(telling)
   @record(id, :told(listener, version))
+  @follow_up(id, telling)
 }
 
 // A client notices when the barber repeats nothing about anyone.
@@ -93,9 +96,9 @@ fn Station.pass_week_of(edit self, id: TroubleId) {
   if @troubles[id].is_open(@week) and @troubles[id].story.due == @week { @lapse(id) }
 }
 
-// The week in which a listener does something about what they heard.
-fn acting_week(telling: Telling, owner: Crew) -> Int {
-  if telling.teller == :barber { return telling.week }
+// The week in which a listener does something about what a colleague told them.
+fn acting_week(telling: Telling, owner: Crew) -> Int? {
+  if telling.teller == :barber { return none }
   telling.week + (if telling.teller == owner { weeks_a_confidence_keeps } else { 1 })
 }
 

@@ -1,0 +1,40 @@
+// What happened in one week, trouble by trouble.
+import ../game
+import ../rules/season { Report }
+import ../rules/station { Happening }
+import ../words/narration { describe, narrate }
+
+pub view Chronicle(report: Report) {
+  live events = game.station.events.filter(event => event.week == report.week)
+  live trouble_ids = Set.of(@events.map(event => event.trouble))
+
+  if @events.is_empty() {
+    <p class="prose muted">"A quiet week. The sun comes up 112 times."</p>
+  }
+  for id in @trouble_ids {
+    trouble = game.station.troubles[id]
+    is_heard = not trouble.secret.heard_by(:barber).is_empty()
+    <article class="pile">
+      <h3 class="eyebrow">
+        if is_heard { {trouble.story.title} } else { "Something you weren't told" }
+      </h3>
+      for i, event in @events.filter(it => it.trouble == id) key i {
+        <p class="event event-{kind_of(event.happening)}">{narrate(trouble, event.happening)}</p>
+      }
+    </article>
+  }
+  <ul class="shifts">
+    for i, shift in report.shifts key i {
+      <li class={if shift.after > shift.before { "good" } else { "bad" }}>
+        {describe(shift)}
+      </li>
+    }
+  </ul>
+}
+
+table kind_of(happening: Happening) -> Str {
+  :told(_, _) or :gossiped(_, _, _) => "talk"
+  :helped(_)                        => "help"
+  :refused(_) or :lapsed            => "loss"
+  :came_back(_)                     => "return"
+}

@@ -1,0 +1,21 @@
+// The end of a week, when the barber learns what came of it.
+import ../game
+import ../pictures/shop { Trimmed }
+import ../rules/season { Report }
+import ../rules/story { last_week }
+import ../words/narration { parting }
+import ./chronicle { Chronicle }
+import ./parts { Caption, MoveButton, Panel, Stage }
+
+pub view Review(report: Report) {
+  <Stage>
+    <Trimmed member={report.client} mood={game.station.ties.mood(report.client)}/>
+    <Caption line={parting(report)}/>
+  </Stage>
+  <Panel title="Later that week">
+    <Chronicle report={report}/>
+    <MoveButton class="primary" move={:next_week}>
+      if report.week < last_week { "Next week" } else { "Pack up the scissors" }
+    </MoveButton>
+  </Panel>
+}

@@ -1,0 +1,52 @@
+import test_tabs { css, open_tab }
+import ./helpers { haircut, open_after, quiet_weeks, ring_for }
+
+with test_tabs
+
+test "a careful telling is reported with its help, its suspects and the feud that it ends" {
+  tab = ring_for(:dov)
+  for label in ["Say who", "Say why", "Tell Dov"] { tab.click(label) }
+
+  expect tab.has_text(css(".panel .event-help"), "Dov opens the vent")
+  expect tab.texts(css(".panel .event-return")) == [
+    "Through Dov, it gets back to Marit: the what and the where. The suspects are you, Tavi and Noor, so Marit lets it go.",
+  ]
+  expect tab.texts(css(".panel .good"))
+    == ["Marit trusts you more, and is now chatty", "Marit and Dov are speaking again"]
+}
+
+test "a careless telling costs the trust of the owner and her friends" {
+  tab = ring_for(:kit)
+  tab.click("Tell Kit")
+  expect tab.has_text(css(".panel .event-return"), "Only you could have told.")
+  tab.click("Next week")
+  expect tab.texts(css(".client .trust"))
+    == ["guarded", "open", "guarded", "open", "open", "guarded"]
+  expect tab.texts(css(".client .state"))[..2]
+    == ["Due again in 1 week", "Has something to tell you"]
+  expect tab.is_disabled("Seat Kit") and not tab.is_disabled("Seat Dov")
+}
+
+test "a shrug leaves the trouble as it was, and an answer solves it" {
+  tab = ring_for(:dov)
+  for label in ["Say who", "Say where", "Say why", "Tell Dov"] { tab.click(label) }
+
+  (reply, helps) = each(("Shrug", 0), ("Say where", 1))
+  tab.click(reply)
+  expect tab.is_visible("Later that week") and tab.count(css(".panel .event-help")) == helps
+}
+
+test "gossip about a trouble that the barber hasn't heard gives none of it away" {
+  tab = open_after(quiet_weeks([:marit, :dov, :kit, :marit]) + haircut(:dov) + [:keep_quiet])
+  expect tab.texts(css(".panel h3"))[..3]
+    == ["The ring", "The shakes", "Something you weren't told"]
+  expect tab.is_visible("Kit passes on the what and the where to Tavi.")
+  expect not tab.screen().contains("panic attacks")
+}
+
+test "a second tab follows the same game" {
+  first = ring_for(:dov)
+  second = open_tab("/")
+  second.click("Keep quiet, and earn a little trust")
+  expect first.texts(css(".panel .good")) == ["Dov trusts you more"]
+}

@@ -1,0 +1,88 @@
+// How the events of a week are put to the player.
+import ../rules/people { Crew }
+import ../rules/season { Report }
+import ../rules/station { Happening, Reckoning }
+import ../rules/ties { Shift, mood_at, standing_at }
+import ../rules/trouble { Trouble }
+import ../rules/version { Version }
+import ../stories/voices { voice_of }
+import ./phrases { in_words, names }
+import ./script { Line }
+
+// What the client says on the way out.
+pub fn parting(report: Report) -> Line {
+  voice = voice_of(report.client)
+  reaction = report.reaction else return Line {
+    tone: :aside,
+    text: "You talk about the weather over Chile. {report.client.label} notices that you don't gossip.",
+  }
+
+  text: Text = match reaction {
+    :will_help => voice.resolved
+    :refuses => "For anyone else aboard, I would."
+    :needs_more(_) => "That might be my sort of thing, but it's much too vague to go on."
+    :cannot_help => voice.stumped
+  }
+
+  Line { tone: :chat, text }
+}
+
+pub fn narrate(trouble: Trouble, happening: Happening) -> Text {
+  story = trouble.story
+  match happening {
+    :told(listener, version) => "You tell {listener.label}: “{story.retold(version)}”"
+    :gossiped(teller, listener, version) =>
+      "{teller.label} passes on {the_details(version)} to {listener.label}."
+    :helped(helper) => story.remedy_by(helper)?.outcome else panic("a helper always has a remedy")
+    :refused(helper) => "{helper.label} could help, but isn't speaking to {story.owner.label}."
+    :came_back(reckoning) =>
+      "Through {reckoning.bearer.label}, it gets back to {story.owner.label}: "
+        + "{the_details(reckoning.version)}. {verdict(story.owner, reckoning)}"
+    :lapsed => story.lapse.outcome
+  }
+}
+
+fn the_details(version: Version) -> Text {
+  in_words(version.details().map(detail => "the {detail.label}"))
+}
+
+fn verdict(owner: Crew, reckoning: Reckoning) -> Text {
+  suspects = names(reckoning.suspects)
+  match reckoning.suspects {
+    [:barber] => "Only you could have told."
+    [_] => "As far as {owner.label} knows, only {suspects} could have told."
+    [_, _] => "That narrows it to {suspects}, and {owner.label} cools toward both."
+    else => "The suspects are {suspects}, so {owner.label} lets it go."
+  }
+}
+
+pub fn describe(shift: Shift) -> Text {
+  (one, other) = (shift.one.label, shift.other.label)
+  is_warmer = shift.after > shift.before
+  if shift.one == :barber {
+    mood = mood_at(shift.after)
+    change = "{other} trusts you {if is_warmer { "more" } else { "less" }}"
+    return if mood == mood_at(shift.before) { change } else { "{change}, and is now {mood.name}" }
+  }
+
+  change = match (standing_at(shift.before), standing_at(shift.after)) {
+    (before, after) if before == after => if is_warmer { "are closer" } else { "are cooler" }
+    (_, :broken) => "have stopped speaking"
+    (_, :friends) => "are now friends"
+    (:broken, _) => "are speaking again"
+    else => "have drifted apart"
+  }
+
+  "{one} and {other} {change}"
+}
+
+expect describe(Shift { one: :barber, other: :kit, before: 4, after: 0 })
+  == "Kit trusts you less, and is now silent"
+
+expect describe(Shift { one: :dov, other: :kit, before: 3, after: 1 })
+  == "Dov and Kit have stopped speaking"
+
+expect describe(Shift { one: :dov, other: :kit, before: 4, after: 2 })
+  == "Dov and Kit have drifted apart"
+
+expect describe(Shift { one: :dov, other: :kit, before: 6, after: 4 }) == "Dov and Kit are cooler"
