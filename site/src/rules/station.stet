@@ -49,6 +49,15 @@ pub fn Station.can_tell(self, id: TroubleId, listener: Crew, version: Version) -
     and trouble.secret.can_retell(:barber, version)
 }
 
+// Every time that a secret was repeated in this week by someone other than its owner.
+pub fn Station.retellings_in(self, week: Int) -> List<Telling> {
+  @troubles.flat_map(
+    trouble => trouble.secret.tellings.filter(
+      it => it.week == week and it.teller != trouble.secret.owner
+    )
+  )
+}
+
 // The barber hears a secret, from its owner or at second hand.
 pub fn Station.hear(edit self, id: TroubleId, teller: Crew, version: Version) {
   proved require id < @troubles.size

@@ -30,10 +30,16 @@ pub view Panel(title: Str, children: view()) {
   </section>
 }
 
-pub view Caption(line: Line) {
+// Name the speaker if they aren't in the picture.
+pub view Caption(line: Line, speaker: Crew? = none) {
   <p class="caption prose" class.aside={line.tone == :aside}>
     <span key={line.text}>
-      if line.tone == :aside { {line.text} } else { "“{line.text}”" }
+      if line.tone == :aside {
+        {line.text}
+      } else {
+        if speaker is some(member) { "{member.label}: " }
+        "“{line.text}”"
+      }
     </span>
   </p>
 }

@@ -1,6 +1,6 @@
 // The end of a week, when the barber learns what came of it.
 import ../game
-import ../pictures/shop { Trimmed }
+import ../pictures/web { Web }
 import ../rules/season { Report }
 import ../rules/story { last_week }
 import ../words/narration { parting }
@@ -9,8 +9,8 @@ import ./parts { Caption, MoveButton, Panel, Stage }
 
 pub view Review(report: Report) {
   <Stage>
-    <Trimmed member={report.client} mood={game.station.ties.mood(report.client)}/>
-    <Caption line={parting(report)}/>
+    <Web ties={game.station.ties} tellings={game.station.retellings_in(report.week)}/>
+    <Caption line={parting(report)} speaker={report.client}/>
   </Stage>
   <Panel title="Later that week">
     <Chronicle report={report}/>

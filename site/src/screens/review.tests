@@ -50,3 +50,16 @@ test "a second tab follows the same game" {
   second.click("Keep quiet, and earn a little trust")
   expect first.texts(css(".panel .good")) == ["Dov trusts you more"]
 }
+
+test "the web draws each friendship, and an arrow each way that the secret went" {
+  tab = ring_for(:dov)
+  for label in ["Say who", "Say why", "Tell Dov"] { tab.click(label) }
+
+  expect tab.attribute(css(".tie.tie-broken"), "data-pair") == "yuna noor"
+  expect tab.count(css(".tie")) == 15 and tab.count(css(".tie.tie-friends")) == 4
+
+  // The barber is at (360, 344), Dov at (130, 161) and Marit at (175, 288).
+  expect tab.count(css(".telling")) == 2
+  expect tab.count(css(`.telling[d^="M321 329"][d$="153 196"]`)) == 1
+  expect tab.count(css(`.telling[d^="M155 194"][d$="174 246"]`)) == 1
+}
