@@ -4,6 +4,7 @@ import ./game
 import ./screens/asked { Asked }
 import ./screens/booking { Booking }
 import ./screens/cutting { Cutting }
+import ./screens/notebook { Notebook }
 import ./screens/review { Review }
 import ./screens/sharing { Sharing }
 
@@ -19,6 +20,7 @@ view Page() {
         :review(report) => <Review report={report}/>
         else => {}
       }
+      <Notebook/>
     </main>
     <Tooltips/>
   </div>

@@ -1,0 +1,36 @@
+import test_tabs { css }
+import ./helpers { open_after, quiet_weeks }
+
+with test_tabs
+
+test "a secret is noted once the haircut is over, and not before" {
+  tab = open_after([:seat(:dov)])
+  tab.click("Just listen")
+  expect tab.count(css(".lead")) == 0
+  tab.click("Your turn to talk")
+  expect tab.texts(css(".lead small")) == ["7 weeks left"]
+  expect tab.texts(css(".lead .prose")) == [
+    "Dov has been hiding a shaking hand at the airlock bench after doing two jobs on caffeine pills.",
+  ]
+}
+
+test "a crew member's card has what they've let slip, and who their friends are" {
+  tab = open_after(quiet_weeks([:dov]))
+  tab.click("Crew")
+  expect tab.texts(css(".about-dov p")) == [
+    "Was a ballroom champion.",
+    "Goes straight to anyone you name.",
+    "Friends with Tavi.",
+    "Not speaking to Marit.",
+  ]
+  expect tab.texts(css(".about-kit p"))
+    == ["Gossips to a friend, leaving out who.", "Friends with Tavi and Noor."]
+}
+
+test "the diary lists the weeks, the latest first" {
+  tab = open_after(quiet_weeks([:dov, :kit]))
+  tab.click("Diary")
+  expect tab.texts(css("summary")) == ["Week 2: Kit's haircut", "Week 1: Dov's haircut"]
+  tab.click("Week 1: Dov's haircut")
+  expect tab.is_visible("Dov trusts you more")
+}
