@@ -4,13 +4,14 @@ import ./game
 import ./screens/asked { Asked }
 import ./screens/booking { Booking }
 import ./screens/cutting { Cutting }
+import ./screens/masthead { Masthead }
 import ./screens/notebook { Notebook }
 import ./screens/review { Review }
 import ./screens/sharing { Sharing }
 
 view Page() {
   <div class="page dark">
-    <header><h1>"The Space Station Barber"</h1></header>
+    <Masthead/>
     <main>
       match game.season.stage {
         :booking => <Booking/>

@@ -27,3 +27,5 @@ pub fn play(move: Move) {
 pub fn play_on_click(click: PointerEvent, move: Move) {
   if click.click_count <= 1 { play(move) }
 }
+
+pub fn start_over() { @save.set(Save {}) }

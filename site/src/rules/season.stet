@@ -79,6 +79,11 @@ pub fn Season.play(edit self, move: Move) -> Bool {
   true
 }
 
+// The week that the player is in. During a review, the station has already gone on to the next.
+pub fn Season.week(self) -> Int {
+  if @stage is :review(report) { report.week } else { min(@station.week, last_week) }
+}
+
 pub fn Season.weeks_to_regrow(self, member: Crew) -> Int {
   cut = @cuts.last_where(visit => visit.client == member) else return 0
   max(cut.week + weeks_between_cuts - @station.week, 0)

@@ -1,0 +1,13 @@
+header { display: flex; flex-wrap: wrap; gap: 0.4rem 1.5rem; align-items: center; padding: 0.9rem 0.25rem; }
+h1 { flex: 1; font: italic clamp(1.2rem, 4vw, 1.8rem) var(--font-heading); }
+.tools { display: flex; }
+.calendar { display: grid; gap: 0.35rem; width: 20rem; }
+.weeks { display: flex; gap: 2px; }
+.weeks i { flex: 1; height: 0.45rem; border-radius: 2px; background: var(--suit, var(--seam)); }
+.weeks i:nth-child(4n):not(:last-child) { margin-right: 5px; }
+.weeks .now { outline: 1px solid var(--cream); }
+
+@media (max-width: 56rem) {
+  header { column-gap: 0; padding-top: 0.4rem; }
+  .calendar { order: 1; width: 100%; }
+}

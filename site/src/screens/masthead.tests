@@ -1,0 +1,29 @@
+import test_tabs { css }
+import ./helpers { haircut, open_after, quiet_weeks, ring_for }
+
+with test_tabs
+
+test "the calendar turns over once the week's report has been read" {
+  tab = open_after(quiet_weeks([:marit, :dov, :kit]) + haircut(:noor) + [:keep_quiet])
+  expect tab.is_visible("Month 1 · Week 4 of 24") and tab.count(css(".weeks .is-noor.now")) == 1
+  tab.click("Next week")
+  expect tab.is_visible("Month 2 · Week 5 of 24")
+}
+
+test "starting over asks first, and lasts through a reload" {
+  tab = ring_for(:dov)
+  tab.click("Start over")
+  tab.click("Cancel")
+  expect tab.is_visible("Tell Dov")
+  tab.click("Start over")
+  tab.click("Go back")
+  tab.reload()
+  expect tab.is_visible("Month 1 · Week 1 of 24") and tab.count(css(".lead")) == 0
+}
+
+test "reading the help doesn't lose a half-blurred draft" {
+  tab = ring_for(:dov)
+  for label in ["Say who", "How to play", "Back to the shop"] { tab.click(label) }
+
+  expect tab.texts(css(".words"))[0] == "Someone"
+}
