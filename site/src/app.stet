@@ -4,6 +4,7 @@ import ./game
 import ./screens/asked { Asked }
 import ./screens/booking { Booking }
 import ./screens/cutting { Cutting }
+import ./screens/landed { Landed }
 import ./screens/masthead { Masthead }
 import ./screens/notebook { Notebook }
 import ./screens/review { Review }
@@ -19,7 +20,7 @@ view Page() {
         :sharing(visit) => <Sharing key="{visit.week} {visit.client.name}" visit={visit}/>
         :asked(visit, question) => <Asked visit={visit} question={question}/>
         :review(report) => <Review report={report}/>
-        else => {}
+        :landed => <Landed/>
       }
       <Notebook/>
     </main>

@@ -6,11 +6,13 @@ pub data Voice {
   hellos: List<Text>,  // They take these in turn, and so with `musings`.
   musings: List<Text>,
   sidelines: List<Fact>,  // Skills that aren't on their file. One comes out at each haircut.
-  relieved: Text,
-  betrayed: Text,
-  sulk: Text,
-  resolved: Text,
-  stumped: Text,
+  relieved: Text,         // Their trouble was solved.
+  betrayed: Text,         // Only the barber could have told.
+  sulk: Text,             // This describes them when they're silent.
+  resolved: Text,         // They've heard something that they can help with.
+  stumped: Text,          // They've heard something that they can't.
+  fond_goodbye: Text,
+  cold_goodbye: Text,
 }
 
 pub fn voice_of(member: Crew) -> read Voice {
@@ -50,6 +52,8 @@ const marit = Voice {
   sulk: "Marit straps herself in, and opens a manual.",
   resolved: "I didn't hear that. But I may have to make an inspection.",
   stumped: "Hm. I can't fix that with an order.",
+  fond_goodbye: "I've put you in my report under life support.",
+  cold_goodbye: "Thank you for your service. That will be all.",
 }
 
 const dov = Voice {
@@ -77,6 +81,8 @@ const dov = Voice {
   sulk: "Dov folds his arms under the cape, and looks at a rivet.",
   resolved: "Huh. I might be passing that way with a toolbox.",
   stumped: "There's no wrench for that.",
+  fond_goodbye: "I oiled the chair. Don't make anything of it.",
+  cold_goodbye: "Your chair still squeaks. So do you.",
 }
 
 const yuna = Voice {
@@ -104,6 +110,8 @@ const yuna = Voice {
   sulk: "Yuna holds up two fingers, for two centimeters.",
   resolved: "I see. I think it's time that I made a house call.",
   stumped: "Poor thing. I've nothing in the cupboard for that.",
+  fond_goodbye: "Every doctor needs a doctor. Mine had a comb.",
+  cold_goodbye: "I'll be growing it out, I think.",
 }
 
 const tavi = Voice {
@@ -131,6 +139,8 @@ const tavi = Voice {
   sulk: "Tavi says nothing at all. You hadn't known that he could.",
   resolved: "Say no more. No, really, I'm going right now.",
   stumped: "No! Really? I'm no use at all, but go on.",
+  fond_goodbye: "There's a plate for you at my house, friend. Forever.",
+  cold_goodbye: "I used to love talking to you. That's the pity.",
 }
 
 const noor = Voice {
@@ -158,6 +168,8 @@ const noor = Voice {
   sulk: "Noor has brought a seedling, and keeps her eyes on that.",
   resolved: "Oh. Oh, I could do something about that.",
   stumped: "If it were a tomato, I'd know what to suggest.",
+  fond_goodbye: "Take this cutting. It does best if you talk to it.",
+  cold_goodbye: "Plants don't repeat things. I'd forgotten why I like them.",
 }
 
 const kit = Voice {
@@ -185,4 +197,6 @@ const kit = Voice {
   sulk: "Kit keeps one headphone on. It isn't plugged in.",
   resolved: "Wait, I could do that! I could actually be useful!",
   stumped: "Oh no. I wish I was the right person for that.",
+  fond_goodbye: "Can I write to you? A real one?",
+  cold_goodbye: "Bye. It's fine. I hope it was a good story.",
 }
