@@ -48,7 +48,7 @@
 .prose { font: 1.12rem/1.4 var(--font-heading); }
 
 /* A column of things, with no bullets if it's a list. */
-.pile {
+:where(.pile) {
   display: grid;
   gap: var(--pile-gap, 0.6rem);
   align-content: start;

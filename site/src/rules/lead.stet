@@ -1,5 +1,5 @@
 // A trouble as far as the barber knows it, with none of the details that they haven't heard.
-import ./people { Crew }
+import ./people { Crew, Person }
 import ./station { Station, TroubleId }
 import ./version { Version }
 
@@ -9,8 +9,9 @@ pub data Lead {
   owner: Crew?,
   version: Version,  // This is the fullest that the barber has heard.
   retold: Text,
-  wish: Text?,      // Only the owner ever says what they wish for.
-  weeks_left: Int,  // This counts the present week.
+  wish: Text?,         // Only the owner ever says what they wish for.
+  told: List<Person>,  // The barber has already passed it on to these.
+  weeks_left: Int,     // This counts the present week.
 }
 
 // The open troubles that have reached the barber, the most urgent first.
@@ -28,6 +29,9 @@ pub fn leads(station: Station) -> List<Lead> {
       version,
       retold: story.retold(version),
       wish: if secret.belief_about(:barber).is_blank() { none } else { story.wish },
+      told: Person.all.filter(
+        person => secret.tellings.any(it => it.teller == :barber and it.listener == person)
+      ),
       weeks_left: story.due - station.week + 1,
     })
   }

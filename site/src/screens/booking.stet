@@ -4,6 +4,7 @@ import ../pictures/face { Portrait }
 import ../pictures/waiting_room { WaitingRoom }
 import ../rules/people { Crew, crew }
 import ../rules/visit { Visit }
+import ../words/script { known_sidelines }
 import ./parts { Name, Panel, Stage, Trust }
 
 pub view Booking() {
@@ -23,6 +24,7 @@ pub view Booking() {
 
 view Client(member: Crew) {
   live weeks = game.season.weeks_to_regrow(member)
+  live skills = ["{member.job}"] + known_sidelines(game.season, member)
   live has_news = @weeks == 0 and Visit(game.station, member).confidence is not none
 
   <button
@@ -34,7 +36,7 @@ view Client(member: Crew) {
   >
     <Portrait person={member} mood={game.station.ties.mood(member)}/>
     <span class="about">
-      <span><Name person={member}/>" " <small>{member.job}</small></span>
+      <span><Name person={member}/>" " <small class="skills">{@skills.join(" · ")}</small></span>
       <small id="state-{member.name}" class="state" class.news={@has_news}>
         if @weeks > 0 {
           "Due again in {@weeks.with_noun("week", "weeks")}"

@@ -33,7 +33,7 @@ pub view Cutting(visit: Visit) {
       for i, line in @lines[..@spoken] key i { <li class="tone-{line.tone.name}">{line.text}</li> }
     </ol>
     if @cut.is_done() {
-      <MoveButton class="primary" move={:finish_cut}>"Your turn to talk"</MoveButton>
+      <MoveButton class="primary" autofocus move={:finish_cut}>"Your turn to talk"</MoveButton>
     }
   </Panel>
 }

@@ -75,8 +75,8 @@ view Trail(trouble: Trouble) {
   <ol class="pile trail">
     for i, telling in trouble.secret.tellings key i {
       <li>
-        <Name person={telling.teller}/>" → " <Name person={telling.listener}/>
-        " {trouble.story.retold(telling.version)}"
+        <span><Name person={telling.teller}/>" → " <Name person={telling.listener}/></span>
+        <q>{trouble.story.retold(telling.version)}</q>
       </li>
     }
   </ol>

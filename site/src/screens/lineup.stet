@@ -27,7 +27,7 @@ view Suspects(secret: Secret, version: Version) {
       <li class.suspect={@suspects.has(person)}>
         <Portrait person={person}/>
         <Name person={person}/>
-        <small class="knows">{believed.details().map(detail => detail.label).join(" · ")}</small>
+        <small class="knows">{believed.details().map(detail => detail.label).join(", ")}</small>
         <small class="finding">
           if @suspects.has(person) { "could have told" } else { {alibi(believed, version)} }
         </small>

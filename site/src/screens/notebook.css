@@ -13,4 +13,5 @@ header { display: flex; gap: 0.6rem; align-items: center; }
 h3 { flex: 1; font-size: 1rem; }
 small:not(.bad) { color: var(--dim); font-weight: 400; }
 .prose { font-size: 1.05rem; line-height: 1.3; }
-.wish { font-size: 0.82rem; }
+.told { color: var(--brass); }
+.wish, .told { font-size: 0.82rem; }

@@ -5,7 +5,7 @@ import ../pictures/face { Portrait }
 import ../rules/lead { Lead, leads }
 import ../rules/people { Crew, crew }
 import ../rules/ties { Standing }
-import ../words/phrases { habit_note, in_words, time_left }
+import ../words/phrases { habit_note, in_words, names, time_left }
 import ../words/script { known_sidelines }
 import ./chronicle { Chronicle }
 import ./parts { Name, Trust }
@@ -65,6 +65,7 @@ view LeadCard(lead: Lead) {
     <p class="muted wish">
       if lead.wish is some(wish) { "“{wish}”" } else { "Heard at second hand." }
     </p>
+    if not lead.told.is_empty() { <p class="told">"You've told {names(lead.told)}."</p> }
   </li>
 }
 

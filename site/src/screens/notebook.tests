@@ -1,5 +1,5 @@
 import test_tabs { css }
-import ./helpers { open_after, quiet_weeks }
+import ./helpers { open_after, quiet_weeks, ring_for }
 
 with test_tabs
 
@@ -33,4 +33,12 @@ test "the diary lists the weeks, the latest first" {
   expect tab.texts(css("summary")) == ["Week 2: Kit's haircut", "Week 1: Dov's haircut"]
   tab.click("Week 1: Dov's haircut")
   expect tab.is_visible("Dov trusts you more")
+}
+
+test "the booking screen recalls each client's skills, and who has been told what" {
+  tab = ring_for(:yuna)
+  tab.click("Tell Yuna")
+  tab.click("Next week")
+  expect tab.texts(css(".told")) == ["You've told Yuna."]
+  expect tab.texts(css(".skills"))[1..3] == ["Engineer", "Doctor · Grew up over a bakery"]
 }

@@ -1,4 +1,5 @@
 .notes { margin-top: -0.6rem; }
+.choose { margin-bottom: -0.4rem; }
 .offers { display: grid; grid-template-columns: repeat(auto-fill, minmax(8.6rem, 1fr)); gap: 0.4rem; }
 
 .offers button {

@@ -29,7 +29,8 @@ pub view Sharing(visit: Visit) {
         "You have nobody else's troubles to pass on just now. When you hear one, seat a colleague who could help with it."
       </p>
     } else {
-      <div class="offers" role="group" aria-label="Secrets that you could repeat">
+      <h3 class="eyebrow choose">"Choose a secret to repeat"</h3>
+      <div class="offers">
         for lead in @offers {
           <button
             class="plain"

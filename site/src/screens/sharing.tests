@@ -6,8 +6,7 @@ with test_tabs
 test "each detail that's blurred changes the words, and widens the suspects" {
   tab = ring_for(:dov)
   expect tab.texts(css(".forecast")) == ["Only you could have told. Marit would be sure of it."]
-  expect tab.texts(css(".knows"))
-    == ["who · what · where · why", "what · where", "who · what · where"]
+  expect tab.texts(css(".knows")) == ["who, what, where, why", "what, where", "who, what, where"]
   expect tab.texts(css(".finding"))
     == ["could have told", "didn't know who or why", "didn't know why"]
   tab.click("Say why")
@@ -29,7 +28,7 @@ test "a version with no details can't be told" {
   expect not tab.is_disabled("Tell Dov")
 }
 
-test "a client isn't offered their own secret, and each draft starts afresh" {
+test "a client is offered only other people's secrets, and each draft starts afresh" {
   tab = open_after(quiet_weeks([:marit, :dov]) + haircut(:kit))
   expect tab.texts(css(".offers small")) == ["Dov · 5 weeks left", "Marit · 6 weeks left"]
   tab.click("The ring")
