@@ -104,3 +104,11 @@ test "a chatty client passes on just the version that they have" {
   season.play_all([:seat(:marit), :finish_cut])
   expect season.station.troubles[0].secret.heard_by(:barber) == [whole.blurring(:place)]
 }
+
+test "a client doesn't bring up a trouble when it's too late to pass on" {
+  var season = Season([stories[shakes]])
+  season.quiet_weeks([:marit, :yuna, :kit, :marit, :yuna])
+  expect Visit(season.station, :dov).confidence is not none
+  season.quiet_weeks([:kit])
+  expect Visit(season.station, :dov).confidence is none
+}

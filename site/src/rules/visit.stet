@@ -2,6 +2,7 @@
 import ./people { Crew }
 import ./station { Station, TroubleId }
 import ./ties { Mood }
+import ./trouble { Trouble }
 import ./version { Version, whole }
 
 // One version of one trouble.
@@ -31,12 +32,17 @@ table confided_when(mood: Mood) -> Version {
   :open or :chatty => whole
 }
 
+// The barber can't pass anything on until next week's haircut, so it has to last that long.
+fn is_worth_sharing(trouble: Trouble, week: Int) -> Bool {
+  trouble.is_open(week) and week < trouble.story.due
+}
+
 // The client's own trouble, if they're ready to say more about it than they have so far.
 fn confidence(station: Station, client: Crew) -> Account? {
   version = confided_when(station.ties.mood(client))
   id = try station.troubles.find_last_where(
     trouble => trouble.secret.owner == client
-      and trouble.is_open(station.week)
+      and is_worth_sharing(trouble, station.week)
       and not trouble.secret.belief_about(:barber).covers(version)
   )
   Account { trouble: id, version }
@@ -51,7 +57,7 @@ fn hearsay(station: Station, client: Crew) -> Account? {
 
   if station.ties.mood(client) != :chatty { return none }
   for id, trouble in station.troubles {
-    if trouble.secret.owner == client or not trouble.is_open(station.week) { continue }
+    if trouble.secret.owner == client or not is_worth_sharing(trouble, station.week) { continue }
     for telling in trouble.secret.tellings {
       if telling.listener == client and not trouble.secret.can_retell(:barber, telling.version) {
         return Account { trouble: id, version: telling.version }

@@ -20,7 +20,7 @@ pub const the_ring = Story {
     retold: "after taking it off to see how that felt",
   },
   who_knows: "Noor held the torch while I fished for it. I told Tavi that the ticking is a ring, but not whose.",
-  wish: "Dov could have that vent open in a minute, but he wouldn't do it for me. Not these days.",
+  wish: "Dov could have that vent open in a minute, and he's the last person that I could ask.",
   witnesses: [Witness(:tavi, [:what, :place]), Witness(:noor, [:who, :what, :place])],
   remedies: [
     Remedy(

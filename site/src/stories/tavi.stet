@@ -65,7 +65,7 @@ pub const short_rations = Story {
     Remedy(
       :marit,
       [:why],
-      "Marit adds nine crates to the supply ship, and lists them as “morale.” She watches Tavi finish two helpings.",
+      "Marit adds nine crates to the supply ship, and lists them as “morale.” When he sees the list, Tavi has two helpings.",
     ),
     Remedy(
       :noor,

@@ -59,7 +59,7 @@ pub const after_rain = Story {
     retold: "because the family garden is being sold",
   },
   who_knows: "Dov came to fix the sick bay tap and found me with the towel. I told him what it was for.",
-  wish: "Noor has the only soil in orbit, and she wouldn't give me a spoonful if she knew it was for me.",
+  wish: "Noor has the only soil in orbit, and I can't bring myself to ask her for a spoonful.",
   witnesses: [Witness(:dov, [:who, :what, :place])],
   remedies: [
     Remedy(
