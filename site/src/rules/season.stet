@@ -106,19 +106,25 @@ fn Season.offer(edit self, visit: Visit, account: Account) -> Bool {
   true
 }
 
-// There's only a question if the barber would be able to answer it.
+// There's only a question if the barber could answer it, and the answer would get the client to
+// help.
 fn Season.question(self, client: Crew, account: Account) -> Question? {
   if not @station.can_tell(account.trouble, client, account.version) { return none }
-  reaction = @station.troubles[account.trouble].reaction(client, account.version, @station.ties)
-  :needs_more([detail]) = reaction else return none
-  if not @station.can_tell(account.trouble, client, account.version.adding(detail)) { return none }
-  Question { so_far: account, detail }
+  :needs_more([detail]) = @reaction(client, account) else return none
+  question = Question { so_far: account, detail }
+  answer = question.answered()
+  if not @station.can_tell(answer.trouble, client, answer.version) { return none }
+  if @reaction(client, answer) == :will_help { question } else { none }
+}
+
+fn Season.reaction(self, client: Crew, account: Account) -> Reaction {
+  @station.troubles[account.trouble].reaction(client, account.version, @station.ties)
 }
 
 fn Season.tell(edit self, client: Crew, account: Account) -> Bool {
   if not @station.can_tell(account.trouble, client, account.version) { return false }
   ties_before = copy @station.ties
-  reaction = @station.troubles[account.trouble].reaction(client, account.version, ties_before)
+  reaction = @reaction(client, account)
   @station.tell(account.trouble, client, account.version)
   @end_week(client, reaction, ties_before)
   true

@@ -4,6 +4,7 @@ import ./version { whole }
 const ring = 0
 const shakes = 1
 const helmet = 2
+const cardigan = 4
 const small_print = 7
 const what = Version { what: true }
 const what_where = Version.keeping([:what, :place])
@@ -111,4 +112,13 @@ test "a client doesn't bring up a trouble when it's too late to pass on" {
   expect Visit(season.station, :dov).confidence is not none
   season.quiet_weeks([:kit])
   expect Visit(season.station, :dov).confidence is none
+}
+
+test "a client doesn't ask for a name that would only make them refuse" {
+  var season = ready_to_tell(:kit)
+  season.play_all([:tell(ring, whole.blurring(:why)), :next_week])
+  season.quiet_weeks([:noor])
+  expect season.station.ties.standing(:marit, :noor) == :broken
+  season.play_all([:seat(:marit), :finish_cut, :tell(cardigan, what)])
+  expect season.stage is :review(Report { reaction: some(:needs_more([:who])), .. })
 }
