@@ -4,6 +4,7 @@ import ../game
 import ../pictures/shop { Chair, Room, Sitter }
 import ../rules/haircut { Clipping, Haircut, Point, room_width, total_clippings }
 import ../rules/visit { Visit }
+import ../sound
 import ../words/script { script }
 import ./parts { Caption, MoveButton, Panel, Stage }
 
@@ -45,8 +46,12 @@ view Workspace(visit: Visit, edit cut: Haircut) {
     scale = room_width / pointer.width
     at = Point { x: pointer.x * scale, y: pointer.y * scale }
     @hand = at
-    _ = @cut.sweep(at)
+    sweep()
     at
+  }
+
+  fn sweep() {
+    if @hand is some(at) and @cut.sweep(at) { sound.chime(@cut.caught) }
   }
 
   task drift {
@@ -58,7 +63,7 @@ view Workspace(visit: Visit, edit cut: Haircut) {
 
       // A hidden tab gets no frames, so a long gap counts as a short one.
       @cut.drift(min(now - last_frame, 50.0) / 1000.0)
-      if @hand is some(at) { _ = @cut.sweep(at) }
+      sweep()
       last_frame = now
     }
   }
@@ -69,7 +74,10 @@ view Workspace(visit: Visit, edit cut: Haircut) {
     viewBox="0 0 720 440"
     role="img"
     aria-label="{visit.client.label} in the barber's chair"
-    on.pointerdown={_ = @cut.snip(reach(event))}
+    on.pointerdown={
+      at = reach(event)
+      if @cut.snip(at) { sound.snip() }
+    }
     on.pointermove={_ = reach(event)}
     on.pointerleave={@hand = none}
   >

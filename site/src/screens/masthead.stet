@@ -1,8 +1,9 @@
-// The title, the calendar, and the two buttons that are always there.
+// The title, the calendar, and the buttons that are always there.
 import icons { Icon }
 import widgets/dialog
 import ../game
 import ../rules/story { last_week }
+import ../sound
 import ./help { Help }
 
 const weeks_in_month = 4
@@ -14,6 +15,15 @@ pub view Masthead() {
     <h1>"The Space Station Barber"</h1>
     <Calendar/>
     <div class="tools">
+      <button
+        class="ghost icon"
+        aria-label="Mute"
+        data-tip="Mute"
+        aria-pressed={sound.is_muted}
+        on.click={sound.toggle()}
+      >
+        <Icon name={if sound.is_muted { icons.volume_x } else { icons.volume_2 }}/>
+      </button>
       <button
         class="ghost icon"
         aria-label="How to play"

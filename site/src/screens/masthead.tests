@@ -27,3 +27,11 @@ test "reading the help doesn't lose a half-blurred draft" {
 
   expect tab.texts(css(".words"))[0] == "Someone"
 }
+
+test "muting lasts through a reload" {
+  tab = open_after([])
+  expect tab.attribute("Mute", "aria-pressed") == "false"
+  tab.click("Mute")
+  tab.reload()
+  expect tab.attribute("Mute", "aria-pressed") == "true"
+}
