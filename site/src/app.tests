@@ -1,4 +1,6 @@
 import test_tabs { css, open_tab, wait }
+import ./rules/playthrough { whole_season }
+import ./screens/helpers { open_after, ring_for }
 
 with test_tabs
 
@@ -44,4 +46,60 @@ test "a reload in the middle of a haircut keeps the client in the chair" {
   tab.click("Snip and catch")
   tab.reload()
   expect tab.is_visible("Kit is in the chair") and tab.count(css(".workspace .lock")) == 7
+}
+
+test "a crew member can be seated from the picture" {
+  tab = open_tab("/")
+  tab.click(css(".waiting-tavi .suit"))
+  expect tab.is_visible("Tavi is in the chair")
+}
+
+test "a finger snips too, and catches nothing once it has been lifted" {
+  tab = open_after([:seat(:dov)])
+  tab.resize(390, 800)
+  tab.finger_down(shop, 360.0, 104.0)
+  tab.finger_up()
+  wait(3s)
+  expect tab.count(css(".clipping")) == 2 and tab.count(css(".hand")) == 0
+}
+
+test "a double click makes one move" {
+  tab = ring_for(:kit)
+  tab.double_click("Tell Kit")
+  expect tab.is_visible("Later that week")
+  tab.double_click("Next week")
+  expect tab.is_visible("Who's next?") and tab.bounding_box("Seat Dov").width > 0.0
+}
+
+test "a damaged save starts a game that can be played" {
+  tab = open_tab("/")
+  tab.store(
+    :local,
+    "season",
+    each("not a save", `{"moves":[{"seat":"barber"}]}`, `{"moves":["answer"]}`),
+  )
+  tab.reload()
+  tab.click("Seat Kit")
+  expect tab.is_visible("Kit is in the chair")
+}
+
+test "the game goes on when it can't be saved" {
+  tab = open_tab("/")
+  tab.set_storage_full(true)
+  for label in ["Seat Kit", "Just listen", "Your turn to talk"] { tab.click(label) }
+
+  expect tab.is_visible("Anything to tell Kit?")
+}
+
+test "every screen fits a small phone" {
+  set_time_limit(120s)
+  moves = whole_season(:tactful)
+  tab = open_after(moves[..each(24, 25, 26, 27, 96)])
+  tab.resize(340, 700)
+  expect not tab.overflows_horizontally(css("html"))
+}
+
+test "clicking at random breaks nothing" {
+  set_time_limit(120s)
+  ring_for(:dov).run_random_steps(200)
 }
