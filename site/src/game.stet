@@ -22,10 +22,4 @@ pub fn play(move: Move) {
   Window.scroll("html", 0, 0)
 }
 
-// A move can't be taken back, so the second half of a double click mustn't land on whatever the
-// first half has put under the pointer.
-pub fn play_on_click(click: PointerEvent, move: Move) {
-  if click.click_count <= 1 { play(move) }
-}
-
 pub fn start_over() { @save.set(Save {}) }

@@ -24,7 +24,7 @@ pub view WaitingRoom() {
         class="waiting-{member.name}"
         class.due={growth == 1.0}
         transform="translate({x} {y}) rotate({tilt}) scale(0.37)"
-        on.click={game.play_on_click(event, :seat(member))}
+        on.click={game.play(:seat(member))}
       >
         <Floater member={member} mood={game.station.ties.mood(member)} growth={growth}/>
       </g>

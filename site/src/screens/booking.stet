@@ -32,7 +32,7 @@ view Client(member: Crew) {
     aria-label="Seat {member.label}"
     aria-describedby="state-{member.name}"
     disabled={@weeks > 0}
-    on.click={game.play_on_click(event, :seat(member))}
+    on.click={game.play(:seat(member))}
   >
     <Portrait person={member} mood={game.station.ties.mood(member)}/>
     <span class="about">

@@ -45,5 +45,5 @@ pub view Caption(line: Line, speaker: Crew? = none) {
 }
 
 pub view MoveButton(move: Move, children: view(), ...button) {
-  <button on.click={game.play_on_click(event, move)} ...>children()</button>
+  <button on.click={game.play(move)} ...>children()</button>
 }
