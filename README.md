@@ -57,7 +57,7 @@ These are **only tested**.
 - Helping gives away what the helper heard, so that version always comes back. Help warms the owner
   to the helper by 2 and to you by 1. Keeping quiet earns 1 from the client.
 - A trouble that nobody solves in time costs its owner 2 with one colleague.
-- Whoever brings a secret back isn't suspected for that, but counts as knowing it from then on.
+- Bringing a secret back doesn't make someone a suspect, but they count as knowing it from then on.
 - A gossip whom the owner confided in holds out for four weeks. So you can share the blame without
   having said a word.
 

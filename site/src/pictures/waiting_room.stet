@@ -1,4 +1,5 @@
-// The shop between haircuts, with the crew floating around the empty chair.
+// The shop between haircuts, with the crew floating around the empty chair. Clicking one is just a
+// shortcut for their button in the booking list.
 import ../game
 import ../rules/people { crew }
 import ./shop { Chair, Floater, Room }
@@ -21,6 +22,7 @@ pub view WaitingRoom() {
       (x, y, tilt) = places[i]
       growth = game.season.hair_growth(member)
       <g
+        role="presentation"
         class="waiting-{member.name}"
         class.due={growth == 1.0}
         transform="translate({x} {y}) rotate({tilt}) scale(0.37)"
