@@ -26,6 +26,8 @@ test "after landing, a secret can be followed through every telling" {
   tab.type(css("select"), "The ring (Marit)")
   expect tab.texts(css(".trail .name")).join(" ")
     == "Marit Tavi Marit Noor Marit You Tavi Kit Noor Kit Kit Marit"
+  expect tab.texts(css(".trail q"))[3]
+    == "Someone has lost a wedding ring somewhere aboard for one reason or another."
   expect tab.count(css(".telling")) == 6
   tab.click("Fly again")
   tab.click("Go back")

@@ -7,6 +7,9 @@ test "a careful telling is reported with its help, its suspects and the feud tha
   tab = ring_for(:dov)
   for label in ["Say who", "Say why", "Tell Dov"] { tab.click(label) }
 
+  expect tab.is_visible(
+    "You tell Dov: “Someone has lost a wedding ring behind the vent in Node Two for one reason or another.”"
+  )
   expect tab.has_text(css(".panel .event-help"), "Dov opens the vent")
   expect tab.texts(css(".panel .event-return")) == [
     "Through Dov, it gets back to Marit: the what and the where. The suspects are you, Tavi and Noor, so Marit lets it go.",
