@@ -62,7 +62,7 @@ test "tact helps more people than bluntness or silence, and only bluntness quiet
   expect seasons.map(season => season.cuts.any(cut => cut.mood == :silent)) == [false, true, false]
 }
 
-fn random_season(seed: Int) -> Season {
+pub fn random_season(seed: Int) -> Season {
   var rng = random.new(seed), season = Season(stories)
   while season.stage != :landed {
     version = Version {

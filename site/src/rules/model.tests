@@ -1,0 +1,260 @@
+// A slow, plain second version of the whole game, written from README.md. It calls none of the
+// rules. Each person has their own memories here, and decides from those alone, so the game stops
+// agreeing with it as soon as anyone goes by something that they never heard.
+import ../stories/all { stories }
+import ./people { Crew, Person, crew }
+import ./playthrough { Manner, random_season, whole_season }
+import ./season { Season }
+import ./station { Event, Happening, Reckoning, TroubleId }
+import ./ties { Shift }
+import ./version { Detail, Version }
+import ./visit { Account }
+
+// A memory has the owner's name only if the telling did.
+data Memory { from: Person, details: List<Detail>, name: Person? }
+
+type Rumor {
+  memories: List<(Person, Memory)> = [],
+  plans: List<(Int, Crew, Memory)> = [],  // In this week, this person will act on this memory.
+  believed: Set<(Person, Detail)> = Set(),
+  is_solved: Bool = false,
+}
+
+type Model {
+  week: Int = 1,
+  warmth: Map<(Person, Person), Int> = Map(),
+  rumors: List<Rumor> = [],
+  events: List<Event> = [],
+}
+
+type Choice = nothing | help | refuse | ask_owner | gossip(Crew, List<Detail>)
+
+const habits: List<(Crew, Detail)> = [(:tavi, :place), (:noor, :why), (:kit, :who)]
+
+fn includes(details: [Detail], others: [Detail]) -> Bool { others.all(it => details.has(it)) }
+
+// This is all that a crew member has to go on. `has_heard_it` is a friend's own answer.
+fn choose(
+  me: Crew,
+  memory: Memory,
+  my_memories: [Memory],
+  my_needs: List<Detail>?,
+  my_warmth: fn(Person) -> Int,
+  has_heard_it: fn(Crew, List<Detail>) -> Bool,
+) -> Choice {
+  is_feuding = memory.name is some(owner) and my_warmth(owner) <= 1
+  if my_needs is some(needs) {
+    if is_feuding { return :refuse }
+    if includes(memory.details, needs) { return :help }
+  }
+
+  if me is :marit | :dov {
+    would_ask = memory.name is some(owner) and owner != memory.from and not is_feuding
+    return if would_ask { :ask_owner } else { :nothing }
+  }
+
+  (_, left_out) = habits.first_where(habit => habit.0 == me) else return :nothing
+  details = memory.details.filter(detail => detail != left_out)
+  for warmth in [6, 5, 4] {
+    for friend in crew {
+      if friend == me or friend == memory.from or my_warmth(friend) != warmth { continue }
+      if details.is_empty() or my_memories.any(it => it.name == friend) { continue }
+      if not has_heard_it(friend, details) { return :gossip(friend, details) }
+    }
+  }
+
+  :nothing
+}
+
+fn Model.new() -> Model {
+  var model = Model {}
+  for one in Person.all {
+    for other in Person.all { model.warmth[(one, other)] = 3 }
+  }
+
+  at_launch: List<(Person, Person, Int)> = [
+    (:marit, :yuna, 2),
+    (:tavi, :kit, 2),
+    (:dov, :tavi, 1),
+    (:noor, :kit, 1),
+    (:marit, :dov, -2),
+    (:yuna, :noor, -2),
+  ]
+  for (one, other, change) in at_launch { model.warm(one, other, change) }
+
+  for id, story in stories {
+    model.rumors.push(Rumor {})
+    for witness in story.witnesses {
+      model.say(id, story.owner, witness.member, witness.knows.details(), story.starts + 4)
+    }
+  }
+
+  model
+}
+
+fn Model.tie(self, one: Person, other: Person) -> Int {
+  @warmth.get((one, other)) else panic("every pair has a tie")
+}
+
+fn Model.warm(edit self, one: Person, other: Person, change: Int) {
+  warmth = (@tie(one, other) + change).clamp(0, 6)
+  @warmth[(one, other)] = warmth
+  @warmth[(other, one)] = warmth
+}
+
+fn Model.memories(self, id: TroubleId, person: Person) -> List<Memory> {
+  @rumors[id].memories.filter(it => it.0 == person).map(it => it.1)
+}
+
+fn Model.has_heard(self, id: TroubleId, person: Person, details: [Detail]) -> Bool {
+  @memories(id, person).any(memory => includes(memory.details, details))
+}
+
+fn Model.is_open(self, id: TroubleId) -> Bool {
+  stories[id].starts <= @week <= stories[id].due and not @rumors[id].is_solved
+}
+
+fn Model.note(edit self, id: TroubleId, take happening: Happening) {
+  @events.push(Event { week: @week, trouble: id, happening })
+}
+
+fn Model.say(edit self, id: TroubleId, from: Person, to: Person, details: [Detail], acts_in: Int?) {
+  owner = stories[id].owner
+  expect from == owner or @has_heard(id, from, details)
+  memory = Memory { from, details, name: if details.has(:who) { owner } else { none } }
+  edit rumor = @rumors[id]
+  rumor.memories.push((to, memory))
+  if acts_in is some(week) and Crew.of(to) is some(member) {
+    rumor.plans.push((week, member, memory))
+  }
+
+  for detail in details {
+    if from == owner { rumor.believed.add((to, detail)) }
+    if to == owner { rumor.believed.add((from, detail)) }
+  }
+}
+
+fn Model.act(edit self, id: TroubleId, member: Crew, memory: Memory) {
+  story = stories[id]
+  choice = choose(
+    member,
+    memory,
+    @memories(id, member),
+    story.remedies.first_where(it => it.helper == member).map(it => it.needs.details()),
+    other => @tie(member, other),
+    (friend, details) => @has_heard(id, friend, details),
+  )
+  match choice {
+    :nothing => {}
+    :refuse => @note(id, :refused(member))
+    :help => {
+      @rumors[id].is_solved = true
+      @warm(story.owner, member, 2)
+      @warm(story.owner, :barber, 1)
+      @note(id, :helped(member))
+      @come_back(id, member, memory.details)
+    }
+    :ask_owner => @come_back(id, member, memory.details)
+    :gossip(friend, details) if friend == story.owner => @come_back(id, member, details)
+    :gossip(friend, details) => {
+      @say(id, member, friend, details, @week + 1)
+      @note(id, :gossiped(member, friend, Version.keeping(details)))
+    }
+  }
+}
+
+fn Model.come_back(edit self, id: TroubleId, bearer: Crew, details: [Detail]) {
+  owner = stories[id].owner
+  suspects = Person.all.filter(person => details.all(it => @rumors[id].believed.has((person, it))))
+  for suspect in suspects { @warm(owner, suspect, [0, -4, -2].get(suspects.size) else 0) }
+
+  for friend in crew {
+    if suspects == [:barber] and @tie(owner, friend) >= 4 { @warm(friend, :barber, -1) }
+  }
+
+  @say(id, bearer, owner, details, none)
+  @note(id, :came_back(Reckoning { bearer, version: Version.keeping(details), suspects }))
+}
+
+// What the client confides, and what they pass on about someone else.
+fn Model.haircut(edit self, client: Crew) -> (Account?, Account?) {
+  trust = @tie(client, :barber)
+  details = Detail.all.filter(detail => trust >= if detail == :why { 3 } else { 1 })
+  var own: Account? = none, other: Account? = none
+  for id, story in stories {
+    if not @is_open(id) or @week == story.due { continue }
+    if story.owner == client {
+      if details.all(it => @rumors[id].believed.has((:barber, it))) { continue }
+      own = Account { trouble: id, version: Version.keeping(details) }
+    } else if trust >= 5 and other is none {
+      news = @memories(id, client).first_where(it => not @has_heard(id, :barber, it.details))
+      other = news.map(it => Account { trouble: id, version: Version.keeping(it.details) })
+    }
+  }
+
+  for account in [other, own] {
+    if account is some(it) {
+      @say(it.trouble, client, :barber, it.version.details(), none)
+    }
+  }
+
+  (own, other)
+}
+
+fn Model.tell(edit self, id: TroubleId, client: Crew, version: Version) {
+  expect @is_open(id) and client != stories[id].owner
+  @say(id, :barber, client, version.details(), none)
+  @note(id, :told(client, version))
+  @act(id, client, @memories(id, client).last() else panic("they've just been told"))
+}
+
+fn Model.pass_week(edit self) {
+  for id, story in stories {
+    for (week, member, memory) in copy @rumors[id].plans {
+      if week == @week and @is_open(id) { @act(id, member, memory) }
+    }
+
+    if @is_open(id) and @week == story.due {
+      @warm(story.owner, story.lapse.hurts, -2)
+      @note(id, :lapsed)
+    }
+  }
+
+  @week += 1
+}
+
+fn Model.shifts_since(self, earlier: Model) -> List<Shift> {
+  Person.all.flat_map(
+    one => crew
+      .filter(other => Int(one) < Int(other) and @tie(one, other) != earlier.tie(one, other))
+      .map(other => Shift { one, other, before: earlier.tie(one, other), after: @tie(one, other) })
+  )
+}
+
+// The model takes only the barber's choices from the season: whom to seat, and what to tell them.
+fn expect_same_as_model(season: Season) {
+  var model = Model()
+  expect season.cuts.size == season.reports.size == 24
+  for at, cut in season.cuts {
+    earlier = copy model
+    events = season.station.events.filter(event => event.week == at + 1)
+    expect (cut.confidence, cut.hearsay) == model.haircut(cut.client)
+    if events.first() is some(Event { trouble, happening: :told(_, version), .. }) {
+      model.tell(trouble, cut.client, version)
+    } else {
+      model.warm(cut.client, :barber, 1)
+    }
+
+    model.pass_week()
+    expect events == model.events[earlier.events.size..]
+    expect season.reports[at].shifts == model.shifts_since(earlier)
+  }
+}
+
+test "every week of a random season goes as it does in the model" {
+  expect_same_as_model(random_season(each(0..100)))
+}
+
+test "every week of a mute, a blunt and a tactful season goes as it does in the model" {
+  expect_same_as_model(Season.replay(stories, whole_season(each(Manner.mute, :blunt, :tactful))))
+}
