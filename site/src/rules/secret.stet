@@ -21,12 +21,37 @@ pub type Secret {
         and @tellings[earlier].version.covers(telling.version)
     }
   }
+  // So however far it has gone, nobody has more than the owner once let out to one person.
+  claim every telling in @tellings {
+    any source in @tellings {
+      source.teller == @owner
+        and source.listener != @owner
+        and source.version.covers(telling.version)
+    }
+  }
   // Crew members act only on versions that have reached them.
   claim if @help is some(help) {
     any telling in @tellings {
       telling.listener == help.helper and telling.version == help.version
     }
   }
+  // The very version that a helper heard has come back to the owner.
+  claim if @help is some(help) {
+    any telling in @tellings {
+      telling.teller == help.helper
+        and telling.listener == @owner
+        and telling.version == help.version
+    }
+  }
+  // Nothing that's been said is ever taken back.
+  claim every method { @follows_from(old self) }
+
+pub spec fn Secret.follows_from(self, earlier: Secret) -> Bool {
+  @owner == earlier.owner
+    and @tellings.size >= earlier.tellings.size
+    and (every at, telling in earlier.tellings { @tellings[at] == telling })
+    and (earlier.help is none or @help == earlier.help)
+}
 
 pub fn Secret.new(owner: Crew) -> Secret { Secret { owner } }
 
@@ -45,7 +70,7 @@ pub fn Secret.can_retell(self, teller: Person, version: Version) -> Bool {
 }
 
 // An owner knows only of the conversations that they were part of.
-pub fn Secret.is_believed_to_know(self, person: Person, detail: Detail) -> Bool {
+fn Secret.is_believed_to_know(self, person: Person, detail: Detail) -> Bool {
   @tellings.any(telling => telling.is_between(@owner, person) and telling.version.has(detail))
 }
 
@@ -55,7 +80,9 @@ fn Telling.is_between(self, one: Person, other: Person) -> Bool {
 
 // All that the owner believes this person knows.
 pub fn Secret.belief_about(self, person: Person) -> Version {
-  claim every detail: Detail { result.has(detail) == @is_believed_to_know(person, detail) }
+  claim every detail: Detail {
+    result.has(detail) == @had_shared(person, detail, @tellings.size)
+  }
 
   Version {
     who: @is_believed_to_know(person, :who),
@@ -65,22 +92,47 @@ pub fn Secret.belief_about(self, person: Person) -> Version {
   }
 }
 
-// The brief's rule for suspicion, in the brief's words.
-pub spec fn Secret.could_have_told(self, person: Person, version: Version) -> Bool {
-  person != @owner and every detail: Detail {
-    if version.has(detail) { @is_believed_to_know(person, detail) }
+// Whether, in the first `count` tellings, a detail had passed between the owner and this person.
+// It's for the claims, and shares no code with what they check.
+pub spec fn Secret.had_shared(self, person: Person, detail: Detail, count: Int) -> Bool {
+  any at, telling in @tellings {
+    at < count
+      and telling.version.has(detail)
+      and ((telling.teller == @owner and telling.listener == person)
+        or (telling.teller == person and telling.listener == @owner))
   }
+}
+
+// The brief's rule for suspicion, in the brief's words, as things stood after `count` tellings.
+pub spec fn Secret.could_have_told(self, person: Person, version: Version, count: Int) -> Bool {
+  person != @owner and every detail: Detail {
+    if version.has(detail) { @had_shared(person, detail, count) }
+  }
+}
+
+// Each suspect is listed once, since the blame depends on how many there are.
+pub spec fn Secret.are_suspects(self, people: [Person], version: Version, count: Int) -> Bool {
+  (every person: Person {
+    people.has(person) == @could_have_told(person, version, count)
+  })
+    and every later in 0..people.size {
+      every earlier in 0..later { people[earlier] != people[later] }
+    }
 }
 
 // Whom the owner would suspect if this version came back now.
 pub fn Secret.suspects(self, version: Version) -> List<Person> {
-  claim every person: Person { result.has(person) == @could_have_told(person, version) }
+  claim @are_suspects(result, version, @tellings.size)
+
+  // A version that anyone has heard never leaves the owner with nobody to suspect.
+  claim if any telling in @tellings { telling.version.covers(version) } { not result.is_empty() }
 
   Person.all.filter(person => person != @owner and @belief_about(person).covers(version))
 }
 
 // The owner tells someone, or knowingly lets them see.
 pub fn Secret.confide(edit self, listener: Person, version: Version, week: Int) {
+  proved require listener != @owner
   claim @tellings == old @tellings + [Telling { teller: @owner, listener, version, week }]
 
   @tellings.push(Telling { teller: @owner, listener, version, week })
@@ -101,11 +153,8 @@ pub fn Secret.retell(edit self, telling: Telling) {
 // The secret comes back to its owner, and this returns the suspects. From then on, the owner also
 // counts the bearer as knowing what they brought.
 pub fn Secret.bring_back(edit self, bearer: Crew, version: Version, week: Int) -> List<Person> {
-  proved require @can_retell(bearer, version)
-  claim every person: Person {
-    result.has(person) == (old self).could_have_told(person, version)
-  }
-
+  proved require bearer != @owner and @can_retell(bearer, version)
+  claim (old self).are_suspects(result, version, old @tellings.size)
   claim @tellings == old @tellings + [Telling { teller: bearer, listener: @owner, version, week }]
 
   suspects = @suspects(version)
@@ -113,9 +162,15 @@ pub fn Secret.bring_back(edit self, bearer: Crew, version: Version, week: Int) -
   suspects
 }
 
-pub fn Secret.act_on(edit self, helper: Crew, version: Version) {
-  proved require @has_reached(helper, version)
-  claim @help == Help { helper, version } and @tellings == old @tellings
+// Nobody can help without showing how much they've heard, so that version comes back too. This
+// returns the suspects.
+pub fn Secret.act_on(edit self, helper: Crew, version: Version, week: Int) -> List<Person> {
+  proved require @help is none and helper != @owner and @has_reached(helper, version)
+  claim @help == Help { helper, version }
+  claim (old self).are_suspects(result, version, old @tellings.size)
+  claim @tellings == old @tellings + [Telling { teller: helper, listener: @owner, version, week }]
 
+  suspects = @bring_back(helper, version, week)
   @help = Help { helper, version }
+  suspects
 }

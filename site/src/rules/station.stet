@@ -113,6 +113,7 @@ fn acting_week(telling: Telling, owner: Crew) -> Int? {
 
 fn Station.follow_up(edit self, id: TroubleId, heard: Telling) {
   proved require id < @troubles.size and @troubles[id].secret.tellings.has(heard)
+  proved require @troubles[id].is_open(@week)
 
   member = Crew.of(heard.listener) else return
   if member == @troubles[id].secret.owner { return }
@@ -127,36 +128,50 @@ fn Station.follow_up(edit self, id: TroubleId, heard: Telling) {
   }
 }
 
-// Nobody can help without showing how much they've heard, so that version comes back too.
 fn Station.help(edit self, id: TroubleId, helper: Crew, version: Version) {
-  proved require id < @troubles.size and @troubles[id].secret.has_reached(helper, version)
+  proved require id < @troubles.size
+  proved require @troubles[id].secret.help is none and helper != @troubles[id].secret.owner
+  proved require @troubles[id].secret.has_reached(helper, version)
+  spec before = old @troubles[id].secret
+  claim @events.last()?.happening is some(:came_back(reckoning))
+    and reckoning.version == version
+    and before.are_suspects(reckoning.suspects, version, before.tellings.size)
+  claim every person: Person {
+    before.could_have_told(person, version, before.tellings.size)
+      or @ties.between(before.owner, person) >= (old @ties).between(before.owner, person)
+  }
 
   owner = @troubles[id].secret.owner
-  @troubles[id].secret.act_on(helper, version)
+  suspects = @troubles[id].secret.act_on(helper, version, @week)
   @ties.shift(owner, helper, warmth_for_helper)
   @ties.shift(owner, :barber, trust_for_good_luck)
   @record(id, :helped(helper))
-  @bring_back(id, helper, version)
+  @reckon(id, Reckoning { bearer: helper, version, suspects })
 }
 
 fn Station.bring_back(edit self, id: TroubleId, bearer: Crew, version: Version) {
-  proved require id < @troubles.size and @troubles[id].secret.can_retell(bearer, version)
+  proved require id < @troubles.size
+  proved require bearer != @troubles[id].secret.owner
+    and @troubles[id].secret.can_retell(bearer, version)
   spec before = old @troubles[id].secret
-  claim @events.last()?.happening is some(:came_back(reckoning)) and every person: Person {
-    reckoning.suspects.has(person) == before.could_have_told(person, version)
-  }
+  claim @events.last()?.happening is some(:came_back(reckoning))
+    and before.are_suspects(reckoning.suspects, version, before.tellings.size)
 
   // The owner never cools toward someone who, as far as they know, couldn't have told.
   claim every person: Person {
-    before.could_have_told(person, version)
+    before.could_have_told(person, version, before.tellings.size)
       or @ties.between(before.owner, person) == (old @ties).between(before.owner, person)
   }
 
-  owner = @troubles[id].secret.owner
   suspects = @troubles[id].secret.bring_back(bearer, version, @week)
-  @ties.blame(owner, suspects)
-  if suspects == [:barber] { warn_friends(edit @ties, owner) }
-  @record(id, :came_back(Reckoning { bearer, version, suspects }))
+  @reckon(id, Reckoning { bearer, version, suspects })
+}
+
+fn Station.reckon(edit self, id: TroubleId, reckoning: Reckoning) {
+  owner = @troubles[id].secret.owner
+  @ties.blame(owner, reckoning.suspects)
+  if reckoning.suspects == [:barber] { warn_friends(edit @ties, owner) }
+  @record(id, :came_back(reckoning))
 }
 
 fn warn_friends(edit ties: Ties, owner: Crew) {

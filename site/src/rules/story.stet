@@ -41,7 +41,7 @@ pub data Story {
   witnesses: List<Witness>,
   remedies: List<Remedy>,
   lapse: Lapse,
-}
+} where witnesses.all(witness => witness.member != owner)
 
 pub fn Story.remedy_by(self, helper: Crew) -> read Remedy? {
   @remedies.first_where(remedy => remedy.helper == helper)
