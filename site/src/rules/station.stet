@@ -65,11 +65,11 @@ pub fn Station.hear(edit self, id: TroubleId, teller: Crew, version: Version) {
     or @troubles[id].secret.can_retell(teller, version)
 
   week = @week
-  edit secret = @troubles[id].secret
-  if teller == secret.owner {
-    secret.confide(:barber, version, week)
+  edit trouble = @troubles[id]
+  if teller == trouble.secret.owner {
+    trouble.confide_in_barber(version, week)
   } else {
-    secret.retell(Telling { teller, listener: :barber, version, week })
+    trouble.retell(Telling { teller, listener: :barber, version, week })
   }
 }
 
@@ -78,7 +78,7 @@ pub fn Station.tell(edit self, id: TroubleId, listener: Crew, version: Version) 
   proved require @can_tell(id, listener, version)
 
   telling = Telling { teller: :barber, listener, version, week: @week }
-  @troubles[id].secret.retell(telling)
+  @troubles[id].retell(telling)
   @record(id, :told(listener, version))
   @follow_up(id, telling)
 }
@@ -122,7 +122,7 @@ fn Station.follow_up(edit self, id: TroubleId, heard: Telling) {
     :refuse => @record(id, :refused(member))
     :tell_owner(version) => @bring_back(id, member, version)
     :gossip(listener, version) => {
-      @troubles[id].secret.retell(Telling { teller: member, listener, version, week: @week })
+      @troubles[id].retell(Telling { teller: member, listener, version, week: @week })
       @record(id, :gossiped(member, listener, version))
     }
   }
@@ -130,8 +130,9 @@ fn Station.follow_up(edit self, id: TroubleId, heard: Telling) {
 
 fn Station.help(edit self, id: TroubleId, helper: Crew, version: Version) {
   proved require id < @troubles.size
-  proved require @troubles[id].secret.help is none and helper != @troubles[id].secret.owner
+  proved require @troubles[id].is_open(@week) and helper != @troubles[id].secret.owner
   proved require @troubles[id].secret.has_reached(helper, version)
+  proved require @troubles[id].reaction(helper, version, @ties) == :will_help
   spec before = old @troubles[id].secret
   claim @events.last()?.happening is some(:came_back(reckoning))
     and reckoning.version == version
@@ -142,7 +143,7 @@ fn Station.help(edit self, id: TroubleId, helper: Crew, version: Version) {
   }
 
   owner = @troubles[id].secret.owner
-  suspects = @troubles[id].secret.act_on(helper, version, @week)
+  suspects = @troubles[id].solve(helper, version, @ties, @week)
   @ties.shift(owner, helper, warmth_for_helper)
   @ties.shift(owner, :barber, trust_for_good_luck)
   @record(id, :helped(helper))
@@ -163,7 +164,7 @@ fn Station.bring_back(edit self, id: TroubleId, bearer: Crew, version: Version) 
       or @ties.between(before.owner, person) == (old @ties).between(before.owner, person)
   }
 
-  suspects = @troubles[id].secret.bring_back(bearer, version, @week)
+  suspects = @troubles[id].bring_back(bearer, version, @week)
   @reckon(id, Reckoning { bearer, version, suspects })
 }
 

@@ -44,6 +44,9 @@ pub data Story {
 } where witnesses.all(witness => witness.member != owner)
 
 pub fn Story.remedy_by(self, helper: Crew) -> read Remedy? {
+  claim if result is some(remedy) { remedy.helper == helper and @remedies.has(remedy) }
+  claim (result is none) == every remedy in @remedies { remedy.helper != helper }
+
   @remedies.first_where(remedy => remedy.helper == helper)
 }
 

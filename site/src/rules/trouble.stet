@@ -1,17 +1,78 @@
 // A story while it's being lived, and what a colleague makes of a version of it.
-import ./people { Crew }
+import ./people { Crew, Person }
 import ./secret { Secret, Telling }
-import ./story { Story }
+import ./story { Story, Witness }
 import ./ties { Ties }
 import ./version { Detail, Version }
 
-pub data Trouble { story: Story, secret: Secret }
+pub type Trouble { pub readonly story: Story, pub readonly secret: Secret }
+  claim @secret.owner == @story.owner
+  // The owner tells nobody but the barber and the story's witnesses, so no retelling can pass as
+  // the owner's own words.
+  claim every telling in @secret.tellings {
+    if telling.teller == @story.owner and telling.listener != :barber {
+      any witness in @story.witnesses { telling == seen_by(witness, @story) }
+    }
+  }
+  claim every witness in @story.witnesses { @secret.tellings.has(seen_by(witness, @story)) }
+  // Whoever helped had the skill, and every detail that they needed.
+  claim if @secret.help is some(help) {
+    any remedy in @story.remedies {
+      remedy.helper == help.helper and help.version.covers(remedy.needs)
+    }
+  }
+  claim every method { @story == old @story }
+
+spec fn seen_by(witness: Witness, story: Story) -> Telling {
+  Telling {
+    teller: story.owner,
+    listener: witness.member,
+    version: witness.knows,
+    week: story.starts,
+  }
+}
 
 pub fn Trouble.new(story: Story) -> Trouble {
+  claim result.story == story and result.secret.help is none
+  claim result.secret.tellings == story.witnesses.map(witness => seen_by(witness, story))
+
   var secret = Secret(story.owner)
   for witness in story.witnesses { secret.confide(witness.member, witness.knows, story.starts) }
 
   Trouble { story, secret }
+}
+
+pub fn Trouble.confide_in_barber(edit self, version: Version, week: Int) {
+  @secret.confide(:barber, version, week)
+}
+
+pub fn Trouble.retell(edit self, telling: Telling) {
+  proved require telling.teller != @secret.owner and telling.listener != @secret.owner
+  proved require @secret.can_retell(telling.teller, telling.version)
+
+  @secret.retell(telling)
+}
+
+// This returns the suspects.
+pub fn Trouble.bring_back(edit self, bearer: Crew, version: Version, week: Int) -> List<Person> {
+  proved require bearer != @secret.owner and @secret.can_retell(bearer, version)
+
+  @secret.bring_back(bearer, version, week)
+}
+
+// This is the only way to solve a trouble, and it's open only to the willing. It returns the
+// suspects.
+pub fn Trouble.solve(
+  edit self,
+  helper: Crew,
+  version: Version,
+  ties: Ties,
+  week: Int,
+) -> List<Person> {
+  proved require @is_open(week) and helper != @secret.owner and @secret.has_reached(helper, version)
+  proved require @reaction(helper, version, ties) == :will_help
+
+  @secret.act_on(helper, version, week)
 }
 
 pub fn Trouble.is_open(self, week: Int) -> Bool {
@@ -49,6 +110,7 @@ pub type Deed = help | refuse | tell_owner(Version) | gossip(Crew, Version)
 
 // What a crew member does about one telling that they've heard, if anything.
 pub fn Trouble.deed(self, member: Crew, heard: Telling, ties: Ties) -> Deed? {
+  claim (result == :help) == (@reaction(member, heard.version, ties) == :will_help)
   claim if result is some(:tell_owner(version)) { heard.version.covers(version) }
   claim if result is some(:gossip(friend, version)) {
     heard.version.covers(version) and friend != @secret.owner
