@@ -95,6 +95,8 @@ pub fn Secret.belief_about(self, person: Person) -> Version {
 // Whether, in the first `count` tellings, a detail had passed between the owner and this person.
 // It's for the claims, and shares no code with what they check.
 pub spec fn Secret.had_shared(self, person: Person, detail: Detail, count: Int) -> Bool {
+  opaque
+
   any at, telling in @tellings {
     at < count
       and telling.version.has(detail)
@@ -118,6 +120,22 @@ pub spec fn Secret.are_suspects(self, people: [Person], version: Version, count:
     and every later in 0..people.size {
       every earlier in 0..later { people[earlier] != people[later] }
     }
+}
+
+// This version came back in this week, and these were the suspects at that moment.
+pub spec fn Secret.came_back(
+  self,
+  bearer: Crew,
+  version: Version,
+  week: Int,
+  suspects: [Person],
+) -> Bool {
+  opaque
+
+  bearer != @owner and any at, telling in @tellings {
+    telling == Telling { teller: bearer, listener: @owner, version, week }
+      and @are_suspects(suspects, version, at)
+  }
 }
 
 // Whom the owner would suspect if this version came back now.
@@ -155,10 +173,13 @@ pub fn Secret.retell(edit self, telling: Telling) {
 pub fn Secret.bring_back(edit self, bearer: Crew, version: Version, week: Int) -> List<Person> {
   proved require bearer != @owner and @can_retell(bearer, version)
   claim (old self).are_suspects(result, version, old @tellings.size)
+  claim @came_back(bearer, version, week, result)
   claim @tellings == old @tellings + [Telling { teller: bearer, listener: @owner, version, week }]
 
   suspects = @suspects(version)
   @tellings.push(Telling { teller: bearer, listener: @owner, version, week })
+  proof same_suspects(old self, self, old @tellings.size)
+  prove @are_suspects(suspects, version, old @tellings.size)
   suspects
 }
 
@@ -166,11 +187,43 @@ pub fn Secret.bring_back(edit self, bearer: Crew, version: Version, week: Int) -
 // returns the suspects.
 pub fn Secret.act_on(edit self, helper: Crew, version: Version, week: Int) -> List<Person> {
   proved require @help is none and helper != @owner and @has_reached(helper, version)
-  claim @help == Help { helper, version }
+  claim @help == Help { helper, version } and @came_back(helper, version, week, result)
   claim (old self).are_suspects(result, version, old @tellings.size)
   claim @tellings == old @tellings + [Telling { teller: helper, listener: @owner, version, week }]
 
   suspects = @bring_back(helper, version, week)
+  spec brought_back = self
   @help = Help { helper, version }
+  proof still_came_back(brought_back, self, helper, version, week, suspects)
   suspects
+}
+
+// What's said later doesn't change who could have told before.
+proof fn same_suspects(earlier: Secret, later: Secret, count: Int) {
+  require later.follows_from(earlier) and count <= earlier.tellings.size
+  claim every person: Person {
+    every detail: Detail {
+      later.had_shared(person, detail, count) == earlier.had_shared(person, detail, count)
+    }
+  }
+}
+
+pub proof fn still_came_back(
+  earlier: Secret,
+  later: Secret,
+  bearer: Crew,
+  version: Version,
+  week: Int,
+  suspects: [Person],
+) {
+  require later.follows_from(earlier)
+  claim if earlier.came_back(bearer, version, week, suspects) {
+    later.came_back(bearer, version, week, suspects)
+  }
+
+  prove every at in 0..earlier.tellings.size {
+    if earlier.are_suspects(suspects, version, at) { later.are_suspects(suspects, version, at) }
+  } by {
+    same_suspects(earlier, later, at)
+  }
 }

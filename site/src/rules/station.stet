@@ -1,6 +1,6 @@
 // Everything that happens between haircuts: secrets travel, people help, and owners count suspects.
 import ./people { Crew, Person }
-import ./secret { Telling }
+import ./secret { Secret, Telling, still_came_back }
 import ./story { Story }
 import ./ties { Ties }
 import ./trouble { Trouble }
@@ -36,6 +36,48 @@ pub type Station {
   pub readonly ties: Ties,
   pub readonly events: List<Event> = [],
 }
+  // All that's reported really happened, so the reports keep the rules that a secret does.
+  claim every event in @events {
+    event.trouble < @troubles.size and bears_out(@troubles[event.trouble].secret, event)
+  }
+  claim every method {
+    @troubles.size == old @troubles.size and every id, earlier in old @troubles {
+      @troubles[id].story == earlier.story and @troubles[id].secret.follows_from(earlier.secret)
+    }
+  }
+
+spec fn bears_out(secret: Secret, event: Event) -> Bool {
+  opaque
+
+  week = event.week
+  match event.happening {
+    :told(listener, version) =>
+      secret.tellings.has(Telling { teller: :barber, listener, version, week })
+    :gossiped(teller, listener, version) => teller != secret.owner
+      and listener != secret.owner
+      and secret.tellings.has(Telling { teller, listener, version, week })
+    :helped(helper) => secret.help?.helper == helper
+    :refused(helper) => any telling in secret.tellings {
+      telling.listener == helper and telling.version.who
+    }
+    :came_back(back) => secret.came_back(back.bearer, back.version, week, back.suspects)
+    :lapsed => true
+  }
+}
+
+// What's said later doesn't change what had happened.
+proof fn stays_true(earlier: Secret, later: Secret) {
+  require later.follows_from(earlier)
+  claim every event: Event {
+    if bears_out(earlier, event) { bears_out(later, event) }
+  } by {
+    unfold bears_out(earlier, event)
+    unfold bears_out(later, event)
+    if event.happening is :came_back(back) {
+      still_came_back(earlier, later, back.bearer, back.version, event.week, back.suspects)
+    }
+  }
+}
 
 pub fn Station.new(stories: [Story]) -> Station {
   Station { troubles: stories.map(story => Trouble(story)), ties: Ties.at_launch() }
@@ -64,13 +106,13 @@ pub fn Station.hear(edit self, id: TroubleId, teller: Crew, version: Version) {
   proved require teller == @troubles[id].secret.owner
     or @troubles[id].secret.can_retell(teller, version)
 
-  week = @week
-  edit trouble = @troubles[id]
-  if teller == trouble.secret.owner {
-    trouble.confide_in_barber(version, week)
+  if teller == @troubles[id].secret.owner {
+    @troubles[id].confide_in_barber(version, @week)
   } else {
-    trouble.retell(Telling { teller, listener: :barber, version, week })
+    @troubles[id].retell(Telling { teller, listener: :barber, version, week: @week })
   }
+
+  proof stays_true(old @troubles[id].secret, @troubles[id].secret)
 }
 
 // The listener acts at once, before anything else this week can change what the barber foresaw.
@@ -79,6 +121,7 @@ pub fn Station.tell(edit self, id: TroubleId, listener: Crew, version: Version) 
 
   telling = Telling { teller: :barber, listener, version, week: @week }
   @troubles[id].retell(telling)
+  proof stays_true(old @troubles[id].secret, @troubles[id].secret)
   @record(id, :told(listener, version))
   @follow_up(id, telling)
 }
@@ -123,6 +166,7 @@ fn Station.follow_up(edit self, id: TroubleId, heard: Telling) {
     :tell_owner(version) => @bring_back(id, member, version)
     :gossip(listener, version) => {
       @troubles[id].retell(Telling { teller: member, listener, version, week: @week })
+      proof stays_true(old @troubles[id].secret, @troubles[id].secret)
       @record(id, :gossiped(member, listener, version))
     }
   }
@@ -144,6 +188,7 @@ fn Station.help(edit self, id: TroubleId, helper: Crew, version: Version) {
 
   owner = @troubles[id].secret.owner
   suspects = @troubles[id].solve(helper, version, @ties, @week)
+  proof stays_true(old @troubles[id].secret, @troubles[id].secret)
   @ties.shift(owner, helper, warmth_for_helper)
   @ties.shift(owner, :barber, trust_for_good_luck)
   @record(id, :helped(helper))
@@ -165,10 +210,18 @@ fn Station.bring_back(edit self, id: TroubleId, bearer: Crew, version: Version) 
   }
 
   suspects = @troubles[id].bring_back(bearer, version, @week)
+  proof stays_true(old @troubles[id].secret, @troubles[id].secret)
   @reckon(id, Reckoning { bearer, version, suspects })
 }
 
 fn Station.reckon(edit self, id: TroubleId, reckoning: Reckoning) {
+  proved require id < @troubles.size
+  proved require bears_out(@troubles[id].secret, Event {
+    week: @week,
+    trouble: id,
+    happening: :came_back(reckoning),
+  })
+
   owner = @troubles[id].secret.owner
   @ties.blame(owner, reckoning.suspects)
   if reckoning.suspects == [:barber] { warn_friends(edit @ties, owner) }
@@ -181,10 +234,15 @@ fn warn_friends(edit ties: Ties, owner: Crew) {
 }
 
 fn Station.lapse(edit self, id: TroubleId) {
+  proved require id < @troubles.size
+
   @ties.shift(@troubles[id].secret.owner, @troubles[id].story.lapse.hurts, warmth_after_lapse)
   @record(id, :lapsed)
 }
 
 fn Station.record(edit self, id: TroubleId, take happening: Happening) {
+  proved require id < @troubles.size
+  proved require bears_out(@troubles[id].secret, Event { week: @week, trouble: id, happening })
+
   @events.push(Event { week: @week, trouble: id, happening })
 }
