@@ -1,9 +1,9 @@
 // Everything that happens between haircuts: secrets travel, people help, and owners count suspects.
 import ./people { Crew, Person }
-import ./secret { Secret, Telling, still_came_back }
+import ./secret { Help, Secret, Telling, still_came_back }
 import ./story { Story }
-import ./ties { Ties }
-import ./trouble { Trouble }
+import ./ties { Ties, blame_among }
+import ./trouble { Deed, Trouble }
 import ./version { Version }
 
 // A gossip holds out this long with something that the owner told them in person.
@@ -43,6 +43,14 @@ pub type Station {
   claim every method {
     @troubles.size == old @troubles.size and every id, earlier in old @troubles {
       @troubles[id].story == earlier.story and @troubles[id].secret.follows_from(earlier.secret)
+    }
+  }
+  // The barber learns nothing between haircuts.
+  claim every method except [hear] {
+    every id, earlier in old @troubles {
+      every telling in @troubles[id].secret.tellings {
+        telling.listener != :barber or earlier.secret.tellings.has(telling)
+      }
     }
   }
 
@@ -105,6 +113,10 @@ pub fn Station.hear(edit self, id: TroubleId, teller: Crew, version: Version) {
   proved require id < @troubles.size
   proved require teller == @troubles[id].secret.owner
     or @troubles[id].secret.can_retell(teller, version)
+  claim @troubles[id].secret.tellings
+    == old @troubles[id].secret.tellings
+      + [Telling { teller, listener: :barber, version, week: @week }]
+  claim every other, earlier in old @troubles { other == id or @troubles[other] == earlier }
 
   if teller == @troubles[id].secret.owner {
     @troubles[id].confide_in_barber(version, @week)
@@ -118,6 +130,19 @@ pub fn Station.hear(edit self, id: TroubleId, teller: Crew, version: Version) {
 // The listener acts at once, before anything else this week can change what the barber foresaw.
 pub fn Station.tell(edit self, id: TroubleId, listener: Crew, version: Version) {
   proved require @can_tell(id, listener, version)
+  spec before = old @troubles[id]
+  spec said = Telling { teller: :barber, listener, version, week: old @week }
+  claim @troubles[id].secret.tellings[before.secret.tellings.size] == said
+  claim (old @events + [Event { week: @week, trouble: id, happening: :told(listener, version) }])
+    == @events[..=old @events.size]
+
+  // Whoever is willing does help, and nobody else.
+  claim @troubles[id].secret.help
+    == if before.reaction(listener, version, old @ties) == :will_help {
+      some(Help { helper: listener, version })
+    } else {
+      none
+    }
 
   telling = Telling { teller: :barber, listener, version, week: @week }
   @troubles[id].retell(telling)
@@ -132,6 +157,9 @@ pub fn Station.keep_quiet(edit self, client: Crew) {
 }
 
 pub fn Station.pass_week(edit self) {
+  claim @week == old @week + 1
+  claim never uses Trouble.retell except [Station.follow_up]
+
   for id in 0..@troubles.size { @pass_week_of(id) }
 
   @week += 1
@@ -154,9 +182,40 @@ fn acting_week(telling: Telling, owner: Crew) -> Int? {
   telling.week + (if telling.teller == owner { weeks_a_confidence_keeps } else { 1 })
 }
 
+spec fn deed_about(trouble: Trouble, heard: Telling, ties: Ties) -> Deed? {
+  member = try Crew.of(heard.listener)
+  if member == trouble.secret.owner { none } else { trouble.deed(member, heard, ties) }
+}
+
+spec fn said_in(deed: Deed?, heard: Telling, owner: Crew, week: Int) -> [Telling] {
+  teller = heard.listener
+  match deed {
+    none | some(:refuse) => []
+    some(:help) => [Telling { teller, listener: owner, version: heard.version, week }]
+    some(:tell_owner(version)) => [Telling { teller, listener: owner, version, week }]
+    some(:gossip(listener, version)) => [Telling { teller, listener, version, week }]
+  }
+}
+
 fn Station.follow_up(edit self, id: TroubleId, heard: Telling) {
   proved require id < @troubles.size and @troubles[id].secret.tellings.has(heard)
   proved require @troubles[id].is_open(@week)
+  spec before = old @troubles[id]
+  spec deed = deed_about(before, heard, old @ties)
+
+  // The listener does what they decided to, and nothing else.
+  claim @troubles[id].secret.tellings
+    == before.secret.tellings + said_in(deed, heard, before.secret.owner, @week)
+  claim if @troubles[id].secret.help is some(help) {
+    deed == :help
+      and help.helper == heard.listener
+      and help.version == heard.version
+      and @events.last()?.happening is some(:came_back(back))
+      and back.bearer == help.helper
+      and back.version == help.version
+  } else {
+    deed != :help
+  }
 
   member = Crew.of(heard.listener) else return
   if member == @troubles[id].secret.owner { return }
@@ -221,6 +280,15 @@ fn Station.reckon(edit self, id: TroubleId, reckoning: Reckoning) {
     trouble: id,
     happening: :came_back(reckoning),
   })
+
+  spec owner_before = old @troubles[id].secret.owner
+  claim every person: Person {
+    @ties.between(owner_before, person) == max(
+      (old @ties).between(owner_before, person)
+        - if reckoning.suspects.has(person) { blame_among(reckoning.suspects.size) } else { 0 },
+      0,
+    )
+  }
 
   owner = @troubles[id].secret.owner
   @ties.blame(owner, reckoning.suspects)
