@@ -4,7 +4,7 @@ import ./people { Crew }
 import ./station { Station, TroubleId }
 import ./story { Story, last_week }
 import ./ties { Shift, Ties }
-import ./trouble { Reaction }
+import ./trouble { Reaction, Trouble }
 import ./version { Detail, Version }
 import ./visit { Account, Visit, listen }
 
@@ -45,6 +45,17 @@ pub type Season {
   pub readonly cuts: List<Visit> = [],
   pub readonly reports: List<Report> = [],
 }
+  // All that the barber has heard was said in the chair, by the client who was in it. So a secret
+  // is recorded as coming from its owner only if it did.
+  claim every id, trouble in @station.troubles {
+    every telling in trouble.secret.tellings {
+      telling.listener != :barber or any cut in @cuts { cut.includes(id, telling) }
+    }
+  }
+  claim if @stage is :cutting(visit) { visit.is_possible(@station) }
+  claim if @stage is :asked(visit, question) {
+    @station.can_tell(question.so_far.trouble, visit.client, question.so_far.version)
+  }
 
 pub fn Season.new(stories: [Story]) -> Season { Season { station: Station(stories) } }
 
@@ -56,16 +67,35 @@ pub fn Season.replay(stories: [Story], moves: [Move]) -> Season {
   season
 }
 
+spec fn Season.allows(self, move: Move) -> Bool {
+  match (@stage, move) {
+    (:booking, :seat(client)) => @weeks_to_regrow(client) == 0
+    (:sharing(visit), :tell(id, version)) => @station.can_tell(id, visit.client, version)
+    (:asked(visit, question), :answer) =>
+      @station.can_tell(question.so_far.trouble, visit.client, question.answered().version)
+    (:cutting(_), :finish_cut)
+      | (:sharing(_), :keep_quiet)
+      | (:asked(_, _), :shrug)
+      | (:review(_), :next_week) => true
+    else => false
+  }
+}
+
 // Returns false if the move can't be made now.
 pub fn Season.play(edit self, move: Move) -> Bool {
   claim result or identical(self, old self)
+  claim result == (old self).allows(move)
+
+  // Nobody helps, or takes a secret back to its owner, except in answer to a telling.
+  claim never uses Trouble.solve except [Station.follow_up]
+  claim never uses Trouble.bring_back except [Station.follow_up]
 
   match (copy @stage, move) {
     (:booking, :seat(client)) if @weeks_to_regrow(client) == 0 =>
       @stage = :cutting(Visit(@station, client))
     (:cutting(visit), :finish_cut) => @finish_cut(visit)
     (:sharing(visit), :tell(trouble, version)) => return @offer(visit, Account { trouble, version })
-    (:sharing(visit), :keep_quiet) => @keep_quiet(visit.client)
+    (:sharing(visit), :keep_quiet) => @end_week(visit.client, none)
     (:asked(visit, question), :answer) => return @tell(visit.client, question.answered())
     (:asked(visit, question), :shrug) => return @tell(visit.client, question.so_far)
     (:review(report), :next_week) => @stage = if report.week < last_week {
@@ -95,7 +125,9 @@ pub fn Season.hair_growth(self, member: Crew) -> F64 {
 }
 
 fn Season.finish_cut(edit self, visit: Visit) {
-  listen(edit @station, visit.client)
+  proved require @stage == :cutting(visit)
+
+  listen(edit @station, visit)
   @cuts.push(visit)
   @stage = :sharing(visit)
 }
@@ -123,21 +155,24 @@ fn Season.reaction(self, client: Crew, account: Account) -> Reaction {
 
 fn Season.tell(edit self, client: Crew, account: Account) -> Bool {
   if not @station.can_tell(account.trouble, client, account.version) { return false }
-  ties_before = copy @station.ties
-  reaction = @reaction(client, account)
-  @station.tell(account.trouble, client, account.version)
-  @end_week(client, reaction, ties_before)
+  @end_week(client, account)
   true
 }
 
-fn Season.keep_quiet(edit self, client: Crew) {
-  ties_before = copy @station.ties
-  @station.keep_quiet(client)
-  @end_week(client, none, ties_before)
-}
+// The barber repeats one secret or keeps quiet, and the rest of the week goes by.
+fn Season.end_week(edit self, client: Crew, told: Account?) {
+  proved require if told is some(account) {
+    @station.can_tell(account.trouble, client, account.version)
+  }
 
-fn Season.end_week(edit self, client: Crew, reaction: Reaction?, ties_before: Ties) {
-  week = @station.week
+  (week, ties_before) = (@station.week, copy @station.ties)
+  reaction = told.map(account => @reaction(client, account))
+  if told is some(account) {
+    @station.tell(account.trouble, client, account.version)
+  } else {
+    @station.keep_quiet(client)
+  }
+
   @station.pass_week()
   report = Report { week, client, reaction, shifts: @station.ties.shifts_since(ties_before) }
   @reports.push(report)

@@ -1,5 +1,6 @@
 // One haircut, and the secrets that the client will share during it.
 import ./people { Crew }
+import ./secret { Telling }
 import ./station { Station, TroubleId }
 import ./ties { Mood }
 import ./trouble { Trouble }
@@ -10,7 +11,30 @@ pub data Account { trouble: TroubleId, version: Version }
 
 pub data Visit { week: Int, client: Crew, mood: Mood, confidence: Account?, hearsay: Account? }
 
+// The client confides only their own trouble, and passes on only what has reached them of others'.
+pub spec fn Visit.is_possible(self, station: Station) -> Bool {
+  @week == station.week
+    and (if @confidence is some(own) {
+      own.trouble < station.troubles.size and station.troubles[own.trouble].secret.owner == @client
+    })
+    and (if @hearsay is some(other) {
+      other.trouble < station.troubles.size
+        and station.troubles[other.trouble].secret.owner != @client
+        and station.troubles[other.trouble].secret.has_reached(@client, other.version)
+    })
+}
+
+// Whether the client says this to the barber during the haircut.
+pub spec fn Visit.includes(self, trouble: TroubleId, telling: Telling) -> Bool {
+  account = Account { trouble, version: telling.version }
+  telling.teller == @client
+    and telling.week == @week
+    and (@confidence == account or @hearsay == account)
+}
+
 pub fn Visit.new(station: Station, client: Crew) -> Visit {
+  claim result.client == client and result.is_possible(station)
+
   Visit {
     week: station.week,
     client,
@@ -21,9 +45,17 @@ pub fn Visit.new(station: Station, client: Crew) -> Visit {
 }
 
 // The barber hears all that this client has to share.
-pub fn listen(edit station: Station, client: Crew) {
-  if hearsay(station, client) is some(other) { station.hear(other.trouble, client, other.version) }
-  if confidence(station, client) is some(own) { station.hear(own.trouble, client, own.version) }
+pub fn listen(edit station: Station, visit: Visit) {
+  proved require visit.is_possible(station)
+  claim station.troubles.size == old station.troubles.size
+  claim every id, earlier in old station.troubles {
+    every telling in station.troubles[id].secret.tellings {
+      earlier.secret.tellings.has(telling) or visit.includes(id, telling)
+    }
+  }
+
+  if visit.hearsay is some(other) { station.hear(other.trouble, visit.client, other.version) }
+  if visit.confidence is some(own) { station.hear(own.trouble, visit.client, own.version) }
 }
 
 table confided_when(mood: Mood) -> Version {
@@ -50,11 +82,6 @@ fn confidence(station: Station, client: Crew) -> Account? {
 
 // Something that has reached a chatty client about a colleague, and would be news to the barber.
 fn hearsay(station: Station, client: Crew) -> Account? {
-  claim if result is some(account) {
-    account.trouble < station.troubles.size
-      and station.troubles[account.trouble].secret.can_retell(client, account.version)
-  }
-
   if station.ties.mood(client) != :chatty { return none }
   for id, trouble in station.troubles {
     if trouble.secret.owner == client or not is_worth_sharing(trouble, station.week) { continue }
