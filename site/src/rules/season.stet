@@ -62,7 +62,11 @@ pub fn Season.new(stories: [Story]) -> Season { Season { station: Station(storie
 // Nothing is left to chance, so the moves are all that a saved game needs.
 pub fn Season.replay(stories: [Story], moves: [Move]) -> Season {
   var season = Season(stories)
-  for move in moves { _ = season.play(move) }
+  for move in moves {
+    // An older save has no reply to a question that wasn't asked then. A shrug comes to the same.
+    if season.stage is :asked(_, _) and move == :next_week { _ = season.play(:shrug) }
+    _ = season.play(move)
+  }
 
   season
 }
@@ -85,6 +89,15 @@ spec fn Season.allows(self, move: Move) -> Bool {
 pub fn Season.play(edit self, move: Move) -> Bool {
   claim result or identical(self, old self)
   claim result == (old self).allows(move)
+
+  // Whether a client asks, and for what, follows from their reaction to what they've been told.
+  claim if result and old @stage is :sharing(visit) and move is :tell(id, version) {
+    match (old @station.troubles[id]).reaction(visit.client, version, old @station.ties) {
+      :needs_more([detail]) =>
+        @stage == :asked(visit, Question { so_far: Account { trouble: id, version }, detail })
+      reaction => @stage is :review(report) and report.reaction == reaction
+    }
+  }
 
   // Nobody helps, or takes a secret back to its owner, except in answer to a telling.
   claim never uses Trouble.solve except [Station.follow_up]
@@ -132,21 +145,21 @@ fn Season.finish_cut(edit self, visit: Visit) {
   @stage = :sharing(visit)
 }
 
+// The client can't know whether the barber has the answer, or whose name it would be, so neither
+// has any bearing on whether they ask.
 fn Season.offer(edit self, visit: Visit, account: Account) -> Bool {
-  question = @question(visit.client, account) else return @tell(visit.client, account)
-  @stage = :asked(visit, question)
+  reaction = @foresee(visit.client, account) else return false
+  :needs_more([detail]) = reaction else return @tell(visit.client, account)
+  @stage = :asked(visit, Question { so_far: account, detail })
   true
 }
 
-// There's only a question if the barber could answer it, and the answer would get the client to
-// help.
-fn Season.question(self, client: Crew, account: Account) -> Question? {
+// What the client would make of an account, or none if the barber can't give it.
+pub fn Season.foresee(self, client: Crew, account: Account) -> Reaction? {
+  claim (result is not none) == @station.can_tell(account.trouble, client, account.version)
+
   if not @station.can_tell(account.trouble, client, account.version) { return none }
-  :needs_more([detail]) = @reaction(client, account) else return none
-  question = Question { so_far: account, detail }
-  answer = question.answered()
-  if not @station.can_tell(answer.trouble, client, answer.version) { return none }
-  if @reaction(client, answer) == :will_help { question } else { none }
+  @reaction(client, account)
 }
 
 fn Season.reaction(self, client: Crew, account: Account) -> Reaction {

@@ -114,11 +114,34 @@ test "a client doesn't bring up a trouble when it's too late to pass on" {
   expect Visit(season.station, :dov).confidence is none
 }
 
-test "a client doesn't ask for a name that would only make them refuse" {
-  var season = ready_to_tell(:kit)
-  season.play_all([:tell(ring, whole.blurring(:why)), :next_week])
-  season.quiet_weeks([:noor])
+// Marit would mend Noor's cardigan if she knew whose it was, but the two have stopped speaking.
+fn cardigan_without_a_name() -> List<Move> {
+  [:seat(:marit), :finish_cut, :keep_quiet, :next_week]
+    + [:seat(:kit), :finish_cut, :tell(ring, whole.blurring(:why)), :next_week]
+    + [:seat(:noor), :finish_cut, :keep_quiet, :next_week]
+    + [:seat(:marit), :finish_cut, :tell(cardigan, what)]
+}
+
+test "a client asks for a name without knowing that it will make them refuse" {
+  var season = Season.replay(stories, cardigan_without_a_name())
   expect season.station.ties.standing(:marit, :noor) == :broken
-  season.play_all([:seat(:marit), :finish_cut, :tell(cardigan, what)])
+  expect season.stage is :asked(_, Question { detail: :who, .. })
+  season.play_all([:answer])
+  expect season.stage is :review(Report { reaction: some(:refuses), .. })
+}
+
+test "a client asks for a detail that the barber never heard, and can only be given a shrug" {
+  var season = Season(stories)
+  season.quiet_weeks([:dov, :marit, :kit, :dov, :marit, :kit, :dov])
+  season.play_all([:seat(:tavi), :finish_cut, :tell(helmet, what)])
+  expect season.stage is :asked(_, Question { detail: :who, .. })
+  expect not season.play(:answer)
+  season.play_all([:shrug])
   expect season.stage is :review(Report { reaction: some(:needs_more([:who])), .. })
+}
+
+test "a game that was saved before such questions were asked carries on as it was" {
+  (asked, rest) = (cardigan_without_a_name(), [Move.next_week, :seat(:dov), :finish_cut])
+  season = Season.replay(stories, asked + rest)
+  expect season.cuts.size == 5 and season == Season.replay(stories, asked + [:shrug] + rest)
 }

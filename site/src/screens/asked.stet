@@ -1,4 +1,4 @@
-// The client could help, and wants one more detail.
+// The client might be able to help, and wants one more detail.
 import ../game
 import ../pictures/shop { Trimmed }
 import ../rules/season { Move, Question }
@@ -16,35 +16,43 @@ table question_about(detail: Detail) -> Str {
 }
 
 pub view Asked(visit: Visit, question: Question) {
+  live outcome = game.season.foresee(visit.client, question.answered())
+
   <Stage>
     <Trimmed member={visit.client} mood={:guarded}/>
     <Caption line={Line { tone: :chat, text: question_about(question.detail) }}/>
   </Stage>
   <Panel title="{visit.client.label} wants to know {question.detail.label}">
+    if @outcome is some(reaction) {
+      <Choice
+        heading="Answer, and {visit.client.label} will {if reaction == :will_help { "help" } else { "refuse, because of their feud" }}"
+        account={question.answered()}
+        move={:answer}
+        is_primary={reaction == :will_help}
+      >
+        "Say {question.detail.label}"
+      </Choice>
+    } else {
+      <p>"You haven't heard it told with that detail, so you can't say."</p>
+    }
     <Choice
-      heading="Answer, and {visit.client.label} will help"
-      account={question.answered()}
-      move={:answer}
-    >
-      "Say {question.detail.label}"
-    </Choice>
-    <Choice
-      heading="Or leave it at this, which isn't enough"
+      heading="{if @outcome is none { "Leave" } else { "Or leave" }} it at this, which isn't enough"
       account={question.so_far}
       move={:shrug}
+      is_primary={@outcome != :will_help}
     >
       "Shrug"
     </Choice>
   </Panel>
 }
 
-view Choice(heading: Str, account: Account, move: Move, children: view()) {
+view Choice(heading: Str, account: Account, move: Move, is_primary: Bool, children: view()) {
   live trouble = game.station.troubles[account.trouble]
 
   <div class="pile">
     <h3 class="eyebrow">{heading}</h3>
     <p class="prose">"“{@trouble.story.retold(account.version)}”"</p>
     <Lineup secret={@trouble.secret} version={account.version}/>
-    <MoveButton class.primary={move == :answer} move={move}>children()</MoveButton>
+    <MoveButton class.primary={is_primary} move={move}>children()</MoveButton>
   </div>
 }

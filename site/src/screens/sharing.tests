@@ -1,4 +1,5 @@
 import test_tabs { css }
+import ../rules/version { whole }
 import ./helpers { haircut, open_after, quiet_weeks, ring_for }
 
 with test_tabs
@@ -50,9 +51,35 @@ test "a client who asks for a detail is shown with the cost of each answer" {
   tab = ring_for(:dov)
   for label in ["Say who", "Say where", "Say why", "Tell Dov"] { tab.click(label) }
 
-  expect tab.is_visible("Dov wants to know where")
+  expect tab.is_visible("Dov wants to know where") and tab.is_visible("Answer, and Dov will help")
   expect tab.texts(css(".panel .prose")) == [
     "“Someone has lost a wedding ring behind the vent in Node Two for one reason or another.”",
     "“Someone has lost a wedding ring somewhere aboard for one reason or another.”",
   ]
+}
+
+test "no help is promised for a name that a feud would spoil" {
+  tab = open_after(
+    quiet_weeks([:marit])
+      + haircut(:kit)
+      + [:tell(0, whole.blurring(:why)), :next_week]
+      + quiet_weeks([:noor])
+      + haircut(:marit)
+  )
+  for label in ["The cardigan", "Say who", "Say where", "Say why", "Tell Marit"] {
+    tab.click(label)
+  }
+
+  expect tab.is_visible("Answer, and Marit will refuse, because of their feud")
+  expect tab.texts(css(".panel .primary")) == ["Shrug"]
+  tab.click("Say who")
+  expect tab.texts(css(".panel .event-loss")) == ["Marit could help, but isn't speaking to Noor."]
+}
+
+test "a question that the barber can't answer doesn't give the answer away" {
+  tab = open_after(quiet_weeks([:dov, :marit, :kit, :dov, :marit, :kit, :dov]) + haircut(:tavi))
+  for label in ["The helmet", "Tell Tavi"] { tab.click(label) }
+
+  expect tab.is_visible("Tavi wants to know who") and tab.texts(css(".panel button")) == ["Shrug"]
+  expect not tab.has_text(css(".panel"), "Yuna")
 }
