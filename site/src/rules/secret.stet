@@ -57,6 +57,11 @@ pub fn Secret.new(owner: Crew) -> Secret { Secret { owner } }
 
 // The versions that have reached this person, oldest first.
 pub fn Secret.heard_by(self, person: Person) -> List<Version> {
+  claim every version: Version {
+    result.has(version)
+      == any telling in @tellings { telling.listener == person and telling.version == version }
+  }
+
   @tellings.filter(telling => telling.listener == person).map(telling => telling.version)
 }
 

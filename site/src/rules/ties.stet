@@ -68,8 +68,22 @@ pub fn Ties.standing(self, one: Crew, other: Crew) -> Standing { standing_at(@be
 pub fn Ties.trust(self, member: Crew) -> Warmth { @between(member, :barber) }
 pub fn Ties.mood(self, member: Crew) -> Mood { mood_at(@trust(member)) }
 
+// Between two who are equally warm, the crew list decides.
+pub spec fn Ties.puts_first(self, member: Crew, one: Crew, other: Crew) -> Bool {
+  @between(member, one) > @between(member, other)
+    or (@between(member, one) == @between(member, other) and Int(one) <= Int(other))
+}
+
 // The colleagues with whom a crew member has this standing, warmest first.
 pub fn Ties.colleagues(self, member: Crew, standing: Standing) -> List<Crew> {
+  claim every other: Crew {
+    result.has(other) == (other != member and @standing(member, other) == standing)
+  }
+
+  claim every later in 0..result.size {
+    every earlier in 0..later { @puts_first(member, result[earlier], result[later]) }
+  }
+
   crew
     .filter(other => other != member and @standing(member, other) == standing)
     .sorted_by(other => max_warmth - @between(member, other))

@@ -5,6 +5,8 @@ import ./story { Story, Witness }
 import ./ties { Ties }
 import ./version { Detail, Version }
 
+part knowledge
+
 pub type Trouble { pub readonly story: Story, pub readonly secret: Secret }
   claim @secret.owner == @story.owner
   // The owner tells nobody but the barber and the story's witnesses, so no retelling can pass as
@@ -89,6 +91,16 @@ pub fn Trouble.reaction(self, listener: Crew, version: Version, ties: Ties) -> R
       and version.covers(fitting.needs)
       and not (version.who and ties.standing(listener, @secret.owner) == :broken))
 
+  claim (result == :refuses)
+    == (@story.remedy_by(listener) is not none
+      and version.who
+      and ties.standing(listener, @secret.owner) == :broken)
+  claim if result is :needs_more(lacking) {
+    @story.remedy_by(listener) is some(fitting) and every detail: Detail {
+      lacking.has(detail) == (fitting.needs.has(detail) and not version.has(detail))
+    }
+  }
+
   remedy = @story.remedy_by(listener) else return :cannot_help
   if version.who and ties.standing(listener, @secret.owner) == :broken { return :refuses }
   if version.covers(remedy.needs) { return :will_help }
@@ -111,6 +123,7 @@ pub type Deed = help | refuse | tell_owner(Version) | gossip(Crew, Version)
 // What a crew member does about one telling that they've heard, if anything.
 pub fn Trouble.deed(self, member: Crew, heard: Telling, ties: Ties) -> Deed? {
   claim (result == :help) == (@reaction(member, heard.version, ties) == :will_help)
+  claim (result == :refuse) == (@reaction(member, heard.version, ties) == :refuses)
   claim if result is some(:tell_owner(version)) { heard.version.covers(version) }
   claim if result is some(:gossip(friend, version)) {
     heard.version.covers(version) and friend != @secret.owner
@@ -139,9 +152,32 @@ fn Trouble.would_ask_owner(self, member: Crew, heard: Telling, ties: Ties) -> Bo
   heard.version.who and heard.teller != owner and ties.standing(member, owner) != :broken
 }
 
+spec fn Trouble.would_pass_to(
+  self,
+  gossip: Crew,
+  friend: Crew,
+  heard: Telling,
+  version: Version,
+  ties: Ties,
+) -> Bool {
+  not version.is_blank()
+    and friend != gossip
+    and friend != heard.teller
+    and ties.standing(gossip, friend) == :friends
+    and not @secret.can_retell(friend, version)
+    and (friend != @secret.owner or @secret.heard_by(gossip).all(known => not known.who))
+}
+
 // A gossip goes to the closest friend for whom the version is news. That can be the owner, if the
 // gossip has never heard whose secret it is.
 fn Trouble.audience(self, gossip: Crew, heard: Telling, version: Version, ties: Ties) -> Crew? {
+  claim if result is some(chosen) { @would_pass_to(gossip, chosen, heard, version, ties) }
+  claim every friend: Crew {
+    if @would_pass_to(gossip, friend, heard, version, ties) {
+      result is some(chosen) and ties.puts_first(gossip, chosen, friend)
+    }
+  }
+
   if version.is_blank() { return none }
   knows_whose = @secret.heard_by(gossip).any(known => known.who)
   for friend in ties.colleagues(gossip, :friends) {
@@ -150,4 +186,11 @@ fn Trouble.audience(self, gossip: Crew, heard: Telling, version: Version, ties: 
   }
 
   none
+}
+
+// The first version to reach a client that the barber hasn't heard.
+pub fn Trouble.news_from(self, client: Crew) -> Version? {
+  claim if result is some(version) { @secret.has_reached(client, version) }
+
+  @secret.heard_by(client).first_where(version => not @secret.can_retell(:barber, version))
 }

@@ -71,6 +71,15 @@ fn is_worth_sharing(trouble: Trouble, week: Int) -> Bool {
 
 // The client's own trouble, if they're ready to say more about it than they have so far.
 fn confidence(station: Station, client: Crew) -> Account? {
+  // An owner goes by what they've told the barber, and not by what the barber has picked up.
+  claim (result is none)
+    == every trouble in station.troubles { not has_more_to_say(trouble, station, client) }
+  claim if result is some(account) {
+    account.trouble < station.troubles.size
+      and has_more_to_say(station.troubles[account.trouble], station, client)
+      and account.version == confided_when(station.ties.mood(client))
+  }
+
   version = confided_when(station.ties.mood(client))
   id = try station.troubles.find_last_where(
     trouble => trouble.secret.owner == client
@@ -80,17 +89,45 @@ fn confidence(station: Station, client: Crew) -> Account? {
   Account { trouble: id, version }
 }
 
+spec fn has_more_to_say(trouble: Trouble, station: Station, client: Crew) -> Bool {
+  secret = trouble.secret
+  secret.owner == client
+    and secret.help is none
+    and trouble.story.starts <= station.week < trouble.story.due
+    and not secret.could_have_told(
+      :barber,
+      confided_when(station.ties.mood(client)),
+      secret.tellings.size,
+    )
+}
+
 // Something that has reached a chatty client about a colleague, and would be news to the barber.
 fn hearsay(station: Station, client: Crew) -> Account? {
+  claim if result is some(account) {
+    account.trouble < station.troubles.size
+      and would_mention(station, account.trouble, client) == account.version
+  }
+
+  claim every id in 0..(result?.trouble else station.troubles.size) {
+    would_mention(station, id, client) is none
+  }
+
   if station.ties.mood(client) != :chatty { return none }
   for id, trouble in station.troubles {
     if trouble.secret.owner == client or not is_worth_sharing(trouble, station.week) { continue }
-    for telling in trouble.secret.tellings {
-      if telling.listener == client and not trouble.secret.can_retell(:barber, telling.version) {
-        return Account { trouble: id, version: telling.version }
-      }
-    }
+    if trouble.news_from(client) is some(version) { return Account { trouble: id, version } }
   }
 
   none
+}
+
+spec fn would_mention(station: Station, id: TroubleId, client: Crew) -> Version? {
+  trouble = try station.troubles.get(id)
+  is_live = trouble.secret.help is none and trouble.story.starts <= station.week < trouble.story.due
+  is_chatty = station.ties.mood(client) == :chatty
+  if is_chatty and is_live and trouble.secret.owner != client {
+    trouble.news_from(client)
+  } else {
+    none
+  }
 }
