@@ -62,8 +62,10 @@ test "tact helps more people than bluntness or silence, and only bluntness quiet
   expect seasons.map(season => season.cuts.any(cut => cut.mood == :silent)) == [false, true, false]
 }
 
-pub fn random_season(seed: Int) -> Season {
-  var rng = random.new(seed), season = Season(stories)
+pub fn random_season(seed: Int) -> Season { Season.replay(stories, random_moves(seed)) }
+
+pub fn random_moves(seed: Int) -> List<Move> {
+  var rng = random.new(seed), season = Season(stories), moves = List<Move>()
   while season.stage != :landed {
     version = Version {
       who: rng.chance(0.6),
@@ -72,7 +74,7 @@ pub fn random_season(seed: Int) -> Season {
       why: rng.chance(0.2),
     }
 
-    _ = season.play(match season.stage {
+    move: Move = match season.stage {
       :booking => :seat(crew[rng.below(crew.size)])
       :cutting(_) => :finish_cut
       :sharing(_) => if rng.chance(0.04) {
@@ -82,10 +84,12 @@ pub fn random_season(seed: Int) -> Season {
       }
       :asked(_, _) => if rng.chance(0.5) { :answer } else { :shrug }
       :review(_) | :landed => :next_week
-    })
+    }
+
+    if season.play(move) { moves.push(move) }
   }
 
-  season
+  moves
 }
 
 // A plain model of one secret. It's fed from the haircuts and the events, which are what the player

@@ -29,6 +29,8 @@ pub type Secret {
         and source.version.covers(telling.version)
     }
   }
+  // The barber never takes a secret back to its owner.
+  claim every telling in @tellings { telling.teller != :barber or telling.listener != @owner }
   // Crew members act only on versions that have reached them.
   claim if @help is some(help) {
     any telling in @tellings {

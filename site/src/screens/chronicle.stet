@@ -2,7 +2,7 @@
 import ../game
 import ../rules/season { Report }
 import ../rules/station { Happening }
-import ../words/narration { describe, narrate }
+import ../words/narration { describe, heading, narrate }
 
 pub view Chronicle(report: Report) {
   live events = game.station.events.filter(event => event.week == report.week)
@@ -13,11 +13,8 @@ pub view Chronicle(report: Report) {
   }
   for id in @trouble_ids {
     trouble = game.station.troubles[id]
-    is_heard = not trouble.secret.heard_by(:barber).is_empty()
     <article class="pile">
-      <h3 class="eyebrow">
-        if is_heard { {trouble.story.title} } else { "Something you weren't told" }
-      </h3>
+      <h3 class="eyebrow">{heading(trouble)}</h3>
       for i, event in @events.filter(it => it.trouble == id) key i {
         <p class="event event-{kind_of(event.happening)}">{narrate(trouble, event.happening)}</p>
       }

@@ -6,9 +6,14 @@ import ../rules/season { Move }
 
 pub fn open_after(moves: List<Move>) -> BrowserTab {
   tab = open_blank_tab()
-  tab.store(:local, "season", "\{\"moves\":{json.encode(moves)}}")
+  store_moves(tab, moves)
   tab.visit("/")
   tab
+}
+
+// A page that's open follows this, as it would a move in another tab.
+pub fn store_moves(tab: BrowserTab, moves: List<Move>) {
+  tab.store(:local, "season", "\{\"moves\":{json.encode(moves)}}")
 }
 
 pub fn quiet_weeks(clients: [Crew]) -> List<Move> {

@@ -27,6 +27,19 @@ pub fn parting(report: Report) -> Line {
   Line { tone: :chat, text }
 }
 
+// A report names a trouble only if it has reached the barber, however it has turned out.
+pub fn heading(trouble: Trouble) -> Text {
+  claim result
+    == if any telling in trouble.secret.tellings { telling.listener == :barber } {
+      trouble.story.title
+    } else {
+      "Something you weren't told"
+    }
+
+  if trouble.secret.heard_by(:barber).is_empty() { return "Something you weren't told" }
+  trouble.story.title
+}
+
 pub fn narrate(trouble: Trouble, happening: Happening) -> Text {
   story = trouble.story
   match happening {

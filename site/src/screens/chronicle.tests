@@ -1,0 +1,84 @@
+import test_tabs { BrowserTab, css }
+import ../rules/playthrough { random_moves }
+import ../rules/season { Season }
+import ../rules/station { Happening }
+import ../rules/version { Version }
+import ../stories/all { stories }
+import ./helpers { haircut, open_after, quiet_weeks, store_moves }
+
+with test_tabs
+
+const unheard = "Something you weren't told"
+
+// Between them, these seasons have every kind of event befall a trouble that the barber hasn't
+// heard.
+const seeds = [0, 11]
+
+// This goes by what was said in the chair, and not by the secret's own record.
+fn said_in_chair(season: Season, id: Int) -> List<Version> {
+  accounts = season.cuts.flat_map(cut => [cut.confidence, cut.hearsay].filter_map(it => it))
+  accounts.filter(account => account.trouble == id).map(account => account.version)
+}
+
+fn headings(season: Season, week: Int) -> List<Text> {
+  var ids = List<Int>()
+  for event in season.station.events {
+    if event.week == week and not ids.has(event.trouble) { ids.push(event.trouble) }
+  }
+
+  ids.map(id => if said_in_chair(season, id).is_empty() { unheard } else { stories[id].title })
+}
+
+fn expect_nothing_unheard(tab: BrowserTab, season: Season) {
+  screen = tab.screen()
+  for id, story in stories {
+    heard = said_in_chair(season, id)
+    expect not heard.is_empty() or not screen.contains(story.title)
+    expect heard.any(it => it.what) or not screen.contains(story.what.retold)
+    expect heard.any(it => it.why) or not screen.contains(story.why.retold)
+  }
+}
+
+test "a trouble that the barber never heard has no title in the week that it lapses" {
+  tab = open_after(
+    quiet_weeks([:marit, :yuna, :kit, :marit, :yuna, :kit]) + haircut(:marit) + [:keep_quiet]
+  )
+  expect tab.texts(css(".panel article:has(.event-loss) h3")) == [unheard]
+  expect tab.has_text(css(".panel .event-loss"), "Dov's hand slips on a valve")
+}
+
+test "no screen before landing has a title, a what or a why that the barber hasn't heard" {
+  set_time_limit(120s)
+  moves = random_moves(seeds[each(0..seeds.size)])
+  tab = open_after([])
+  var season = Season(stories)
+  for at, move in moves[..moves.size - 1] {
+    expect season.play(move)
+    store_moves(tab, moves[..=at])
+    expect_nothing_unheard(tab, season)
+    if season.stage is :review(report) {
+      expect tab.texts(css(".panel h3")) == headings(season, report.week)
+    }
+  }
+
+  tab.click("Diary")
+  for report in season.reports {
+    tab.click("Week {report.week}: {report.client.label}'s haircut")
+    expect tab.texts(css("details[open] h3")) == headings(season, report.week)
+    expect_nothing_unheard(tab, season)
+  }
+}
+
+test "those seasons do have unheard troubles spread, get help, come back, be refused and lapse" {
+  var missed = List<Happening>()
+  for seed in seeds {
+    season = Season.replay(stories, random_moves(seed))
+    for event in season.station.events {
+      if said_in_chair(season, event.trouble).is_empty() { missed.push(event.happening) }
+    }
+  }
+
+  expect missed.any(it => it is :gossiped(_, _, _)) and missed.any(it => it is :helped(_))
+  expect missed.any(it => it is :came_back(_)) and missed.any(it => it is :refused(_))
+  expect missed.has(:lapsed)
+}
