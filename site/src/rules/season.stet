@@ -1,7 +1,7 @@
 // The six months as a game: whose turn it is in the chair, and the moves that the barber can make.
 import json { Json }
 import ./people { Crew }
-import ./station { Station, TroubleId }
+import ./station { Event, Station, TroubleId }
 import ./story { Story, last_week }
 import ./ties { Shift, Ties }
 import ./trouble { Reaction, Trouble }
@@ -85,10 +85,31 @@ spec fn Season.allows(self, move: Move) -> Bool {
   }
 }
 
+spec fn Season.choice(self, move: Move) -> Account? {
+  match (@stage, move) {
+    (_, :tell(trouble, version)) => Account { trouble, version }
+    (:asked(_, question), :answer) => Account {
+      ..question.so_far,
+      version: question.so_far.version.adding(question.detail),
+    }
+    (:asked(_, question), :shrug) => question.so_far
+    else => none
+  }
+}
+
 // Returns false if the move can't be made now.
 pub fn Season.play(edit self, move: Move) -> Bool {
   claim result or identical(self, old self)
   claim result == (old self).allows(move)
+
+  // The barber says just what the player chose.
+  claim if result and @stage is :review(report) and (old self).choice(move) is some(account) {
+    @station.events.get(old @station.events.size) == Event {
+      week: report.week,
+      trouble: account.trouble,
+      happening: :told(report.client, account.version),
+    }
+  }
 
   // Whether a client asks, and for what, follows from their reaction to what they've been told.
   claim if result and old @stage is :sharing(visit) and move is :tell(id, version) {
@@ -177,6 +198,16 @@ fn Season.end_week(edit self, client: Crew, told: Account?) {
   proved require if told is some(account) {
     @station.can_tell(account.trouble, client, account.version)
   }
+
+  claim @stage is :review(report)
+    and report.client == client
+    and if told is some(account) {
+      @station.events.get(old @station.events.size) == Event {
+        week: report.week,
+        trouble: account.trouble,
+        happening: :told(client, account.version),
+      }
+    }
 
   (week, ties_before) = (@station.week, copy @station.ties)
   reaction = told.map(account => @reaction(client, account))

@@ -45,6 +45,9 @@ pub type Station {
       @troubles[id].story == earlier.story and @troubles[id].secret.follows_from(earlier.secret)
     }
   }
+  claim every method {
+    @events.size >= old @events.size and every at, event in old @events { @events[at] == event }
+  }
   // The barber learns nothing between haircuts.
   claim every method except [hear] {
     every id, earlier in old @troubles {
@@ -133,8 +136,8 @@ pub fn Station.tell(edit self, id: TroubleId, listener: Crew, version: Version) 
   spec before = old @troubles[id]
   spec said = Telling { teller: :barber, listener, version, week: old @week }
   claim @troubles[id].secret.tellings[before.secret.tellings.size] == said
-  claim (old @events + [Event { week: @week, trouble: id, happening: :told(listener, version) }])
-    == @events[..=old @events.size]
+  claim @events.get(old @events.size)
+    == Event { week: @week, trouble: id, happening: :told(listener, version) }
 
   // Whoever is willing does help, and nobody else.
   claim @troubles[id].secret.help
@@ -166,9 +169,32 @@ pub fn Station.pass_week(edit self) {
 }
 
 fn Station.pass_week_of(edit self, id: TroubleId) {
+  proved require id < @troubles.size
+  spec earlier = old @troubles[id]
+
+  // When someone acts depends only on the talk that they were in, for as long as it's unsolved.
+  claim before Station.follow_up(heard: telling) {
+    acting_week(telling, earlier.secret.owner) == old @week
+  }
+
+  claim if earlier.is_open(@week) and @troubles[id].secret.help is none {
+    every telling in earlier.secret.tellings {
+      acting_week(telling, earlier.secret.owner) != @week
+        or Station.follow_up(heard: telling) called
+    }
+  }
+
   // The record grows as it's read, but nothing that's added is acted on until a later week.
   var at = 0
   while @troubles[id].is_open(@week) and @troubles[id].secret.tellings.get(at) is some(telling) {
+    invariant at >= 0 and @week == old @week and @troubles[id].story == earlier.story
+    invariant @troubles[id].secret.follows_from(earlier.secret)
+    invariant every done, it in earlier.secret.tellings {
+      done >= at
+        or acting_week(it, earlier.secret.owner) != @week
+        or Station.follow_up(heard: it) called
+    }
+
     if acting_week(telling, @troubles[id].secret.owner) == @week { @follow_up(id, telling) }
     at += 1
   }
