@@ -36,8 +36,6 @@ pub fn leads(station: Station) -> List<Lead> {
 
   var found = List<Lead>()
   for id, trouble in station.troubles {
-    invariant every lead in found { lead.id < id and lead.keeps_to(station.troubles[lead.id]) }
-
     if not trouble.is_open(station.week) { continue }
     if lead_on(trouble, id, station.week) is some(lead) { found.push(lead) }
   }

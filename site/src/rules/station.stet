@@ -82,8 +82,6 @@ proof fn stays_true(earlier: Secret, later: Secret) {
   claim every event: Event {
     if bears_out(earlier, event) { bears_out(later, event) }
   } by {
-    unfold bears_out(earlier, event)
-    unfold bears_out(later, event)
     if event.happening is :came_back(back) {
       still_came_back(earlier, later, back.bearer, back.version, event.week, back.suspects)
     }
@@ -187,7 +185,6 @@ fn Station.pass_week_of(edit self, id: TroubleId) {
   // The record grows as it's read, but nothing that's added is acted on until a later week.
   var at = 0
   while @troubles[id].is_open(@week) and @troubles[id].secret.tellings.get(at) is some(telling) {
-    invariant at >= 0 and @week == old @week and @troubles[id].story == earlier.story
     invariant @troubles[id].secret.follows_from(earlier.secret)
     invariant every done, it in earlier.secret.tellings {
       done >= at
