@@ -1,5 +1,6 @@
-// One secret, and the record of everyone who has told it to anyone. The brief's three rules are all
-// kept here, and no other file can write to the record.
+// One secret, and the record of everyone who has told it to anyone. The brief's three rules start
+// here, and no other file can write to the record. trouble.stet and season.stet limit what can be
+// recorded as the owner's own words.
 import ./people { Crew, Person }
 import ./version { Detail, Version }
 
@@ -73,6 +74,10 @@ pub fn Secret.has_reached(self, person: Person, version: Version) -> Bool {
 
 // Two partial versions can't be spliced into a fuller one, since that would gain detail.
 pub fn Secret.can_retell(self, teller: Person, version: Version) -> Bool {
+  claim result == any heard in @heard_by(teller) {
+    every detail: Detail { heard.has(detail) or not version.has(detail) }
+  }
+
   @tellings.any(telling => telling.listener == teller and telling.version.covers(version))
 }
 

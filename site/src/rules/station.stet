@@ -93,6 +93,14 @@ pub fn Station.new(stories: [Story]) -> Station {
 }
 
 pub fn Station.can_tell(self, id: TroubleId, listener: Crew, version: Version) -> Bool {
+  claim result
+    == (@troubles.get(id) is some(it)
+      and it.story.starts <= @week <= it.story.due
+      and it.secret.help is none
+      and listener != it.story.owner
+      and version != Version {}
+      and it.secret.can_retell(:barber, version))
+
   trouble = @troubles.get(id) else return false
   trouble.is_open(@week)
     and listener != trouble.secret.owner
@@ -160,8 +168,13 @@ pub fn Station.keep_quiet(edit self, client: Crew) {
 pub fn Station.pass_week(edit self) {
   claim @week == old @week + 1
   claim never uses Trouble.retell except [Station.follow_up]
+  claim every each_id in 0..old @troubles.size { Station.pass_week_of(id: each_id) called }
 
-  for id in 0..@troubles.size { @pass_week_of(id) }
+  for id in 0..@troubles.size {
+    invariant every done in 0..id { Station.pass_week_of(id: done) called }
+
+    @pass_week_of(id)
+  }
 
   @week += 1
 }

@@ -34,6 +34,8 @@ pub spec fn Visit.includes(self, trouble: TroubleId, telling: Telling) -> Bool {
 
 pub fn Visit.new(station: Station, client: Crew) -> Visit {
   claim result.client == client and result.is_possible(station)
+  claim result.confidence == confidence(station, client)
+    and result.hearsay == hearsay(station, client)
 
   Visit {
     week: station.week,
