@@ -30,25 +30,50 @@ Nothing is left to chance, so the same choices always give the same six months.
 These are **proved**, for any story and any order of moves.
 
 - **A retold secret never gains detail.** Whatever anyone but the owner says, they had heard all of
-  it in one earlier telling. Nobody can splice two partial versions together, not even you.
+  it in one earlier telling. Nobody can splice two partial versions together, not even you. No
+  retelling can pass as the owner's own words: an owner tells only the story's witnesses, and you
+  during their own haircut.
 - **An owner suspects exactly those who they believe knew all the details that came back.** They
   believe that someone knows a detail if it has passed between the two of them. What's said behind
-  their back doesn't change that.
-- **Crew members act only on versions that have reached them.** Whoever is recorded as helping had
-  been told the very version that they acted on, and the first rule covers gossiping and going to
-  the owner. Someone is willing to help just when they have the skill, the version has the details
-  that they need, and it doesn't name a person with whom they're feuding.
-- When a secret comes back, that costs nobody their standing with its owner unless they're a suspect.
-- A move that's refused changes nothing.
+  their back doesn't change that. There's always at least one suspect, and when a secret comes back,
+  that costs nobody their standing with its owner unless they're a suspect.
+- **Crew members act only on versions that have reached them.** Whether they ask for a detail, help,
+  refuse, go to the owner or gossip, and what they say to whom, would be the same whatever the rest
+  of the story was, and whatever others had said without them. The same goes for what a client
+  passes on in the chair. The exceptions are under "What the crew know without being told".
+- **Only the willing help.** Someone is willing just when they have the skill, the version has the
+  details that they need, and it doesn't name a person with whom they're feuding. If you tell
+  someone who's willing, they do help.
+- **The very version that a helper heard comes back,** and it's the one that decides the suspects.
+- Every telling, good deed and return in a week's events is in its secret's record, and each list of
+  suspects is the right one for that moment.
+- You say just the version that you chose. A move is refused only if it's out of turn, the client's
+  hair hasn't grown back, or you can't tell them that version. It then changes nothing.
+- A report's heading is the trouble's title only if some version has reached you. A notebook card
+  has only a version that you've heard, and the owner's name or wish only if you've heard that.
 
-These are **only tested**.
+The proofs stop at the values that the page is given, and cover calls that return. They take each
+story's witnesses and remedies as written, and the numbers for feuds, moods, blame, hair and
+waiting as they stand. These are **only tested**.
 
-- The events in the weekly reports keep the three rules too. Forty random seasons are checked
-  against a separate, plain model of who knows what.
+- Those numbers, the other changes of warmth, how much a client confides, and lapses. In 103
+  seasons, every week is compared with a separate, plain model of the whole game, in which each
+  person decides from their own memories. Forty are also checked against just the three rules.
+- That the page shows what the rules give it. In two seasons, every screen before landing is read
+  for a title, a what or a why that you haven't heard.
 - A retelling has the phrases of its sharp details and no others. The rest of the prose, such as a
   secret's title or the account of a good deed, is checked only by reading.
-- Who gossips to whom and when, what a client will confide, deadlines, and the endings.
-- The haircut, saving, and all that the page draws.
+- The endings, the haircut, saving, and the pictures.
+
+## What the crew know without being told
+
+- **Whether someone has heard it already.** A gossip passes over a friend who has heard that much,
+  even from someone else, since the friend would say so. A chatty client spares you in the same way.
+- **Their own part.** They know whether a trouble is their sort of thing, which details they'd need,
+  and how they get on with each colleague.
+- **Whether they had it first hand.** That makes it a confidence, even if it came without a name.
+- **The calendar.** Talk about a trouble stops once it's solved or has lapsed, and nobody brings one
+  up in the chair in its last week.
 
 ## What the brief left open
 
@@ -56,6 +81,11 @@ These are **only tested**.
   more lose nothing. If it could only have been you, the owner's friends trust you 1 less too.
 - Helping gives away what the helper heard, so that version always comes back. Help warms the owner
   to the helper by 2 and to you by 1. Keeping quiet earns 1 from the client.
+- A client who is one detail short asks for it. They can't know whether you have it, or whether it's
+  a name that will make them refuse.
+- The report says what happened aboard, even over a trouble that you never heard. That one has no
+  title or quoted words, but the account of how it ended can give its subject away.
+- You can't tell a secret to its owner, so one that came without a name isn't offered to them.
 - A trouble that nobody solves in time costs its owner 2 with one colleague.
 - Bringing a secret back doesn't make someone a suspect, but they count as knowing it from then on.
 - A gossip whom the owner confided in holds out for four weeks. So you can share the blame without
@@ -64,7 +94,8 @@ These are **only tested**.
 ## The code
 
 All of it is in site/src. rules/ has the game, with no vars or views, and rules/secret.stet is the
-place to start. stories/ has the writing, words/ turns events into sentences, pictures/ has the
+place to start. rules/knowledge.stet has the proofs about what people go by, and rules/model.tests
+has the plain model. stories/ has the writing, words/ turns events into sentences, pictures/ has the
 drawings, and screens/ has the rest of the page. A save is the list of moves, so reordering the
 stories or changing a rule also changes games that are under way.
 
