@@ -83,3 +83,15 @@ test "a question that the barber can't answer doesn't give the answer away" {
   expect tab.is_visible("Tavi wants to know who") and tab.texts(css(".panel button")) == ["Shrug"]
   expect not tab.has_text(css(".panel"), "Yuna")
 }
+
+test "hearsay isn't given a title that tells more than the rumor did" {
+  tab = open_after(quiet_weeks([:dov, :marit, :kit, :dov, :marit, :kit, :dov]) + haircut(:noor))
+
+  // All that Dov said was that someone has been having panic attacks. The helmet is the reason.
+  expect tab.has_text(css(".notebook"), "Someone has been having panic attacks")
+  expect not tab.screen().contains("helmet")
+  tab.click("Keep quiet, and earn a little trust")
+  tab.click("Diary")
+  tab.click("Week 6: Kit's haircut")
+  expect tab.is_visible("Tavi passes on the what to Dov.") and not tab.screen().contains("helmet")
+}
