@@ -2,7 +2,7 @@
 import ./people { Crew, Person }
 import ./station { Station, TroubleId }
 import ./trouble { Trouble }
-import ./version { Version }
+import ./version { Detail, Version }
 
 pub data Lead {
   key id: TroubleId,
@@ -23,9 +23,7 @@ spec fn Lead.keeps_to(self, trouble: Trouble) -> Bool {
     and @retold == story.retold(@version)
     and (@owner is none
       or any telling in secret.tellings { telling.listener == :barber and telling.version.who })
-    and (@wish is none or any telling in secret.tellings {
-      telling.listener == :barber and telling.teller == story.owner
-    })
+    and (@wish is none or is_first_hand(trouble))
 }
 
 // The open troubles that have reached the barber, the most urgent first.
@@ -61,4 +59,32 @@ fn lead_on(trouble: Trouble, id: TroubleId, week: Int) -> Lead? {
     ),
     weeks_left: story.due - week + 1,
   }
+}
+
+spec fn is_first_hand(trouble: Trouble) -> Bool {
+  any telling in trouble.secret.tellings {
+    telling.listener == :barber and telling.teller == trouble.story.owner
+  }
+}
+
+// The barber has both troubles only at second hand, and in the very same words.
+pub spec fn are_same_rumor(one: Trouble, other: Trouble) -> Bool {
+  one.secret.heard_by(:barber) == other.secret.heard_by(:barber)
+    and not is_first_hand(one)
+    and not is_first_hand(other)
+    and every version in one.secret.heard_by(:barber) {
+      every detail: Detail {
+        one.story.phrase(detail, version) == other.story.phrase(detail, version)
+      }
+    }
+}
+
+// A rumor gains no detail in the notebook. Whatever else is true of it, its card reads the same.
+pub proof fn card_follows_from_the_rumor(one: Trouble, other: Trouble, id: TroubleId, week: Int) {
+  require are_same_rumor(one, other)
+
+  spec (card, other_card) = (lead_on(one, id, week), lead_on(other, id, week))
+
+  claim card?.title == other_card?.title
+  claim card?.retold == other_card?.retold and card?.wish == other_card?.wish
 }

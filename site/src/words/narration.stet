@@ -1,4 +1,5 @@
 // How the events of a week are put to the player.
+import ../rules/lead { are_same_rumor }
 import ../rules/people { Crew }
 import ../rules/season { Report }
 import ../rules/station { Happening, Reckoning }
@@ -38,6 +39,12 @@ pub fn heading(trouble: Trouble) -> Text {
 
   if trouble.secret.heard_by(:barber).is_empty() { return "Something you weren't told" }
   trouble.story.title
+}
+
+// A rumor gains no detail from its heading.
+pub proof fn heading_follows_from_the_rumor(one: Trouble, other: Trouble) {
+  require are_same_rumor(one, other)
+  claim heading(one) == heading(other)
 }
 
 pub fn narrate(trouble: Trouble, happening: Happening) -> Text {
