@@ -19,11 +19,11 @@ pub data Lead {
 spec fn Lead.keeps_to(self, trouble: Trouble) -> Bool {
   (story, secret) = (trouble.story, trouble.secret)
   secret.has_reached(:barber, @version)
-    and @title == story.title
+    and @title == title_of(trouble)
     and @retold == story.retold(@version)
     and (@owner is none
       or any telling in secret.tellings { telling.listener == :barber and telling.version.who })
-    and (@wish is none or is_first_hand(trouble))
+    and (@wish is none or secret.is_confided())
 }
 
 // The open troubles that have reached the barber, the most urgent first.
@@ -46,14 +46,14 @@ fn lead_on(trouble: Trouble, id: TroubleId, week: Int) -> Lead? {
 
   (story, secret) = (trouble.story, trouble.secret)
   heard = secret.heard_by(:barber)
-  version = try heard.max_by(it => it.details().size)
+  version = try fullest(heard)
   Lead {
     id,
-    title: story.title,
+    title: try title_of(trouble),
     owner: if heard.any(it => it.who) { story.owner } else { none },
     version,
     retold: story.retold(version),
-    wish: if secret.belief_about(:barber).is_blank() { none } else { story.wish },
+    wish: if secret.is_confided() { story.wish } else { none },
     told: Person.all.filter(
       person => secret.tellings.any(it => it.teller == :barber and it.listener == person)
     ),
@@ -61,17 +61,25 @@ fn lead_on(trouble: Trouble, id: TroubleId, week: Int) -> Lead? {
   }
 }
 
-spec fn is_first_hand(trouble: Trouble) -> Bool {
-  any telling in trouble.secret.tellings {
-    telling.listener == :barber and telling.teller == trouble.story.owner
-  }
+fn fullest(versions: [Version]) -> Version? { versions.max_by(it => it.details().size) }
+
+// What the barber calls a trouble, if they've heard of it. A story's title can give away any of its
+// details, so a rumor goes by its own opening words.
+pub fn title_of(trouble: Trouble) -> Text? {
+  claim (result is none) == every telling in trouble.secret.tellings { telling.listener != :barber }
+  claim if trouble.secret.is_confided() { result == trouble.story.title }
+
+  story = trouble.story
+  version = try fullest(trouble.secret.heard_by(:barber))
+  if trouble.secret.is_confided() { return story.title }
+  "{story.phrase(:who, version)} {story.phrase(:what, version)}"
 }
 
 // The barber has both troubles only at second hand, and in the very same words.
 pub spec fn are_same_rumor(one: Trouble, other: Trouble) -> Bool {
   one.secret.heard_by(:barber) == other.secret.heard_by(:barber)
-    and not is_first_hand(one)
-    and not is_first_hand(other)
+    and not one.secret.is_confided()
+    and not other.secret.is_confided()
     and every version in one.secret.heard_by(:barber) {
       every detail: Detail {
         one.story.phrase(detail, version) == other.story.phrase(detail, version)

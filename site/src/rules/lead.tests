@@ -10,5 +10,5 @@ test "leads are what the barber has heard, the most urgent first" {
   station.hear(1, :dov, whole)
   expect leads(station)
       .map(lead => (lead.title, lead.owner, lead.wish is not none, lead.weeks_left))
-    == [("The shakes", :dov, true, 7), ("The ring", none, false, 8)]
+    == [("The shakes", :dov, true, 7), ("Someone has lost a wedding ring", none, false, 8)]
 }

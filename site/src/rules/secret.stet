@@ -81,6 +81,14 @@ pub fn Secret.can_retell(self, teller: Person, version: Version) -> Bool {
   @tellings.any(telling => telling.listener == teller and telling.version.covers(version))
 }
 
+// Whether the barber has it from its owner, and not just at second hand.
+pub fn Secret.is_confided(self) -> Bool {
+  claim result
+    == any telling in @tellings { telling.teller == @owner and telling.listener == :barber }
+
+  @tellings.any(telling => telling.teller == @owner and telling.listener == :barber)
+}
+
 // An owner knows only of the conversations that they were part of.
 fn Secret.is_believed_to_know(self, person: Person, detail: Detail) -> Bool {
   @tellings.any(telling => telling.is_between(@owner, person) and telling.version.has(detail))

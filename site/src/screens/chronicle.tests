@@ -20,20 +20,32 @@ fn said_in_chair(season: Season, id: Int) -> List<Version> {
   accounts.filter(account => account.trouble == id).map(account => account.version)
 }
 
+fn was_confided(season: Season, id: Int) -> Bool {
+  season.cuts.any(cut => cut.confidence?.trouble == id)
+}
+
+fn heading_for(season: Season, id: Int) -> Text {
+  story = stories[id]
+  if was_confided(season, id) { return story.title }
+  version = said_in_chair(season, id).max_by(it => it.details().size) else return unheard
+  who: Text = if version.who { story.owner.label } else { "Someone" }
+  "{who} {if version.what { story.what.retold } else { story.vague }}"
+}
+
 fn headings(season: Season, week: Int) -> List<Text> {
   var ids = List<Int>()
   for event in season.station.events {
     if event.week == week and not ids.has(event.trouble) { ids.push(event.trouble) }
   }
 
-  ids.map(id => if said_in_chair(season, id).is_empty() { unheard } else { stories[id].title })
+  ids.map(id => heading_for(season, id))
 }
 
 fn expect_nothing_unheard(tab: BrowserTab, season: Season) {
   screen = tab.screen()
   for id, story in stories {
     heard = said_in_chair(season, id)
-    expect not heard.is_empty() or not screen.contains(story.title)
+    expect was_confided(season, id) or not screen.contains(story.title)
     expect heard.any(it => it.what) or not screen.contains(story.what.retold)
     expect heard.any(it => it.why) or not screen.contains(story.why.retold)
   }

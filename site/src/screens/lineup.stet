@@ -8,7 +8,7 @@ import ./parts { Name }
 
 // Only the owner can tell the barber who else they think knows.
 pub view Lineup(secret: Secret, version: Version) {
-  if secret.belief_about(:barber).is_blank() {
+  if not secret.is_confided() {
     <p>
       "You have this at second hand. Its owner won't suspect you, so any blame will fall on others."
     </p>

@@ -4,6 +4,8 @@ import ./helpers { haircut, open_after, quiet_weeks, ring_for }
 
 with test_tabs
 
+const rumor = "Someone has been having panic attacks"
+
 test "each detail that's blurred changes the words, and widens the suspects" {
   tab = ring_for(:dov)
   expect tab.texts(css(".forecast")) == ["Only you could have told. Marit would be sure of it."]
@@ -42,7 +44,7 @@ test "hearsay can't be given a detail that it came without" {
   tab = open_after(quiet_weeks([:dov, :marit, :kit, :dov, :marit, :kit, :dov]) + haircut(:noor))
 
   // This went from Kit, who left out the name, to Tavi, who left out the place, to a chatty Dov.
-  tab.click("The helmet")
+  tab.click(rumor)
   expect tab.texts(css(".words"))[0] == "Someone" and tab.count(css(".lineup")) == 0
   expect Detail.all.filter(detail => tab.is_disabled("Say {detail.label}")) == [:who, :place, :why]
 }
@@ -78,7 +80,7 @@ test "no help is promised for a name that a feud would spoil" {
 
 test "a question that the barber can't answer doesn't give the answer away" {
   tab = open_after(quiet_weeks([:dov, :marit, :kit, :dov, :marit, :kit, :dov]) + haircut(:tavi))
-  for label in ["The helmet", "Tell Tavi"] { tab.click(label) }
+  for label in [rumor, "Tell Tavi"] { tab.click(label) }
 
   expect tab.is_visible("Tavi wants to know who") and tab.texts(css(".panel button")) == ["Shrug"]
   expect not tab.has_text(css(".panel"), "Yuna")
@@ -88,7 +90,7 @@ test "hearsay isn't given a title that tells more than the rumor did" {
   tab = open_after(quiet_weeks([:dov, :marit, :kit, :dov, :marit, :kit, :dov]) + haircut(:noor))
 
   // All that Dov said was that someone has been having panic attacks. The helmet is the reason.
-  expect tab.has_text(css(".notebook"), "Someone has been having panic attacks")
+  expect tab.has_text(css(".notebook"), rumor)
   expect not tab.screen().contains("helmet")
   tab.click("Keep quiet, and earn a little trust")
   tab.click("Diary")

@@ -1,5 +1,5 @@
 // How the events of a week are put to the player.
-import ../rules/lead { are_same_rumor }
+import ../rules/lead { are_same_rumor, title_of }
 import ../rules/people { Crew }
 import ../rules/season { Report }
 import ../rules/station { Happening, Reckoning }
@@ -32,13 +32,12 @@ pub fn parting(report: Report) -> Line {
 pub fn heading(trouble: Trouble) -> Text {
   claim result
     == if any telling in trouble.secret.tellings { telling.listener == :barber } {
-      trouble.story.title
+      title_of(trouble)
     } else {
       "Something you weren't told"
     }
 
-  if trouble.secret.heard_by(:barber).is_empty() { return "Something you weren't told" }
-  trouble.story.title
+  title_of(trouble) else "Something you weren't told"
 }
 
 // A rumor gains no detail from its heading.
