@@ -1,5 +1,6 @@
 import test_tabs { css }
-import ./helpers { open_after, quiet_weeks, ring_for }
+import ../rules/people { Crew }
+import ./helpers { haircut, open_after, quiet_weeks, ring_for }
 
 with test_tabs
 
@@ -41,4 +42,15 @@ test "the booking screen recalls each client's skills, and who has been told wha
   tab.click("Next week")
   expect tab.texts(css(".told")) == ["You've told Yuna."]
   expect tab.texts(css(".skills"))[1..3] == ["Engineer", "Doctor · Grew up over a bakery"]
+}
+
+test "two versions of a rumor are both kept, and neither's details are called unheard" {
+  clients: List<Crew> = [:marit, :yuna, :kit, :marit, :noor, :yuna, :kit, :noor, :yuna, :kit]
+  tab = open_after(quiet_weeks(clients) + haircut(:marit))
+
+  // Yuna knew why Dov can't finish his letter, and Kit knew where he goes to try.
+  expect tab.has_text(css(".notebook"), "after missing a whole childhood")
+  expect tab.has_text(css(".notebook"), "in the radio booth")
+  tab.click("Dov can't finish a letter to a daughter")
+  expect tab.texts(css(".phrase small")) == ["not heard with these"]
 }
