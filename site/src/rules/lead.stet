@@ -26,10 +26,21 @@ spec fn Lead.keeps_to(self, trouble: Trouble) -> Bool {
     and (@wish is none or secret.is_confided())
 }
 
+// Whether a lead leaves out nothing that the barber could pass on.
+spec fn Lead.has_all_of(self, trouble: Trouble) -> Bool {
+  every heard in trouble.secret.heard_by(:barber) { @version.covers(heard) }
+}
+
 // The open troubles that have reached the barber, the most urgent first.
 pub fn leads(station: Station) -> List<Lead> {
   claim every lead in result {
     lead.id < station.troubles.size and lead.keeps_to(station.troubles[lead.id])
+  }
+
+  claim every id, trouble in station.troubles {
+    if trouble.is_open(station.week) and not trouble.secret.heard_by(:barber).is_empty() {
+      any lead in result { lead.id == id and lead.has_all_of(trouble) }
+    }
   }
 
   var found = List<Lead>()
@@ -42,7 +53,11 @@ pub fn leads(station: Station) -> List<Lead> {
 }
 
 fn lead_on(trouble: Trouble, id: TroubleId, week: Int) -> Lead? {
-  claim if result is some(lead) { lead.id == id and lead.keeps_to(trouble) }
+  claim if result is some(lead) {
+    lead.id == id and lead.keeps_to(trouble) and lead.has_all_of(trouble)
+  }
+
+  claim (result is none) == trouble.secret.heard_by(:barber).is_empty()
 
   (story, secret) = (trouble.story, trouble.secret)
   heard = secret.heard_by(:barber)
