@@ -8,8 +8,8 @@ pub data Lead {
   key id: TroubleId,
   title: Text,
   owner: Crew?,
-  version: Version,  // This is the fullest that the barber has heard.
-  retold: Text,
+  version: Version,    // This is the fullest that the barber has heard.
+  retold: List<Text>,  // There's more than one if no single version has all that was heard.
   wish: Text?,         // Only the owner ever says what they wish for.
   told: List<Person>,  // The barber has already passed it on to these.
   weeks_left: Int,     // This counts the present week.
@@ -20,7 +20,9 @@ spec fn Lead.keeps_to(self, trouble: Trouble) -> Bool {
   (story, secret) = (trouble.story, trouble.secret)
   secret.has_reached(:barber, @version)
     and @title == title_of(trouble)
-    and @retold == story.retold(@version)
+    and (every words in @retold {
+      any heard in secret.heard_by(:barber) { words == story.retold(heard) }
+    })
     and (@owner is none
       or any telling in secret.tellings { telling.listener == :barber and telling.version.who })
     and (@wish is none or secret.is_confided())
@@ -28,7 +30,12 @@ spec fn Lead.keeps_to(self, trouble: Trouble) -> Bool {
 
 // Whether a lead leaves out nothing that the barber could pass on.
 spec fn Lead.has_all_of(self, trouble: Trouble) -> Bool {
-  every heard in trouble.secret.heard_by(:barber) { @version.covers(heard) }
+  versions = trouble.secret.heard_by(:barber)
+  every heard in versions {
+    any shown in versions {
+      shown.covers(heard) and @retold.has(trouble.story.retold(shown))
+    }
+  }
 }
 
 // The open troubles that have reached the barber, the most urgent first.
@@ -67,7 +74,7 @@ fn lead_on(trouble: Trouble, id: TroubleId, week: Int) -> Lead? {
     title: try title_of(trouble),
     owner: if heard.any(it => it.who) { story.owner } else { none },
     version,
-    retold: story.retold(version),
+    retold: without_repeats(heard).map(it => story.retold(it)),
     wish: if secret.is_confided() { story.wish } else { none },
     told: Person.all.filter(
       person => secret.tellings.any(it => it.teller == :barber and it.listener == person)
@@ -77,6 +84,23 @@ fn lead_on(trouble: Trouble, id: TroubleId, week: Int) -> Lead? {
 }
 
 fn fullest(versions: [Version]) -> Version? { versions.max_by(it => it.details().size) }
+
+// This leaves out each version that adds nothing to one of the others.
+fn without_repeats(versions: [Version]) -> List<Version> {
+  claim every kept in result { versions.has(kept) }
+  claim every version in versions {
+    any kept in result { kept.covers(version) }
+  }
+
+  var fuller = List<Version>()
+  for version in versions {
+    if fuller.any(it => it.covers(version)) { continue }
+    fuller.retain(it => not version.covers(it))
+    fuller.push(version)
+  }
+
+  fuller
+}
 
 // What the barber calls a trouble, if they've heard of it. A story's title can give away any of its
 // details, so a rumor goes by its own opening words.
@@ -110,4 +134,9 @@ pub proof fn card_follows_from_the_rumor(one: Trouble, other: Trouble, id: Troub
 
   claim card?.title == other_card?.title
   claim card?.retold == other_card?.retold and card?.wish == other_card?.wish
+
+  spec shown = without_repeats(one.secret.heard_by(:barber))
+  prove shown == without_repeats(other.secret.heard_by(:barber))
+  prove every version in shown { one.story.retold(version) == other.story.retold(version) }
+  prove shown.map(it => one.story.retold(it)) == shown.map(it => other.story.retold(it))
 }

@@ -33,7 +33,7 @@ pub view Asked(visit: Visit, question: Question) {
         "Say {question.detail.label}"
       </Choice>
     } else {
-      <p>"You haven't heard it told with that detail, so you can't say."</p>
+      <p>"You haven't heard that detail together with these, so you can't say."</p>
     }
     <Choice
       heading="{if @outcome is none { "Leave" } else { "Or leave" }} it at this, which isn't enough"

@@ -61,7 +61,7 @@ view LeadCard(lead: Lead) {
       <h3>{lead.title}</h3>
       <small class.bad={lead.weeks_left <= 2}>{time_left(lead.weeks_left)}</small>
     </header>
-    <p class="prose">{lead.retold}</p>
+    for i, words in lead.retold key i { <p class="prose">{words}</p> }
     <p class="muted wish">
       if lead.wish is some(wish) { "“{wish}”" } else { "Heard at second hand." }
     </p>

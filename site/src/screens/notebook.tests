@@ -53,4 +53,7 @@ test "two versions of a rumor are both kept, and neither's details are called un
   expect tab.has_text(css(".notebook"), "in the radio booth")
   tab.click("Dov can't finish a letter to a daughter")
   expect tab.texts(css(".phrase small")) == ["not heard with these"]
+  for label in ["Say why", "Say where"] { tab.click(label) }
+
+  expect tab.texts(css(".words"))[2] == "in the radio booth" and tab.is_disabled("Say why")
 }

@@ -96,24 +96,27 @@ view Phrase(lead: Lead, detail: Detail, edit version: Version) {
   live trouble = game.station.troubles[lead.id]
   live is_sharp = @version.has(detail)
   live toggled = if @is_sharp { @version.blurring(detail) } else { @version.adding(detail) }
-  live is_unheard = not @trouble.secret.can_retell(:barber, @toggled)
+  live can_toggle = @trouble.secret.can_retell(:barber, @toggled)
+  live was_heard = @trouble.secret.can_retell(:barber, Version.keeping([detail]))
 
   <button
     class="plain phrase"
     aria-label="Say {detail.label}"
     aria-describedby="words-{detail.name}"
     aria-pressed={@is_sharp}
-    disabled={@is_unheard}
+    disabled={not @can_toggle}
     on.click={@version = @toggled}
   >
     <span class="kind">{detail.label}</span>
     <span class="words prose" id="words-{detail.name}" key={@is_sharp}>
       {@trouble.story.phrase(detail, @version)}
     </span>
-    if @is_unheard {
-      <small>"not heard"</small>
-    } else {
+    if @can_toggle {
       <Icon name={if @is_sharp { icons.eye } else { icons.eye_off }}/>
+    } else {
+      <small>
+        if @was_heard { "not heard with these" } else { "not heard" }
+      </small>
     }
   </button>
 }

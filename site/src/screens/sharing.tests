@@ -47,6 +47,7 @@ test "hearsay can't be given a detail that it came without" {
   tab.click(rumor)
   expect tab.texts(css(".words"))[0] == "Someone" and tab.count(css(".lineup")) == 0
   expect Detail.all.filter(detail => tab.is_disabled("Say {detail.label}")) == [:who, :place, :why]
+  expect tab.texts(css(".phrase small")) == List.filled(3, "not heard")
 }
 
 test "a client who asks for a detail is shown with the cost of each answer" {
