@@ -1,4 +1,5 @@
 import test_tabs { css }
+import ../rules/people { Crew }
 import ../rules/version { whole }
 import ./helpers { haircut, open_after, quiet_weeks, ring_for }
 
@@ -97,4 +98,18 @@ test "hearsay isn't given a title that tells more than the rumor did" {
   tab.click("Diary")
   tab.click("Week 6: Kit's haircut")
   expect tab.is_visible("Tavi passes on the what to Dov.") and not tab.screen().contains("helmet")
+}
+
+test "a rumor isn't called safe when its owner could still confide it before it gets back" {
+  clients: List<Crew> = [:yuna, :marit, :kit, :tavi, :yuna, :noor, :marit, :yuna]
+  tab = open_after(quiet_weeks(clients) + haircut(:kit))
+  tab.click("Dov can't finish a letter to a daughter")
+  was_warned = tab.has_text(css(".panel"), "unless they confide in you before it gets back")
+  for label in ["Tell Kit", "Next week", "Seat Dov", "Just listen", "Your turn to talk"] {
+    tab.click(label)
+  }
+
+  tab.click("Keep quiet, and earn a little trust")
+  expect tab.has_text(css(".panel"), "That narrows it to you and Yuna, and Dov cools toward both.")
+  expect was_warned
 }
