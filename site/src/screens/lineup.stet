@@ -8,12 +8,10 @@ import ./parts { Name }
 
 // Only the owner can tell the barber who else they think knows.
 pub view Lineup(secret: Secret, version: Version) {
-  if not secret.is_confided() {
-    <p>
-      "You have this at second hand. Its owner won't suspect you, so any blame will fall on others."
-    </p>
-  } else {
+  if secret.is_confided() {
     <Suspects secret={secret} version={version}/>
+  } else {
+    <p>{forecast(secret, version)}</p>
   }
 }
 
@@ -34,7 +32,7 @@ view Suspects(secret: Secret, version: Version) {
       </li>
     }
   </ul>
-  <p class="forecast among-{@suspects.size}" role="status">{forecast(secret.owner, @suspects)}</p>
+  <p class="forecast among-{@suspects.size}" role="status">{forecast(secret, version)}</p>
 }
 
 fn alibi(believed: Version, version: Version) -> Text {

@@ -1,6 +1,8 @@
 // Short pieces of wording that several screens share.
 import ../rules/people { Crew, Person }
+import ../rules/secret { Secret }
 import ../rules/trouble { habit_of }
+import ../rules/version { Version }
 
 // This gives "a", "a and b", or "a, b and c".
 pub fn in_words(items: [Text], conjunction: Str = "and") -> Text {
@@ -24,7 +26,13 @@ pub fn time_left(weeks: Int) -> Text {
   if weeks == 1 { "last chance" } else { "{weeks} weeks left" }
 }
 
-pub fn forecast(owner: Crew, suspects: [Person]) -> Text {
+// What the barber can expect if this version gets back. Only its owner can say who else knows.
+pub fn forecast(secret: Secret, version: Version) -> Text {
+  if not secret.is_confided() {
+    return "You have this at second hand. Its owner won't suspect you, so any blame will fall on others."
+  }
+
+  (owner, suspects) = (secret.owner, secret.suspects(version))
   match suspects.size {
     1 => "Only {names(suspects)} could have told. {owner.label} would be sure of it."
     2 => "{owner.label} would suspect {names(suspects)}, and cool toward both."
