@@ -29,15 +29,18 @@ pub fn time_left(weeks: Int) -> Text {
 // What the barber can expect if this version gets back. Only its owner can say who else knows.
 pub fn forecast(secret: Secret, version: Version) -> Text {
   if not secret.is_confided() {
-    return "You have this at second hand. Its owner won't suspect you, so any blame will fall on others."
+    return "You have this at second hand. Its owner will suspect others, and not you, unless they confide in you before it gets back."
   }
 
   (owner, suspects) = (secret.owner, secret.suspects(version))
-  match suspects.size {
+  verdict = match suspects.size {
     1 => "Only {names(suspects)} could have told. {owner.label} would be sure of it."
     2 => "{owner.label} would suspect {names(suspects)}, and cool toward both."
     else => "{owner.label} would suspect {names(suspects)}: too many to blame."
   }
+
+  if suspects.has(:barber) { return verdict }
+  "{verdict} You're in the clear, unless {owner.label} tells you the rest before it gets back."
 }
 
 expect names([:barber]) == "you" and names([:barber, :dov, :kit]) == "you, Dov and Kit"
