@@ -43,3 +43,15 @@ test "a sideline is known once the haircut in which it came out is over" {
   season = Season.replay(stories, [:seat(:kit), :finish_cut])
   expect known_sidelines(season, :kit) == ["Fits down any duct"]
 }
+
+test "a client doesn't say that they told the barber about a trouble that they kept to themselves" {
+  clients: List<Crew> = [:yuna, :kit, :dov, :yuna, :kit, :tavi, :yuna]
+  moves = clients.flat_map(client => week(client, :keep_quiet))
+    + week(:marit, :tell(6, Version { what: true, why: true }))
+  season = Season.replay(stories, moves)
+
+  // Dov confided his shakes, which lapsed. It was Yuna who told the barber about his letter.
+  expect season.station.troubles[6].secret.help?.helper == :marit
+  expect aftermath(season, Visit(season.station, :dov))
+    == "I've had a bad few weeks. I expect you heard. It's too late now."
+}
