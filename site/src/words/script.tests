@@ -1,4 +1,6 @@
+import ../rules/playthrough { random_moves }
 import ../rules/season { Move }
+import ../rules/station { Happening }
 import ../rules/ties { Mood }
 import ../rules/version { Version, whole }
 import ../stories/all { stories }
@@ -54,4 +56,41 @@ test "a client doesn't say that they told the barber about a trouble that they k
   expect season.station.troubles[6].secret.help?.helper == :marit
   expect aftermath(season, Visit(season.station, :dov))
     == "I've had a bad few weeks. I expect you heard. It's too late now."
+}
+
+// The game as it stands at each haircut of a random season.
+fn haircuts(seed: Int) -> List<(Season, Visit)> {
+  var season = Season(stories), found = List<(Season, Visit)>()
+  for move in random_moves(seed) {
+    expect season.play(move)
+    if season.stage is :cutting(visit) { found.push((copy season, visit)) }
+  }
+
+  found
+}
+
+test "a client's remark is true of a trouble of theirs, and of one they confided if it says so" {
+  for (season, visit) in haircuts(each(0..100)) {
+    cuts = season.cuts.filter(cut => cut.client == visit.client)
+    since = cuts.last()?.week else continue
+    recent = season.station.events.filter(
+      event => event.week >= since and stories[event.trouble].owner == visit.client
+    )
+    of_confided: List<Happening> = recent
+      .filter(event => cuts.any(cut => cut.confidence?.trouble == event.trouble))
+      .map(event => event.happening)
+    was_solved = of_confided.any(it => it is :helped(_))
+    suspects =
+      of_confided.filter_map(it => if it is :came_back(back) { back.suspects } else { none })
+
+    voice = voice_of(visit.client)
+    expect match aftermath(season, visit) {
+      none => not was_solved and not suspects.has([:barber])
+      some(remark) if remark == voice.relieved => was_solved
+      some(remark) if remark == voice.betrayed => suspects.has([:barber])
+      some(remark) if remark.contains("What I told you") =>
+        suspects.any(it => it is [:barber, other] and remark.contains(other.label))
+      some(remark) => remark.contains("too late") and recent.any(it => it.happening == :lapsed)
+    }
+  }
 }
