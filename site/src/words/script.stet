@@ -64,7 +64,8 @@ fn confession(station: Station, account: Account) -> List<Line> {
 fn aftermath(season: Season, visit: Visit) -> Text? {
   previous = try season.cuts.last_where(cut => cut.client == visit.client and cut.week < visit.week)
   for event in reverse season.station.events {
-    owner = season.station.troubles[event.trouble].secret.owner
+    secret = season.station.troubles[event.trouble].secret
+    owner = secret.owner
     if owner != visit.client or not (previous.week <= event.week < visit.week) { continue }
     match event.happening {
       :came_back(reckoning) => match reckoning.suspects {
@@ -72,7 +73,7 @@ fn aftermath(season: Season, visit: Visit) -> Text? {
         [:barber, other] => return "What I told you got around. It was you or {other.label}, and I keep changing my mind."
         else => {}
       }
-      :helped(_) => return voice_of(owner).relieved
+      :helped(_) if secret.is_confided() => return voice_of(owner).relieved
       :lapsed => return "I've had a bad few weeks. I expect you heard. It's too late now."
       else => {}
     }
