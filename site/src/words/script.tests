@@ -94,3 +94,12 @@ test "a client's remark is true of a trouble of theirs, and of one they confided
     }
   }
 }
+
+test "an owner's account of who knows includes someone who has already brought it back" {
+  clients: List<Crew> = [:noor, :tavi, :yuna, :noor, :marit, :yuna]
+  season = Season.replay(stories, clients.flat_map(client => week(client, :keep_quiet)))
+
+  // Kit let only Yuna and Tavi in on the knocking, but Tavi told Dov, and Dov asked Kit about it.
+  expect not season.station.troubles[5].secret.belief_about(:dov).is_blank()
+  expect script(season, Visit(season.station, :kit)).any(it => it.text.contains("Dov"))
+}
