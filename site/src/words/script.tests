@@ -1,3 +1,4 @@
+import ../rules/people { crew }
 import ../rules/playthrough { random_moves }
 import ../rules/season { Move }
 import ../rules/station { Happening }
@@ -102,4 +103,22 @@ test "an owner's account of who knows includes someone who has already brought i
   // Kit let only Yuna and Tavi in on the knocking, but Tavi told Dov, and Dov asked Kit about it.
   expect not season.station.troubles[5].secret.belief_about(:dov).is_blank()
   expect script(season, Visit(season.station, :kit)).any(it => it.text.contains("Dov"))
+}
+
+test "an owner names just the colleagues who they believe know something, as of that haircut" {
+  for (season, visit) in haircuts(each(0..100)) {
+    own = visit.confidence else continue
+    (story, secret) = (stories[own.trouble], season.station.troubles[own.trouble].secret)
+    account =
+      confession(season.station, own).filter(it => it.tone == :clue and it.text != story.wish)
+    for member in crew {
+      believed = secret.belief_about(member)
+      mentions = account.filter(it => it.text.contains(member.label))
+      expect mentions.is_empty() == believed.is_blank()
+
+      // The written account won't do for a witness who has since shown that they know more.
+      at_first = story.witnesses.first_where(it => it.member == member)?.knows else Version {}
+      expect believed == at_first or mentions.any(it => it.text != story.who_knows)
+    }
+  }
 }
