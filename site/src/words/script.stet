@@ -1,9 +1,10 @@
 // What a client says during one haircut.
-import ../rules/people { Crew }
+import ../rules/people { Crew, Person }
 import ../rules/season { Season }
 import ../rules/station { Station }
 import ../rules/visit { Account, Visit }
 import ../stories/voices { voice_of }
+import ./phrases { names }
 
 pub type Tone = aside | chat | secret | clue
 pub data Line { tone: Tone, text: Text }
@@ -46,8 +47,9 @@ fn chats_before(season: Season, member: Crew, week: Int) -> Size {
 }
 
 fn confession(station: Station, account: Account) -> List<Line> {
-  story = station.troubles[account.trouble].story
-  [
+  trouble = station.troubles[account.trouble]
+  story = trouble.story
+  var lines: List<Line> = [
     line(:secret, story.what.said),
     line(:secret, story.place.said),
     if account.version.why {
@@ -56,8 +58,20 @@ fn confession(station: Station, account: Account) -> List<Line> {
       line(:aside, "{story.owner.label} starts to say why, looks at you, and thinks better of it.")
     },
     line(:clue, story.who_knows),
-    line(:clue, story.wish),
   ]
+
+  // The story's own account is of its first week, and the secret may have come back since.
+  bearers = Person.all.filter(
+    person => trouble.secret.tellings.any(it => it.teller == person and it.listener == story.owner)
+  )
+  if not bearers.is_empty() {
+    lines.push(
+      line(:clue, "That's how it was, anyway, until {names(bearers)} came to me about it.")
+    )
+  }
+
+  lines.push(line(:clue, story.wish))
+  lines
 }
 
 // A remark on the latest thing to befall the client's own secrets since their last haircut.
