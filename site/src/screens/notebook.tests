@@ -57,3 +57,11 @@ test "two versions of a rumor are both kept, and neither's details are called un
 
   expect tab.texts(css(".words"))[2] == "in the radio booth" and tab.is_disabled("Say why")
 }
+
+test "Yuna's card doesn't deny what she's doing in the chair" {
+  tab = open_after(quiet_weeks([:yuna, :kit, :dov, :yuna, :kit, :tavi]) + [:seat(:yuna)])
+  for label in ["Just listen", "Crew"] { tab.click(label) }
+
+  expect tab.has_text(css(".talk"), "You didn't get this from me. Dov can't finish a letter")
+  expect tab.texts(css(".about-yuna .muted")) == ["Never gossips to a colleague."]
+}
