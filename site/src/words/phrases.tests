@@ -1,5 +1,9 @@
+import ../rules/people { crew }
+import ../rules/playthrough { random_moves }
+import ../rules/season { Season }
 import ../rules/ties { blame_among }
 import ../rules/version { Detail, whole }
+import ../stories/all { stories }
 
 // The most that a player who reads this forecast has been warned that they could lose.
 fn warned_of(words: Str) -> Int {
@@ -26,4 +30,46 @@ test "whatever happens before it gets back, the barber's blame is no worse than 
   if confidences[each(0..3)] is some(version) { secret.confide(:barber, version, 2) }
   suspects = secret.suspects(lost_on_the_way.map(detail => told.blurring(detail)) else told)
   expect not suspects.has(:barber) or blame_among(suspects.size) <= warned_of(words)
+}
+
+// Whether someone's note was true of one move. A note that's reworded needs its meaning given here.
+fn kept_to_note(member: Crew, before: Season, after: Season) -> Bool {
+  events = after.station.events[before.station.events.size..]
+  gossip = events.filter_map(
+    event => if event.happening is :gossiped(teller, _, version) and teller == member {
+      version
+    } else {
+      none
+    }
+  )
+  went_to_owner =
+    events.filter(event => event.happening is :came_back(back) and back.bearer == member)
+
+  note = habit_note(member)
+  if note == "Never repeats anything" {
+    return gossip.is_empty() and after.cuts.all(cut => cut.client != member or cut.hearsay is none)
+  }
+
+  if note == "Goes straight to anyone you name" {
+    return gossip.is_empty()
+      and events.all(
+        event => not (event.happening is :told(listener, version)
+            and listener == member
+            and version.who)
+          or went_to_owner.any(it => it.trouble == event.trouble)
+      )
+  }
+
+  left_out =
+    Detail.all.first_where(detail => note == "Gossips to a friend, leaving out {detail.label}")
+  left_out is some(detail) and gossip.all(version => not version.has(detail))
+}
+
+test "what the notebook says of each person's habits is true of every move in forty seasons" {
+  var season = Season(stories)
+  for move in random_moves(each(0..40)) {
+    before = copy season
+    expect season.play(move)
+    expect crew.filter(member => not kept_to_note(member, before, season)) == []
+  }
 }
