@@ -20,7 +20,7 @@ test "a crew member's card has what they've let slip, and who their friends are"
   tab.click("Crew")
   expect tab.texts(css(".about-dov p")) == [
     "Was a ballroom champion.",
-    "Goes straight to anyone you name.",
+    "Goes straight to anyone you name, unless they're feuding.",
     "Friends with Tavi.",
     "Not speaking to Marit.",
   ]

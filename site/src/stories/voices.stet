@@ -122,7 +122,7 @@ const tavi = Voice {
   musings: [
     "You can't stir anything up here. You can only persuade it.",
     "There's a pea that's been loose since launch. I've started to respect it.",
-    "I never forget a story. Where it happened, that goes straight out of my head.",
+    "I tell a fine story over dinner. I just never get around to where it happened.",
   ],
   sidelines: [
     Fact {
@@ -180,7 +180,7 @@ const kit = Voice {
   musings: [
     "I picked up a taxi firm in Lima last night. I nearly ordered one.",
     "Sixteen sunrises a day, and I still feel bad if I miss one.",
-    "I never use names when I pass things on. So it isn't really gossip, is it?",
+    "Outside this chair, I never use names when I pass things on. So it isn't really gossip, is it?",
   ],
   sidelines: [
     Fact {

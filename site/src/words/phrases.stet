@@ -14,10 +14,11 @@ pub fn names(people: [Person]) -> Text {
   in_words(people.map(person => if person == :barber { "you" } else { "{person.label}" }))
 }
 
+// These are about talk between haircuts. In the chair, anyone who's chatty passes things on whole.
 pub fn habit_note(member: Crew) -> Text {
   match habit_of(member) {
-    :keeps_it => "Never repeats anything"
-    :asks_the_owner => "Goes straight to anyone you name"
+    :keeps_it => "Never gossips to a colleague"
+    :asks_the_owner => "Goes straight to anyone you name, unless they're feuding"
     :gossips(left_out) => "Gossips to a friend, leaving out {left_out.label}"
   }
 }

@@ -34,35 +34,28 @@ test "whatever happens before it gets back, the barber's blame is no worse than 
 
 // Whether someone's note was true of one move. A note that's reworded needs its meaning given here.
 fn kept_to_note(member: Crew, before: Season, after: Season) -> Bool {
-  events = after.station.events[before.station.events.size..]
-  gossip = events.filter_map(
-    event => if event.happening is :gossiped(teller, _, version) and teller == member {
-      version
-    } else {
-      none
+  var gossip = List<Version>(), named: Int? = none, taken_back = List<Int>()
+  for event in after.station.events[before.station.events.size..] {
+    match event.happening {
+      :told(listener, version) if listener == member and version.who => named = event.trouble
+      :gossiped(teller, _, version) if teller == member => gossip.push(version)
+      :came_back(back) if back.bearer == member => taken_back.push(event.trouble)
+      else => {}
     }
-  )
-  went_to_owner =
-    events.filter(event => event.happening is :came_back(back) and back.bearer == member)
+  }
 
   note = habit_note(member)
-  if note == "Never repeats anything" {
-    return gossip.is_empty() and after.cuts.all(cut => cut.client != member or cut.hearsay is none)
+  if note == "Never gossips to a colleague" { return gossip.is_empty() }
+  if note == "Goes straight to anyone you name, unless they're feuding" {
+    id = named else return gossip.is_empty()
+    is_feuding = before.station.ties.standing(member, stories[id].owner) == :broken
+    return gossip.is_empty() and (taken_back.has(id) or is_feuding)
   }
 
-  if note == "Goes straight to anyone you name" {
-    return gossip.is_empty()
-      and events.all(
-        event => not (event.happening is :told(listener, version)
-            and listener == member
-            and version.who)
-          or went_to_owner.any(it => it.trouble == event.trouble)
-      )
-  }
-
-  left_out =
-    Detail.all.first_where(detail => note == "Gossips to a friend, leaving out {detail.label}")
-  left_out is some(detail) and gossip.all(version => not version.has(detail))
+  Detail.all.any(
+    detail => note == "Gossips to a friend, leaving out {detail.label}"
+      and gossip.all(version => not version.has(detail))
+  )
 }
 
 test "what the notebook says of each person's habits is true of every move in forty seasons" {
