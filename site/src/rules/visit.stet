@@ -46,6 +46,11 @@ pub fn Visit.new(station: Station, client: Crew) -> Visit {
   }
 }
 
+spec fn Account.was_heard(self, station: Station, visit: Visit) -> Bool {
+  said = Telling { teller: visit.client, listener: :barber, version: @version, week: visit.week }
+  station.troubles.get(@trouble) is some(trouble) and trouble.secret.tellings.has(said)
+}
+
 // The barber hears all that this client has to share.
 pub fn listen(edit station: Station, visit: Visit) {
   proved require visit.is_possible(station)
@@ -55,6 +60,9 @@ pub fn listen(edit station: Station, visit: Visit) {
       earlier.secret.tellings.has(telling) or visit.includes(id, telling)
     }
   }
+
+  claim if visit.confidence is some(own) { own.was_heard(station, visit) }
+  claim if visit.hearsay is some(other) { other.was_heard(station, visit) }
 
   if visit.hearsay is some(other) { station.hear(other.trouble, visit.client, other.version) }
   if visit.confidence is some(own) { station.hear(own.trouble, visit.client, own.version) }
