@@ -11,6 +11,27 @@ been tried only in Chromium.
     stet test
     stet prove
 
+## Open questions for the owner
+
+Each says what the game does now, and then the alternative. The first three bend the brief's rules,
+so settle those before a release. Changing a rule would change games that are under way.
+
+1. **May the crew know more than the version that reached them?** They do, in the four ways under
+   "What the crew know without being told". Told only that "Marit has lost something small", Dov
+   refuses because he could have helped. Instead, they could react only to the details that they need.
+2. **May the report tell you what nobody has?** It says how every trouble ends, and to whom a secret
+   gets back, even if you never heard the story or the name. You can't repeat any of that. Instead,
+   it could show only the changes of warmth until landing.
+3. **May you tell a nameless rumor to its own owner?** You can't, so its absence from your choices
+   gives away whose it is. Its card also has a deadline that nobody told you. Instead, the rumor
+   could come back through you, which needs a rule for who's blamed.
+4. **Should someone remember a name?** They go by one version at a time. So Dov can refuse to help
+   Marit, and later help on hearing the same story without her name. Instead, he could refuse again.
+5. **Should habits hold in the chair?** They don't. Anyone who's chatty passes on all of a version at
+   once, even Yuna. Instead, Yuna could say nothing, and gossips could wait and blur as they do outside.
+6. **Should the page say when a save can't be read?** It starts a new game without a word, and keeps
+   the old text in the browser under "season.unread". A saved move that the rules refuse is skipped.
+
 ## How to play
 
 Each of the 24 weeks goes the same way.
@@ -49,8 +70,11 @@ These are **proved**, for any story and any order of moves.
   suspects is the right one for that moment.
 - You say just the version that you chose. A move is refused only if it's out of turn, the client's
   hair hasn't grown back, or you can't tell them that version. It then changes nothing.
-- A report's heading is the trouble's title only if some version has reached you. A notebook card
-  has only a version that you've heard, and the owner's name or wish only if you've heard that.
+- The notebook has a card for every open trouble that has reached you. It has only versions that
+  you've heard, and leaves out none that adds anything. It has the owner's name or wish only if
+  you've heard that.
+- Until its owner confides it, a rumor's title, its retellings and its heading in a report would be
+  the same whatever the rest of the story was. A trouble that you never heard has no title.
 
 The proofs stop at the values that the page is given, and cover calls that return. They take each
 story's witnesses and remedies as written, and the numbers for feuds, moods, blame, hair and
@@ -61,9 +85,12 @@ waiting as they stand. These are **only tested**.
   person decides from their own memories. Forty are also checked against just the three rules.
 - That the page shows what the rules give it. In two seasons, every screen before landing is read
   for a title, a what or a why that you haven't heard.
-- A retelling has the phrases of its sharp details and no others. The rest of the prose, such as a
-  secret's title or the account of a good deed, is checked only by reading.
-- The endings, the haircut, saving, and the pictures.
+- A retelling has the phrases of its sharp details and no others.
+- Your blame is never worse than the forecast warned of. The notes on people's habits, a client's
+  remarks on their own troubles, and the names in their account of who knows are true of what
+  happened. The rest of the prose, such as the account of a good deed, is checked only by reading.
+- The endings, the haircut, saving, and the pictures. One season that an earlier build saved has to
+  keep its ending and its figures.
 
 ## What the crew know without being told
 
@@ -83,13 +110,11 @@ waiting as they stand. These are **only tested**.
   to the helper by 2 and to you by 1. Keeping quiet earns 1 from the client.
 - A client who is one detail short asks for it. They can't know whether you have it, or whether it's
   a name that will make them refuse.
-- The report says what happened aboard, even over a trouble that you never heard. That one has no
-  title or quoted words, but the account of how it ended can give its subject away.
-- You can't tell a secret to its owner, so one that came without a name isn't offered to them.
+- A secret gets its title when its owner confides it. Until then it goes by the rumor's first words.
 - A trouble that nobody solves in time costs its owner 2 with one colleague.
 - Bringing a secret back doesn't make someone a suspect, but they count as knowing it from then on.
-- A gossip whom the owner confided in holds out for four weeks. So you can share the blame without
-  having said a word.
+- A gossip whom the owner confided in holds out for four weeks before telling a colleague. So you can
+  share the blame without having said a word.
 
 ## The code
 
