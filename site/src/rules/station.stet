@@ -170,11 +170,7 @@ pub fn Station.pass_week(edit self) {
   claim never uses Trouble.retell except [Station.follow_up]
   claim every each_id in 0..old @troubles.size { Station.pass_week_of(id: each_id) called }
 
-  for id in 0..@troubles.size {
-    invariant every done in 0..id { Station.pass_week_of(id: done) called }
-
-    @pass_week_of(id)
-  }
+  for id in 0..@troubles.size { @pass_week_of(id) }
 
   @week += 1
 }
