@@ -18,7 +18,8 @@ so settle those before a release. Changing a rule would change games that are un
 
 1. **May the crew know more than the version that reached them?** They do, in the four ways under
    "What the crew know without being told". Told only that "Marit has lost something small", Dov
-   refuses because he could have helped. Instead, they could react only to the details that they need.
+   refuses because he could have helped. Instead, they could show that a trouble is their sort of
+   thing only once they've heard a detail that they need.
 2. **May the report tell you what nobody has?** It says how every trouble ends, and to whom a secret
    gets back, even if you never heard the story or the name. You can't repeat any of that. Instead,
    it could show only the changes of warmth until landing.
@@ -27,8 +28,8 @@ so settle those before a release. Changing a rule would change games that are un
    could come back through you, which needs a rule for who's blamed.
 4. **Should someone remember a name?** They go by one version at a time. So Dov can refuse to help
    Marit, and later help on hearing the same story without her name. Instead, he could refuse again.
-5. **Should habits hold in the chair?** They don't. Anyone who's chatty passes on all of a version at
-   once, even Yuna. Instead, Yuna could say nothing, and gossips could wait and blur as they do outside.
+5. **Should habits hold in the chair?** They don't. Anyone who's chatty passes on all of a version
+   at once, even Yuna. Instead, Yuna could say nothing, and gossips could wait and blur as usual.
 6. **Should the page say when a save can't be read?** It starts a new game without a word, and keeps
    the old text in the browser under "season.unread". A saved move that the rules refuse is skipped.
 
@@ -113,8 +114,8 @@ waiting as they stand. These are **only tested**.
 - A secret gets its title when its owner confides it. Until then it goes by the rumor's first words.
 - A trouble that nobody solves in time costs its owner 2 with one colleague.
 - Bringing a secret back doesn't make someone a suspect, but they count as knowing it from then on.
-- A gossip whom the owner confided in holds out for four weeks before telling a colleague. So you can
-  share the blame without having said a word.
+- A gossip whom the owner confided in holds out for four weeks before telling a colleague. So you
+  can share the blame without having said a word.
 
 ## The code
 

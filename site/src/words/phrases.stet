@@ -14,7 +14,7 @@ pub fn names(people: [Person]) -> Text {
   in_words(people.map(person => if person == :barber { "you" } else { "{person.label}" }))
 }
 
-// These are about talk between haircuts. In the chair, anyone who's chatty passes things on whole.
+// These are about talk between haircuts. In the chair, anyone who's chatty repeats what they have.
 pub fn habit_note(member: Crew) -> Text {
   match habit_of(member) {
     :keeps_it => "Never gossips to a colleague"
