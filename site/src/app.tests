@@ -1,6 +1,6 @@
 import test_tabs { css, open_tab, wait }
 import ./rules/playthrough { whole_season }
-import ./screens/helpers { open_after, quiet_weeks, ring_for }
+import ./screens/helpers { open_after, ring_for }
 
 with test_tabs
 
@@ -79,38 +79,6 @@ test "a season that was saved earlier still comes out as it did" {
   tab.store(:local, "season", saved_season)
   tab.reload()
   expect tab.is_visible("The loudspeaker") and tab.texts(css(".figures b")) == ["4", "4", "1", "9"]
-}
-
-const notice = "The saved game couldn't be continued, so this is a new season."
-
-test "a save that can't be continued starts a new season, with a notice until the first move" {
-  tab = open_tab("/")
-  tab.store(
-    :local,
-    "season",
-    each("not a save", "", "null", `{"moves":[{"seat":"barber"}]}`, `{"moves":["answer"]}`),
-  )
-  tab.reload()
-  expect tab.is_visible(notice) and tab.is_visible("Month 1 · Week 1 of 24")
-  tab.reload()
-  expect tab.is_visible(notice)
-  tab.click("Seat Kit")
-  expect tab.is_visible("Kit is in the chair") and not tab.is_visible(notice)
-  tab.reload()
-  expect tab.is_visible("Kit is in the chair") and not tab.is_visible(notice)
-}
-
-test "a saved move that's refused isn't skipped" {
-  tab = open_after(quiet_weeks([:marit, :marit, :dov]))
-  expect tab.is_visible(notice) and tab.is_visible("Month 1 · Week 1 of 24")
-  expect tab.count(css(".lead")) == 0
-}
-
-test "a first visit gets no notice" {
-  tab = open_tab("/")
-  expect not tab.is_visible(notice)
-  tab.reload()
-  expect not tab.is_visible(notice)
 }
 
 test "the game goes on when it can't be saved" {

@@ -61,6 +61,10 @@ pub fn Season.new(stories: [Story]) -> Season { Season { station: Station(storie
 
 // Nothing is left to chance, so the moves are all that a saved game needs.
 pub fn Season.replay(stories: [Story], moves: [Move]) -> Season {
+  // No move is skipped, and none is made up.
+  claim if succeeds { Season.play.calls.size == moves.size }
+  claim if succeeds { Season.play never returned false }
+
   var season = Season(stories)
   for move in moves {
     // An older save has no reply to a question that wasn't asked then. A shrug comes to the same.
