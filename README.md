@@ -30,8 +30,6 @@ so settle those before a release. Changing a rule would change games that are un
    Marit, and later help on hearing the same story without her name. Instead, he could refuse again.
 5. **Should habits hold in the chair?** They don't. Anyone who's chatty passes on all of a version
    at once, even Yuna. Instead, Yuna could say nothing, and gossips could wait and blur as usual.
-6. **Should the page say when a save can't be read?** It starts a new game without a word, and keeps
-   the old text in the browser under "season.unread". A saved move that the rules refuse is skipped.
 
 ## How to play
 
@@ -45,7 +43,10 @@ Each of the 24 weeks goes the same way.
 4. **See what came of it.** People help, refuse, gossip or go straight to the owner.
 
 The game saves itself in the browser after each move. A reload restarts a half-finished haircut.
-Nothing is left to chance, so the same choices always give the same six months.
+Nothing is left to chance, so the same choices always give the same six months. If a save can't be
+read, has a move that's refused, or was made under other rules, the page says that it couldn't be
+continued and starts a new season. The notice goes with your first move, or if you start over. The
+old text is then kept in the browser under "season.unread".
 
 ## The rules that it keeps
 

@@ -1,4 +1,5 @@
 .page { max-width: 80rem; margin: auto; padding: 0 1.25rem 2rem; }
+.lost-save { margin-bottom: 1rem; }
 
 main {
   display: grid;

@@ -13,6 +13,11 @@ import ./screens/sharing { Sharing }
 view Page() {
   <div class="page dark">
     <Masthead/>
+    if game.is_save_lost {
+      <p class="alert warning lost-save" role="alert">
+        "The saved game couldn't be continued, so this is a new season."
+      </p>
+    }
     <main>
       match game.season.stage {
         :booking => <Booking/>

@@ -71,16 +71,6 @@ test "a double click makes one move" {
   expect tab.is_visible("Who's next?") and tab.bounding_box("Seat Dov").width > 0.0
 }
 
-// An earlier build saved this. If it stops passing, players' games under way will change too.
-const saved_season: Str = embed "saved_season.json"
-
-test "a season that was saved earlier still comes out as it did" {
-  tab = open_tab("/")
-  tab.store(:local, "season", saved_season)
-  tab.reload()
-  expect tab.is_visible("The loudspeaker") and tab.texts(css(".figures b")) == ["4", "4", "1", "9"]
-}
-
 test "the game goes on when it can't be saved" {
   tab = open_tab("/")
   tab.set_storage_full(true)

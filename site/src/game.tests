@@ -1,5 +1,6 @@
+import json
 import random
-import test_tabs { css, open_tab }
+import test_tabs { BrowserTab, css, open_tab }
 import ./rules/playthrough { random_moves }
 import ./screens/helpers { open_after, quiet_weeks, ring_for, store_moves }
 
@@ -12,7 +13,14 @@ test "a save that can't be continued starts a new season, with a notice until th
   tab.store(
     :local,
     "season",
-    each("not a save", "", "null", `{"moves":[{"seat":"barber"}]}`, `{"moves":["answer"]}`),
+    each(
+      "not a save",
+      "",
+      "null",
+      "\{\"edition\":{rules_edition}}",
+      "\{\"edition\":{rules_edition},\"moves\":[\{\"seat\":\"barber\"}]}",
+      "\{\"edition\":{rules_edition},\"moves\":[\"answer\"]}",
+    ),
   )
   tab.reload()
   expect tab.is_visible(notice) and tab.is_visible("Month 1 · Week 1 of 24")
@@ -37,6 +45,9 @@ test "a first visit gets no notice" {
   expect not tab.is_visible(notice)
 }
 
+// The page then takes the next save as it would on opening, and far sooner than by a reload.
+fn forget_game(tab: BrowserTab) { tab.store(:local, "season", none) }
+
 test "a save with a move lost, repeated or out of place is played in full, or else not at all" {
   seed = each(0..4)
   var rng = random.new(seed)
@@ -54,6 +65,7 @@ test "a save with a move lost, repeated or out of place is played in full, or el
     var played = Season(stories), is_whole = true
     for move in damaged { is_whole = played.play(move) and is_whole }
 
+    forget_game(tab)
     store_moves(tab, damaged)
     expect tab.is_visible(notice) == not is_whole
     if is_whole {
@@ -71,6 +83,7 @@ test "whichever character of a save is damaged, the same game comes back or the 
   (text, screen) = (tab.stored(:local, "season") else panic("it was saved"), tab.screen())
   for at in 0..text.size {
     for damaged in ["{text[..at]}", "{text[..at]}x{text[at + 1..]}"] {
+      forget_game(tab)
       tab.store(:local, "season", damaged)
       expect tab.is_visible(notice) or tab.screen() == screen
     }
@@ -79,4 +92,43 @@ test "whichever character of a save is damaged, the same game comes back or the 
   tab.store(:local, "season", text)
   tab.reload()
   expect tab.screen() == screen
+}
+
+test "a save that was made under other rules isn't continued, even if its moves are allowed" {
+  edition = each("", `"edition":0,`, "\"edition\":{rules_edition + 1},")
+  text = "\{{edition}\"moves\":{json.encode(quiet_weeks([:marit]))}}"
+  tab = open_tab("/")
+  tab.store(:local, "season", text)
+  tab.reload()
+  expect tab.is_visible(notice) and tab.is_visible("Month 1 · Week 1 of 24")
+  tab.click("Seat Marit")
+  expect tab.is_visible("Marit is in the chair") and not tab.is_visible(notice)
+  expect tab.stored(:local, "season.unread") == text
+}
+
+test "the notice goes with the first move, even if that can't be saved" {
+  tab = open_after([:answer])
+  tab.set_storage_full(true)
+  expect tab.is_visible(notice)
+  for label in ["Seat Kit", "Just listen", "Your turn to talk"] { tab.click(label) }
+
+  expect tab.is_visible("Anything to tell Kit?") and not tab.is_visible(notice)
+}
+
+test "starting over clears the notice, in every tab" {
+  (first, second) = (open_after([:answer]), open_tab("/"))
+  expect first.is_visible(notice) and second.is_visible(notice)
+  for label in ["Start over", "Go back"] { second.click(label) }
+
+  first.reload()
+  expect not first.is_visible(notice) and not second.is_visible(notice)
+}
+
+test "an open page keeps its game if the save is spoiled, and saves it again at the next move" {
+  tab = open_after(quiet_weeks([:marit]))
+  tab.store(:local, "season", "not a save", is_heard: each(true, false))
+  expect tab.is_visible("Month 1 · Week 2 of 24") and not tab.is_visible(notice)
+  tab.click("Seat Kit")
+  tab.reload()
+  expect tab.is_visible("Month 1 · Week 2 of 24") and tab.is_visible("Kit is in the chair")
 }

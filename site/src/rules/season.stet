@@ -59,6 +59,8 @@ pub type Season {
 
 pub fn Season.new(stories: [Story]) -> Season { Season { station: Station(stories) } }
 
+pub data RefusedMove { move: Move }
+
 // Nothing is left to chance, so the moves are all that a saved game needs.
 pub fn Season.replay(stories: [Story], moves: [Move]) -> Season {
   // No move is skipped, and none is made up.
@@ -67,9 +69,7 @@ pub fn Season.replay(stories: [Story], moves: [Move]) -> Season {
 
   var season = Season(stories)
   for move in moves {
-    // An older save has no reply to a question that wasn't asked then. A shrug comes to the same.
-    if season.stage is :asked(_, _) and move == :next_week { _ = season.play(:shrug) }
-    _ = season.play(move)
+    if not season.play(move) { fail RefusedMove { move } }
   }
 
   season

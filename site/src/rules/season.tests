@@ -140,8 +140,8 @@ test "a client asks for a detail that the barber never heard, and can only be gi
   expect season.stage is :review(Report { reaction: some(:needs_more([:who])), .. })
 }
 
-test "a game that was saved before such questions were asked carries on as it was" {
-  (asked, rest) = (cardigan_without_a_name(), [Move.next_week, :seat(:dov), :finish_cut])
-  season = Season.replay(stories, asked + rest)
-  expect season.cuts.size == 5 and season == Season.replay(stories, asked + [:shrug] + rest)
+test "a replay stops at a move that's refused, and makes up no reply to a question" {
+  expect Season.replay(stories, cardigan_without_a_name() + [:next_week]) fails RefusedMove {
+    move: :next_week,
+  }
 }

@@ -1,6 +1,7 @@
 // Ways to open the page partway through a season.
 import json
 import test_tabs { BrowserTab, open_blank_tab }
+import ../game { rules_edition }
 import ../rules/people { Crew }
 import ../rules/season { Move }
 
@@ -13,7 +14,7 @@ pub fn open_after(moves: List<Move>) -> BrowserTab {
 
 // A page that's open follows this, as it would a move in another tab.
 pub fn store_moves(tab: BrowserTab, moves: List<Move>) {
-  tab.store(:local, "season", "\{\"moves\":{json.encode(moves)}}")
+  tab.store(:local, "season", "\{\"edition\":{rules_edition},\"moves\":{json.encode(moves)}}")
 }
 
 pub fn quiet_weeks(clients: [Crew]) -> List<Move> {
