@@ -66,3 +66,26 @@ test "the web draws each friendship, and an arrow each way that the secret went"
   expect tab.count(css(`.telling[d^="M321 329"][d$="153 196"]`)) == 1
   expect tab.count(css(`.telling[d^="M155 194"][d$="174 246"]`)) == 1
 }
+
+test "a name alone doesn't show that someone could help, so they don't refuse" {
+  tab = ring_for(:dov)
+  for label in ["Say what", "Say where", "Say why", "Tell Dov"] { tab.click(label) }
+
+  expect tab.texts(css(".caption")) == ["Dov: “There's no wrench for that.”"]
+  expect tab.count(css(".panel .event-loss")) == 0
+}
+
+test "a name and one needed detail are enough for a refusal" {
+  tab = ring_for(:dov)
+  for label in ["Say where", "Say why", "Tell Dov"] { tab.click(label) }
+
+  expect tab.texts(css(".caption")) == ["Dov: “For anyone else aboard, I would.”"]
+  expect tab.texts(css(".panel .event-loss")) == ["Dov could help, but isn't speaking to Marit."]
+}
+
+test "a client who has heard none of what they need asks nothing" {
+  tab = ring_for(:kit)
+  for label in ["Say who", "Say where", "Say why", "Tell Kit"] { tab.click(label) }
+
+  expect tab.texts(css(".caption")) == ["Kit: “Oh no. I wish I was the right person for that.”"]
+}
