@@ -5,9 +5,17 @@ part of trouble
 
 pub spec data World { trouble: Trouble, ties: Ties }
 
-// A crew member knows what they'd need in order to help, and how they get on with each colleague.
-spec fn World.feels_like(self, other: World, member: Crew) -> Bool {
-  @trouble.story.remedy_by(member)?.needs == other.trouble.story.remedy_by(member)?.needs
+// What a crew member can tell that they'd need in order to help. Until a version has some of that,
+// other than the name, they can't tell their world from one in which they're of no use.
+spec fn World.needs_seen_in(self, version: Version, member: Crew) -> Version? {
+  needs = (try @trouble.story.remedy_by(member)).needs
+  is_seen = any detail: Detail { detail != :who and needs.has(detail) and version.has(detail) }
+  if is_seen { needs } else { none }
+}
+
+// A crew member also knows how they get on with each colleague.
+spec fn World.feels_like(self, other: World, member: Crew, version: Version) -> Bool {
+  @needs_seen_in(version, member) == other.needs_seen_in(version, member)
     and every person: Person {
       @ties.between(member, person) == other.ties.between(member, person)
     }
@@ -19,7 +27,7 @@ pub proof fn reaction_follows_from_what_is_heard(
   member: Crew,
   version: Version,
 ) {
-  require one.feels_like(other, member)
+  require one.feels_like(other, member, version)
   require not version.who or one.trouble.secret.owner == other.trouble.secret.owner
 
   claim one.trouble.reaction(member, version, one.ties)
@@ -34,7 +42,7 @@ pub proof fn deed_follows_from_what_is_heard(
 ) {
   spec (secret, other_secret) = (one.trouble.secret, other.trouble.secret)
 
-  require one.feels_like(other, member)
+  require one.feels_like(other, member, heard.version)
   require secret.heard_by(member) == other_secret.heard_by(member)
     and secret.heard_by(member).has(heard.version)
   require secret.heard_by(member).all(version => not version.who)

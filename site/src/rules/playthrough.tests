@@ -62,6 +62,12 @@ test "tact helps more people than bluntness or silence, and only bluntness quiet
   expect seasons.map(season => season.cuts.any(cut => cut.mood == :silent)) == [false, true, false]
 }
 
+// A test that calls this runs once for each of the fifteen versions that can be told.
+pub fn each_version() -> Version {
+  bits = each(1..16)
+  Version.keeping(Detail.all.filter(detail => (bits >> Int(detail)) & 1 == 1))
+}
+
 pub fn random_season(seed: Int) -> Season { Season.replay(stories, random_moves(seed)) }
 
 pub fn random_moves(seed: Int) -> List<Move> {

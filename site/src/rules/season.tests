@@ -1,4 +1,5 @@
 import ../stories/all { stories }
+import ./playthrough { each_version }
 import ./version { whole }
 
 const ring = 0
@@ -143,5 +144,26 @@ test "a client asks for a detail that the barber never heard, and can only be gi
 test "a replay stops at a move that's refused, and makes up no reply to a question" {
   expect Season.replay(stories, cardigan_without_a_name() + [:next_week]) fails RefusedMove {
     move: :next_week,
+  }
+}
+
+// The game just after the barber has heard a whole story, and given the next client one version.
+fn after_telling(story: Story, client: Crew, version: Version) -> Season {
+  var season = Season([Story { ..story, starts: 1, due: 8 }])
+  season.quiet_weeks([story.owner])
+  season.play_all([:seat(client), :finish_cut, :tell(0, version)])
+  season
+}
+
+test "until they hear a needed detail besides the name, a helper is just like one who can't help" {
+  version = each_version()
+  for story in stories {
+    for remedy in story.remedies {
+      needed = remedy.needs.details().filter(detail => detail != :who)
+      if needed.any(detail => version.has(detail)) { continue }
+      able = after_telling(story, remedy.helper, version)
+      unable = after_telling(Story { ..story, remedies: [] }, remedy.helper, version)
+      expect able.stage == unable.stage and able.station.events == unable.station.events
+    }
   }
 }
