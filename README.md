@@ -16,10 +16,6 @@ been tried only in Chromium.
 Each says what the game does now, and then the alternative. The first three bend the brief's rules,
 so settle those before a release. Changing a rule would change games that are under way.
 
-1. **May the crew know more than the version that reached them?** They do, in the four ways under
-   "What the crew know without being told". Told only that "Marit has lost something small", Dov
-   refuses because he could have helped. Instead, they could show that a trouble is their sort of
-   thing only once they've heard a detail that they need.
 2. **May the report tell you what nobody has?** It says how every trouble ends, and to whom a secret
    gets back, even if you never heard the story or the name. You can't repeat any of that. Instead,
    it could show only the changes of warmth until landing.
@@ -64,6 +60,8 @@ These are **proved**, for any story and any order of moves.
   refuse, go to the owner or gossip, and what they say to whom, would be the same whatever the rest
   of the story was, and whatever others had said without them. The same goes for what a client
   passes on in the chair. The exceptions are under "What the crew know without being told".
+- **Until a version has a detail that someone needs,** other than the name, they react and act just
+  as they would if they couldn't help. They don't ask, and they don't refuse.
 - **Only the willing help.** Someone is willing just when they have the skill, the version has the
   details that they need, and it doesn't name a person with whom they're feuding. If you tell
   someone who's willing, they do help.
@@ -98,8 +96,8 @@ waiting as they stand. These are **only tested**.
 
 - **Whether someone has heard it already.** A gossip passes over a friend who has heard that much,
   even from someone else, since the friend would say so. A chatty client spares you in the same way.
-- **Their own part.** They know whether a trouble is their sort of thing, which details they'd need,
-  and how they get on with each colleague.
+- **Their own part.** They know how they get on with each colleague. Once they recognize a trouble
+  as their sort of thing, they know which other details they'd need.
 - **Whether they had it first hand.** That makes it a confidence, even if it came without a name.
 - **The calendar.** Talk about a trouble stops once it's solved or has lapsed, and nobody brings one
   up in the chair in its last week.

@@ -15,10 +15,9 @@ spec fn World.needs_seen_in(self, version: Version, member: Crew) -> Version? {
 
 // A crew member also knows how they get on with each colleague.
 spec fn World.feels_like(self, other: World, member: Crew, version: Version) -> Bool {
-  @needs_seen_in(version, member) == other.needs_seen_in(version, member)
-    and every person: Person {
-      @ties.between(member, person) == other.ties.between(member, person)
-    }
+  @needs_seen_in(version, member) == other.needs_seen_in(version, member) and every person: Person {
+    @ties.between(member, person) == other.ties.between(member, person)
+  }
 }
 
 pub proof fn reaction_follows_from_what_is_heard(

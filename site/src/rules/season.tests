@@ -1,5 +1,6 @@
 import ../stories/all { stories }
 import ./playthrough { each_version }
+import ./story { Remedy }
 import ./version { whole }
 
 const ring = 0
@@ -55,8 +56,8 @@ test "a client who is one detail short asks, and helps only if answered" {
 }
 
 test "a client who is two details short doesn't ask" {
-  var season = ready_to_tell(:dov)
-  season.play_all([:tell(ring, Version { why: true })])
+  remedy = Remedy(:dov, [:what, :place, :why], "Dov opens the vent.")
+  season = after_telling(Story { ..stories[ring], remedies: [remedy] }, :dov, Version { why: true })
   expect season.stage is :review(Report {
     week: 2,
     client: :dov,

@@ -24,6 +24,16 @@ pub fn Remedy.new(helper: Crew, details: [Detail], outcome: Str) -> Remedy {
   Remedy { helper, needs: Version.keeping(details), outcome }
 }
 
+// Whether the helper can tell from this version that it's their sort of thing. A name alone says
+// nothing about what's wrong.
+pub fn Remedy.is_recognized_in(self, version: Version) -> Bool {
+  claim result == any detail: Detail {
+    detail != :who and @needs.has(detail) and version.has(detail)
+  }
+
+  @needs.blurring(:who).details().any(detail => version.has(detail))
+}
+
 // What happens if nobody helps in time, and whom the owner falls out with over it.
 pub data Lapse { hurts: Crew, outcome: Text }
 

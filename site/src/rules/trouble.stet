@@ -88,13 +88,17 @@ pub type Reaction = will_help | refuses | needs_more(List<Detail>) | cannot_help
 pub fn Trouble.reaction(self, listener: Crew, version: Version, ties: Ties) -> Reaction {
   claim (result == :will_help)
     == (@story.remedy_by(listener) is some(fitting)
+      and fitting.is_recognized_in(version)
       and version.covers(fitting.needs)
       and not (version.who and ties.standing(listener, @secret.owner) == :broken))
 
   claim (result == :refuses)
-    == (@story.remedy_by(listener) is not none
+    == (@story.remedy_by(listener) is some(fitting)
+      and fitting.is_recognized_in(version)
       and version.who
       and ties.standing(listener, @secret.owner) == :broken)
+  claim (result == :cannot_help)
+    == not (@story.remedy_by(listener) is some(fitting) and fitting.is_recognized_in(version))
   claim if result is :needs_more(lacking) {
     @story.remedy_by(listener) is some(fitting) and every detail: Detail {
       lacking.has(detail) == (fitting.needs.has(detail) and not version.has(detail))
@@ -102,6 +106,7 @@ pub fn Trouble.reaction(self, listener: Crew, version: Version, ties: Ties) -> R
   }
 
   remedy = @story.remedy_by(listener) else return :cannot_help
+  if not remedy.is_recognized_in(version) { return :cannot_help }
   if version.who and ties.standing(listener, @secret.owner) == :broken { return :refuses }
   if version.covers(remedy.needs) { return :will_help }
   :needs_more(remedy.needs.details().filter(detail => not version.has(detail)))

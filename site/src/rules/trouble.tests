@@ -17,7 +17,7 @@ test "a colleague helps only if they have the skill and the details" {
   (ring, ties) = (Trouble(the_ring), Ties.at_launch())
   expect ring.reaction(:dov, what_where, ties) == :will_help
   expect ring.reaction(:dov, Version { what: true }, ties) == :needs_more([:place])
-  expect ring.reaction(:dov, Version { why: true }, ties) == :needs_more([:what, :place])
+  expect ring.reaction(:dov, Version { why: true }, ties) == :cannot_help
   expect ring.reaction(:yuna, whole, ties) == :cannot_help
 }
 

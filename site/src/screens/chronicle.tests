@@ -12,7 +12,7 @@ const unheard = "Something you weren't told"
 
 // Between them, these seasons have every kind of event befall a trouble that the barber hasn't
 // heard.
-const seeds = [0, 11]
+const seeds = [0, 108]
 
 // This goes by what was said in the chair, and not by the secret's own record.
 fn said_in_chair(season: Season, id: Int) -> List<Version> {

@@ -37,3 +37,9 @@ test "an owner names just the colleagues who are witnesses" {
     expect named == story.witnesses.map(witness => witness.member)
   }
 }
+
+test "every helper needs something besides the name, or they'd never recognize the trouble" {
+  for story in stories {
+    expect story.remedies.all(remedy => remedy.is_recognized_in(remedy.needs))
+  }
+}
