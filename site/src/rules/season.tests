@@ -168,3 +168,12 @@ test "until they hear a needed detail besides the name, a helper is just like on
     }
   }
 }
+
+test "a helper doesn't forget whose trouble it is" {
+  var season = ready_to_tell(:dov)
+  season.play_all([:tell(ring, whole.blurring(:why)), :next_week])
+  season.quiet_weeks([:yuna, :kit])
+  season.play_all([:seat(:dov), :finish_cut, :tell(ring, what_where)])
+  expect season.stage is :review(Report { reaction: some(:refuses), .. })
+  expect season.station.troubles[ring].secret.help is none
+}

@@ -1,6 +1,6 @@
 import test_tabs { css }
 import ../rules/people { Crew }
-import ../rules/version { whole }
+import ../rules/version { Version, whole }
 import ./helpers { haircut, open_after, quiet_weeks, ring_for }
 
 with test_tabs
@@ -112,4 +112,24 @@ test "a rumor isn't called safe when its owner could still confide it before it 
   tab.click("Keep quiet, and earn a little trust")
   expect tab.has_text(css(".panel"), "That narrows it to you and Yuna, and Dov cools toward both.")
   expect was_warned
+}
+
+test "someone who was given the name three weeks ago still refuses, and the draft warns of it" {
+  named = each(whole.blurring(:why), Version { who: true })
+  tab = open_after(
+    quiet_weeks([:marit])
+      + haircut(:dov)
+      + [:tell(0, named), :next_week]
+      + quiet_weeks([:yuna, :kit])
+      + haircut(:dov)
+  )
+  warning = "Dov isn't speaking to Marit, and won't help, since you've already given the name."
+  for label in ["The ring", "Say why", "Say who"] {
+    tab.click(label)
+    expect tab.texts(css(".feud")) == [warning]
+  }
+
+  tab.click("Tell Dov")
+  expect tab.texts(css(".panel .event-loss")) == ["Dov could help, but isn't speaking to Marit."]
+  expect tab.count(css(".panel .event-help")) == 0 and tab.has_text(css(".notebook"), "The ring")
 }
