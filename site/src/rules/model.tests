@@ -42,7 +42,7 @@ fn choose(
   my_warmth: fn(Person) -> Int,
   has_heard_it: fn(Crew, List<Detail>) -> Bool,
 ) -> Choice {
-  is_feuding = memory.name is some(owner) and my_warmth(owner) <= 1
+  is_feuding = my_memories.any(it => it.name is some(owner) and my_warmth(owner) <= 1)
   if my_needs is some(needs) and needs.any(it => it != :who and memory.details.has(it)) {
     if is_feuding { return :refuse }
     if includes(memory.details, needs) { return :help }

@@ -74,6 +74,10 @@ pub fn Trouble.solve(
   proved require @is_open(week) and helper != @secret.owner and @secret.has_reached(helper, version)
   proved require @reaction(helper, version, ties) == :will_help
 
+  // Nobody helps a person they're feuding with, once they've heard whose trouble it is.
+  claim ties.standing(helper, @secret.owner) != :broken
+    or every telling in old @secret.tellings { telling.listener != helper or not telling.version.who }
+
   @secret.act_on(helper, version, week)
 }
 
