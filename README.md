@@ -22,8 +22,6 @@ so settle those before a release. Changing a rule would change games that are un
 3. **May you tell a nameless rumor to its own owner?** You can't, so its absence from your choices
    gives away whose it is. Its card also has a deadline that nobody told you. Instead, the rumor
    could come back through you, which needs a rule for who's blamed.
-4. **Should someone remember a name?** They go by one version at a time. So Dov can refuse to help
-   Marit, and later help on hearing the same story without her name. Instead, he could refuse again.
 5. **Should habits hold in the chair?** They don't. Anyone who's chatty passes on all of a version
    at once, even Yuna. Instead, Yuna could say nothing, and gossips could wait and blur as usual.
 
@@ -63,8 +61,11 @@ These are **proved**, for any story and any order of moves.
 - **Until a version has a detail that someone needs,** other than the name, they react and act just
   as they would if they couldn't help. They don't ask, and they don't refuse.
 - **Only the willing help.** Someone is willing just when they have the skill, the version has the
-  details that they need, and it doesn't name a person with whom they're feuding. If you tell
-  someone who's willing, they do help.
+  details that they need, and no grudge stops them. If you tell someone who's willing, they do help.
+- **Nobody helps a person they're feuding with, once they've heard whose trouble it is,** in this
+  telling or any other so far. They refuse as soon as they recognize the trouble, and only while the
+  feud lasts. A remembered name doesn't supply a detail that they need, and isn't added to what they
+  repeat or bring back.
 - **The very version that a helper heard comes back,** and it's the one that decides the suspects.
 - Every telling, good deed and return in a week's events is in its secret's record, and each list of
   suspects is the right one for that moment.

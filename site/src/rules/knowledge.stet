@@ -26,8 +26,13 @@ pub proof fn reaction_follows_from_what_is_heard(
   member: Crew,
   version: Version,
 ) {
+  spec (secret, other_secret) = (one.trouble.secret, other.trouble.secret)
+
   require one.feels_like(other, member, version)
-  require not version.who or one.trouble.secret.owner == other.trouble.secret.owner
+
+  // Of all that they've heard before, only the name counts.
+  require secret.is_named_to(member) == other_secret.is_named_to(member)
+  require not (version.who or secret.is_named_to(member)) or secret.owner == other_secret.owner
 
   claim one.trouble.reaction(member, version, one.ties)
     == other.trouble.reaction(member, version, other.ties)

@@ -72,6 +72,13 @@ pub fn Secret.has_reached(self, person: Person, version: Version) -> Bool {
   @tellings.any(telling => telling.listener == person and telling.version == version)
 }
 
+// Whether any telling so far has given this person the owner's name.
+pub fn Secret.is_named_to(self, person: Person) -> Bool {
+  claim result == any telling in @tellings { telling.listener == person and telling.version.who }
+
+  @heard_by(person).any(version => version.who)
+}
+
 // Two partial versions can't be spliced into a fuller one, since that would gain detail.
 pub fn Secret.can_retell(self, teller: Person, version: Version) -> Bool {
   claim result == any heard in @heard_by(teller) {

@@ -75,8 +75,9 @@ pub fn Trouble.solve(
   proved require @reaction(helper, version, ties) == :will_help
 
   // Nobody helps a person they're feuding with, once they've heard whose trouble it is.
-  claim ties.standing(helper, @secret.owner) != :broken
-    or every telling in old @secret.tellings { telling.listener != helper or not telling.version.who }
+  claim ties.standing(helper, @secret.owner) != :broken or every telling in old @secret.tellings {
+    telling.listener != helper or not telling.version.who
+  }
 
   @secret.act_on(helper, version, week)
 }
@@ -87,20 +88,21 @@ pub fn Trouble.is_open(self, week: Int) -> Bool {
 
 pub type Reaction = will_help | refuses | needs_more(List<Detail>) | cannot_help
 
-// A listener goes by this one version, and not by the truth. So someone who isn't speaking to the
-// owner will still help, as long as the name is blurred.
+// A listener goes by this one version, and not by the truth, except that they remember a name. So
+// someone who isn't speaking to the owner will still help, as long as they've never heard it.
 pub fn Trouble.reaction(self, listener: Crew, version: Version, ties: Ties) -> Reaction {
+  spec holds_grudge = ties.standing(listener, @secret.owner) == :broken
+    and (version.who or any heard in @secret.heard_by(listener) { heard.who })
   claim (result == :will_help)
     == (@story.remedy_by(listener) is some(fitting)
       and fitting.is_recognized_in(version)
       and version.covers(fitting.needs)
-      and not (version.who and ties.standing(listener, @secret.owner) == :broken))
+      and not holds_grudge)
 
   claim (result == :refuses)
     == (@story.remedy_by(listener) is some(fitting)
       and fitting.is_recognized_in(version)
-      and version.who
-      and ties.standing(listener, @secret.owner) == :broken)
+      and holds_grudge)
   claim (result == :cannot_help)
     == not (@story.remedy_by(listener) is some(fitting) and fitting.is_recognized_in(version))
   claim if result is :needs_more(lacking) {
@@ -111,7 +113,8 @@ pub fn Trouble.reaction(self, listener: Crew, version: Version, ties: Ties) -> R
 
   remedy = @story.remedy_by(listener) else return :cannot_help
   if not remedy.is_recognized_in(version) { return :cannot_help }
-  if version.who and ties.standing(listener, @secret.owner) == :broken { return :refuses }
+  knows_whose = version.who or @secret.is_named_to(listener)
+  if knows_whose and ties.standing(listener, @secret.owner) == :broken { return :refuses }
   if version.covers(remedy.needs) { return :will_help }
   :needs_more(remedy.needs.details().filter(detail => not version.has(detail)))
 }
@@ -188,7 +191,7 @@ fn Trouble.audience(self, gossip: Crew, heard: Telling, version: Version, ties: 
   }
 
   if version.is_blank() { return none }
-  knows_whose = @secret.heard_by(gossip).any(known => known.who)
+  knows_whose = @secret.is_named_to(gossip)
   for friend in ties.colleagues(gossip, :friends) {
     is_news = friend != heard.teller and not @secret.can_retell(friend, version)
     if is_news and not (knows_whose and friend == @secret.owner) { return friend }

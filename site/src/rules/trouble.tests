@@ -27,6 +27,30 @@ test "a feud stops a helper only if they hear the name" {
   expect deed_of(:kit, the_ring, whole) == :help
 }
 
+// A trouble whose owner has given this crew member their name, and nothing else.
+fn named_to(member: Crew, story: Story) -> Trouble {
+  var trouble = Trouble(story)
+  trouble.secret.confide(member, Version { who: true }, 1)
+  trouble
+}
+
+test "a remembered name brings a refusal only for a needed detail, and while the feud lasts" {
+  ring = named_to(:dov, the_ring)
+  var ties = Ties.at_launch()
+  expect ring.reaction(:dov, what_where, ties) == :refuses
+  expect ring.reaction(:dov, Version { what: true }, ties) == :refuses
+  expect ring.reaction(:dov, Version { why: true }, ties) == :cannot_help
+  ties.shift(:dov, :marit, 1)
+  expect ring.reaction(:dov, what_where, ties) == :will_help
+}
+
+test "a remembered name doesn't supply a detail, or send anyone to the owner" {
+  (cardigan, ties) = (named_to(:marit, the_cardigan), Ties.at_launch())
+  heard = Telling { teller: :barber, listener: :marit, version: what_where, week: 2 }
+  expect cardigan.reaction(:marit, what_where, ties) == :needs_more([:who])
+  expect cardigan.deed(:marit, heard, ties) is none
+}
+
 test "Yuna keeps what she can't help with" { expect deed_of(:yuna, the_ring, whole) is none }
 
 test "Dov asks the owner about it, if he has a name" {

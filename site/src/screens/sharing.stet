@@ -66,6 +66,10 @@ view Draft(lead: Lead, client: Crew) {
   var version = lead.version
   live secret = game.station.troubles[lead.id].secret
 
+  // The client may have the name from someone else, but the barber can't count on knowing that.
+  live gave_name =
+    @secret.tellings.any(it => it.teller == :barber and it.listener == client and it.version.who)
+
   <div class="pile">
     <h3 class="eyebrow">"Tap a detail to blur it"</h3>
     <div class="sentence">
@@ -73,9 +77,11 @@ view Draft(lead: Lead, client: Crew) {
         <Phrase lead={lead} detail={detail} version={edit @version}/>
       }
     </div>
-    if @version.who and game.station.ties.standing(client, @secret.owner) == :broken {
+    if (@version.who or @gave_name)
+        and game.station.ties.standing(client, @secret.owner) == :broken {
       <p class="bad feud">
-        "{client.label} isn't speaking to {@secret.owner.label}, and won't help if you give the name."
+        "{client.label} isn't speaking to {@secret.owner.label}, and won't help"
+        if @gave_name { ", since you've already given the name." } else { " if you give the name." }
       </p>
     }
   </div>

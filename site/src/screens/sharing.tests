@@ -133,3 +133,22 @@ test "someone who was given the name three weeks ago still refuses, and the draf
   expect tab.texts(css(".panel .event-loss")) == ["Dov could help, but isn't speaking to Marit."]
   expect tab.count(css(".panel .event-help")) == 0 and tab.has_text(css(".notebook"), "The ring")
 }
+
+test "a blurred draft doesn't warn of a name that the client had from someone else" {
+  clients: List<Crew> = [:noor, :marit, :kit, :tavi, :yuna, :marit, :kit]
+  tab = open_after(quiet_weeks(clients) + haircut(:dov))
+
+  // Dov cut Noor out of the fan himself, and they fell out when his own trouble lapsed.
+  tab.click("The cardigan")
+  expect tab.texts(css(".feud"))
+    == ["Dov isn't speaking to Noor, and won't help if you give the name."]
+  tab.click("Say who")
+  expect tab.count(css(".feud")) == 0
+}
+
+test "there's no warning for a name that you gave, if there's no feud" {
+  told = haircut(:yuna) + [:tell(0, whole), :next_week]
+  tab = open_after(quiet_weeks([:marit]) + told + quiet_weeks([:dov, :kit]) + haircut(:yuna))
+  tab.click("The ring")
+  expect tab.is_visible("Tell Yuna") and tab.count(css(".feud")) == 0
+}
