@@ -49,6 +49,7 @@ test "a first visit gets no notice" {
 fn forget_game(tab: BrowserTab) { tab.store(:local, "season", none) }
 
 test "a save with a move lost, repeated or out of place is played in full, or else not at all" {
+  set_time_limit(120s)
   seed = each(0..4)
   var rng = random.new(seed)
   moves = random_moves(seed)[..30].list()
@@ -77,6 +78,7 @@ test "a save with a move lost, repeated or out of place is played in full, or el
 }
 
 test "whichever character of a save is damaged, the same game comes back or the page says not" {
+  set_time_limit(120s)
   tab = ring_for(:dov)
   for label in ["Say who", "Say why", "Tell Dov"] { tab.click(label) }
 
