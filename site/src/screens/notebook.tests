@@ -65,3 +65,13 @@ test "Yuna's card doesn't deny what she's doing in the chair" {
   expect tab.has_text(css(".talk"), "You didn't get this from me. Dov can't finish a letter")
   expect tab.texts(css(".about-yuna .muted")) == ["Never gossips to a colleague."]
 }
+
+test "a chatty client passes on a trouble in its last week, and its card says so" {
+  tab = open_after(quiet_weeks([:noor, :tavi, :kit, :noor, :yuna, :tavi]) + [:seat(:noor)])
+  words = "Dov has been hiding a shaking hand at the airlock bench for one reason or another."
+  tab.click("Just listen")
+  expect tab.texts(css(".talk li")).last() == "You didn't get this from me. {words}"
+  tab.click("Your turn to talk")
+  expect tab.texts(css(".lead .prose"))[0] == words
+  expect tab.texts(css(".lead small"))[0] == "last chance"
+}
