@@ -182,8 +182,9 @@ fn Model.haircut(edit self, client: Crew) -> (Account?, Account?) {
   details = Detail.all.filter(detail => trust >= if detail == :why { 3 } else { 1 })
   var own: Account? = none, other: Account? = none
   for id, story in stories {
-    if not @is_open(id) or @week == story.due { continue }
+    if not @is_open(id) { continue }
     if story.owner == client {
+      if @week == story.due { continue }
       if details.all(it => @rumors[id].believed.has((:barber, it))) { continue }
       own = Account { trouble: id, version: Version.keeping(details) }
     } else if trust >= 5 and other is none {

@@ -141,3 +141,15 @@ spec fn would_mention(station: Station, id: TroubleId, client: Crew) -> Version?
     none
   }
 }
+
+// A client can see whether a trouble is still going on, but not how long it has left. So what they
+// pass on is the same whatever the deadlines are.
+pub proof fn hearsay_ignores_deadlines(one: Station, other: Station, client: Crew) {
+  require one.ties.mood(client) == other.ties.mood(client)
+  require one.troubles.size == other.troubles.size and every id, trouble in one.troubles {
+    trouble.secret == other.troubles[id].secret
+      and trouble.is_open(one.week) == other.troubles[id].is_open(other.week)
+  }
+
+  claim hearsay(one, client) == hearsay(other, client)
+}
