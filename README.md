@@ -100,8 +100,8 @@ waiting as they stand. These are **only tested**.
 - **Their own part.** They know how they get on with each colleague. Once they recognize a trouble
   as their sort of thing, they know which other details they'd need.
 - **Whether they had it first hand.** That makes it a confidence, even if it came without a name.
-- **The calendar.** Talk about a trouble stops once it's solved or has lapsed, and nobody brings one
-  up in the chair in its last week.
+- **Whether it's over.** Talk about a trouble stops once it's solved or has lapsed. Only its owner
+  knows the deadline, and doesn't confide it in its last week. A chatty client still passes it on.
 
 ## What the brief left open
 

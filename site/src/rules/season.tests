@@ -108,7 +108,7 @@ test "a chatty client passes on just the version that they have" {
   expect season.station.troubles[0].secret.heard_by(:barber) == [whole.blurring(:place)]
 }
 
-test "a client doesn't bring up a trouble when it's too late to pass on" {
+test "an owner doesn't bring up their trouble when it's too late to pass on" {
   var season = Season([stories[shakes]])
   season.quiet_weeks([:marit, :yuna, :kit, :marit, :yuna])
   expect Visit(season.station, :dov).confidence is not none

@@ -74,8 +74,8 @@ table confided_when(mood: Mood) -> Version {
   :open or :chatty => whole
 }
 
-// The barber can't pass anything on until next week's haircut, so it has to last that long.
-fn is_worth_sharing(trouble: Trouble, week: Int) -> Bool {
+// An owner knows their deadline, and that the barber can't tell a colleague until next week.
+fn is_worth_confiding(trouble: Trouble, week: Int) -> Bool {
   trouble.is_open(week) and week < trouble.story.due
 }
 
@@ -93,7 +93,7 @@ fn confidence(station: Station, client: Crew) -> Account? {
   version = confided_when(station.ties.mood(client))
   id = try station.troubles.find_last_where(
     trouble => trouble.secret.owner == client
-      and is_worth_sharing(trouble, station.week)
+      and is_worth_confiding(trouble, station.week)
       and not trouble.secret.belief_about(:barber).covers(version)
   )
   Account { trouble: id, version }
@@ -124,7 +124,7 @@ fn hearsay(station: Station, client: Crew) -> Account? {
 
   if station.ties.mood(client) != :chatty { return none }
   for id, trouble in station.troubles {
-    if trouble.secret.owner == client or not is_worth_sharing(trouble, station.week) { continue }
+    if trouble.secret.owner == client or not trouble.is_open(station.week) { continue }
     if trouble.news_from(client) is some(version) { return Account { trouble: id, version } }
   }
 
@@ -133,7 +133,8 @@ fn hearsay(station: Station, client: Crew) -> Account? {
 
 spec fn would_mention(station: Station, id: TroubleId, client: Crew) -> Version? {
   trouble = try station.troubles.get(id)
-  is_live = trouble.secret.help is none and trouble.story.starts <= station.week < trouble.story.due
+  is_live =
+    trouble.secret.help is none and trouble.story.starts <= station.week <= trouble.story.due
   is_chatty = station.ties.mood(client) == :chatty
   if is_chatty and is_live and trouble.secret.owner != client {
     trouble.news_from(client)

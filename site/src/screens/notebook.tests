@@ -45,7 +45,7 @@ test "the booking screen recalls each client's skills, and who has been told wha
 }
 
 test "two versions of a rumor are both kept, and neither's details are called unheard" {
-  clients: List<Crew> = [:marit, :yuna, :kit, :marit, :noor, :yuna, :kit, :noor, :yuna, :kit]
+  clients: List<Crew> = [:marit, :yuna, :kit, :marit, :noor, :yuna, :kit, :noor, :yuna, :tavi, :kit]
   tab = open_after(quiet_weeks(clients) + haircut(:marit))
 
   // Yuna knew why Dov can't finish his letter, and Kit knew where he goes to try.
