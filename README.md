@@ -122,8 +122,8 @@ waiting as they stand. These are **only tested**.
 All of it is in site/src. rules/ has the game, with no vars or views, and rules/secret.stet is the
 place to start. rules/knowledge.stet has the proofs about what people go by, and rules/model.tests
 has the plain model. stories/ has the writing, words/ turns events into sentences, pictures/ has the
-drawings, and screens/ has the rest of the page. A save is the list of moves, so reordering the
-stories or changing a rule also changes games that are under way.
+drawings, and screens/ has the rest of the page. A save is the list of moves, so after reordering the
+stories or changing a rule, raise `rules_edition` in game.stet, which ends games that are under way.
 
 The page uses Stet's look, dialogs, tabs, tooltips and icons. It leaves out extra/data_table, since
 the lineup and the notebook are a few portrait cards with nothing to sort; toasts, since news has to

@@ -1,7 +1,9 @@
+import codec
 import json
 import random
+import sha256
 import test_tabs { BrowserTab, css, open_tab }
-import ./rules/playthrough { random_moves }
+import ./rules/playthrough { random_moves, random_season }
 import ./screens/helpers { open_after, quiet_weeks, ring_for, store_moves }
 
 with test_tabs
@@ -133,4 +135,40 @@ test "an open page keeps its game if the save is spoiled, and saves it again at 
   tab.click("Seat Kit")
   tab.reload()
   expect tab.is_visible("Month 1 · Week 2 of 24") and tab.is_visible("Kit is in the chair")
+}
+
+// An earlier build saved this, without the line breaks. Record it afresh for each new edition.
+const saved_season: Str = embed "saved_season.json"
+
+test "a season that was saved under this edition still comes out as it did" {
+  tab = open_tab("/")
+  tab.store(:local, "season", saved_season.replace("\n", ""))
+  tab.reload()
+  expect tab.is_visible("Six closed doors") and tab.texts(css(".figures b")) == ["5", "3", "1", "9"]
+  expect not tab.is_visible(notice)
+}
+
+// All that was said in a season, and all that it did to people's ties.
+fn course_of(season: Season) -> Text {
+  var course = ""
+  for id, trouble in season.station.troubles {
+    for it in trouble.secret.tellings {
+      course.add("{id} {it.week} {it.teller.name} {it.listener.name} {json.encode(it.version)};")
+    }
+  }
+
+  for report in season.reports {
+    for it in report.shifts {
+      course.add("{report.week} {it.one.name} {it.other.name} {it.after};")
+    }
+  }
+
+  course
+}
+
+// If this fails, saved games would change too. So raise rules_edition along with the checksum.
+test "the rules are still those of their edition" {
+  courses = List.filled_by(40, seed => course_of(random_season(seed)))
+  expect (rules_edition, codec.hex(sha256.sha256(courses.join("\n")))[..16])
+    == (1, "844583ad582c6283")
 }
