@@ -43,3 +43,8 @@ test "every helper needs something besides the name, or they'd never recognize t
     expect story.remedies.all(remedy => remedy.is_recognized_in(remedy.needs))
   }
 }
+
+test "Noor doesn't find out whose trouble it is, as she may have been told" {
+  expect yuna.after_rain.remedy_by(:noor)?.outcome.contains("finds out who") == false
+  expect yuna.second_opinion.remedy_by(:noor)?.outcome.contains("asks whose") == false
+}
