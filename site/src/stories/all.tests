@@ -48,3 +48,14 @@ test "Noor doesn't find out whose trouble it is, as she may have been told" {
   expect yuna.after_rain.remedy_by(:noor)?.outcome.contains("finds out who") == false
   expect yuna.second_opinion.remedy_by(:noor)?.outcome.contains("asks whose") == false
 }
+
+// A test can't judge prose, but these are the usual ways to say that someone didn't know.
+const words_of_ignorance = [
+  "finds out", "find out", "learns", "discovers", "realizes", "guesses", "wonders", "asks around",
+  "asks who", "who it", "whose",
+]
+
+test "a helper may have been told more than they need, so no good deed says that they didn't know" {
+  outcomes = stories.flat_map(story => story.remedies.map(remedy => remedy.outcome))
+  expect outcomes.filter(outcome => words_of_ignorance.any(words => outcome.contains(words))) == []
+}
