@@ -31,7 +31,7 @@ pub const the_stowaway = Story {
     Remedy(
       :noor,
       [:what, :why],
-      "Noor asks around for a sick starter, and coaxes one live speck of it back in a dish. Tavi kisses the dish.",
+      "Noor takes the starter into her lab, and coaxes one live speck of it back in a dish. Tavi kisses the dish.",
     ),
   ],
   lapse: Lapse {

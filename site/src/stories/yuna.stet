@@ -65,7 +65,7 @@ pub const after_rain = Story {
     Remedy(
       :noor,
       [:what, :place],
-      "Noor brings a jar of watered soil to the sick bay, and finds out who it's for. She nearly takes it away again. She stays an hour.",
+      "Noor brings a jar of watered soil to the sick bay, and Yuna breathes it in. Noor only meant to drop it off. She stays an hour.",
     ),
     Remedy(
       :kit,
@@ -109,7 +109,7 @@ pub const second_opinion = Story {
     Remedy(
       :noor,
       [:what, :place],
-      "Noor arrives in the sick bay with scrubbed hands, and asks whose shoulder it is. She holds the scanner perfectly still. It's a cyst.",
+      "Noor arrives in the sick bay with scrubbed hands, and Yuna lowers her collar. Noor holds the scanner perfectly still. It's a cyst.",
     ),
   ],
   lapse: Lapse {
