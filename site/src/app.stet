@@ -9,6 +9,9 @@ import ./screens/masthead { Masthead }
 import ./screens/notebook { Notebook }
 import ./screens/review { Review }
 import ./screens/sharing { Sharing }
+import ./sound { BrowserSpeaker, Speaker }
+
+with Speaker = BrowserSpeaker {}
 
 view Page() {
   <div class="page dark">

@@ -25,7 +25,21 @@ pub fn chime(caught: Int) {
 }
 
 fn play(frequency: F64, seconds: F64 = 1.0, delay: F64 = 0.0) {
-  if @is_muted { return }
+  if not @is_muted { Speaker.play(frequency, seconds, delay) }
+}
+
+// A test can't hear the browser, so it puts its own speaker in this one's place.
+pub port Speaker {
+  play(frequency: F64, seconds: F64, delay: F64)
+}
+
+pub data BrowserSpeaker {}
+
+pub BrowserSpeaker is Speaker {
+  fn play(self, frequency: F64, seconds: F64, delay: F64) { sound_tone(frequency, seconds, delay) }
+}
+
+fn sound_tone(frequency: F64, seconds: F64, delay: F64) {
   if @audio is none and window.supports("AudioContext") { @audio = AudioContext() }
   context = @audio else return
   start = context.current_time + delay

@@ -1,0 +1,30 @@
+import test_tabs { css, wait }
+import ../sound { Speaker }
+import ./helpers { open_after }
+
+data QuietSpeaker {}
+
+QuietSpeaker is Speaker {
+  fn play(self, _frequency: F64, _seconds: F64, _delay: F64) {}
+}
+
+with test_tabs, Speaker = QuietSpeaker {}
+
+// A snip is two clicks, and a chime is one long note.
+fn snips() -> Int {
+  Speaker.play.calls.count(call => call.args.seconds < 1.0) / 2
+}
+
+fn chimes() -> Int { Speaker.play.calls.count(call => call.args.seconds >= 1.0) }
+
+test "the pointer snips as it cuts, and chimes as it catches" {
+  tab = open_after([:seat(:marit)])
+  tab.point_at(css(".workspace"), 360.0, 104.0)
+  tab.pointer_down()
+  tab.pointer_up()
+  expect (snips(), chimes()) == (1, 0)
+  wait(2s)
+  for x in 240..520 by 30 { tab.point_at(css(".workspace"), F64(x), 120.0) }
+
+  expect (snips(), chimes()) == (1, 2)
+}
