@@ -28,3 +28,12 @@ test "the pointer snips as it cuts, and chimes as it catches" {
 
   expect (snips(), chimes()) == (1, 2)
 }
+
+test "a haircut by the buttons snips and chimes" {
+  tab = open_after([:seat(:marit)])
+  for _ in 0..2 { tab.click("Snip and catch") }
+
+  expect (snips(), chimes()) == (2, 1)
+  tab.click("Just listen")
+  expect (snips(), chimes()) == (2, 2)
+}
