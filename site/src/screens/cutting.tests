@@ -1,4 +1,4 @@
-import test_tabs { css, wait }
+import test_tabs { BrowserTab, css, wait }
 import ../sound { Speaker }
 import ./helpers { open_after }
 
@@ -36,4 +36,26 @@ test "a haircut by the buttons snips and chimes" {
   expect (snips(), chimes()) == (2, 1)
   tab.click("Just listen")
   expect (snips(), chimes()) == (2, 2)
+}
+
+// How many locks are left, and how many clippings have been caught.
+fn progress(tab: BrowserTab) -> (Int, Int) {
+  locks = tab.count(css(".workspace .lock"))
+  (locks, total_clippings - 2 * locks - tab.count(css(".clipping")))
+}
+
+test "at any point in a haircut, a button sounds just what it does, unless the shop is muted" {
+  (presses, last, is_muted) = (each(0..8), each("Snip and catch", "Just listen"), each(false, true))
+  tab = open_after([:seat(:marit)])
+  if is_muted { tab.click("Mute") }
+  for label in List.filled(presses, "Snip and catch") + [last] {
+    (locks, caught) = progress(tab)
+    heard = (snips(), chimes())
+    tab.click(label)
+    (locks_now, caught_now) = progress(tab)
+    should_snip = not is_muted and locks_now < locks and label != "Just listen"
+    should_chime = not is_muted and caught_now > caught
+    expect snips() - heard.0 == if should_snip { 1 } else { 0 }
+    expect chimes() - heard.1 == if should_chime { 1 } else { 0 }
+  }
 }
