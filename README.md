@@ -31,7 +31,7 @@ Each of the 24 weeks goes the same way.
 
 1. **Seat someone.** Hair takes three weeks to grow back.
 2. **Cut and listen.** Tap the hair to snip it, and sweep up the clippings with the pointer or a
-   finger. Two buttons do the same from the keyboard.
+   finger. Two buttons do the same from the keyboard, with the same sounds. "Just listen" has one chime.
 3. **Repeat one secret, or keep quiet.** A secret has a who, a what, a where and a why, and you can
    blur any of them. If you had it from its owner, a lineup shows whom they'd suspect.
 4. **See what came of it.** People help, refuse, gossip or go straight to the owner.

@@ -13,20 +13,29 @@ pub view Cutting(visit: Visit) {
   live lines = script(game.season, visit)
   live spoken = @cut.lines_spoken(@lines.size)
 
+  fn snip_and_catch() {
+    if not @cut.locks.is_empty() { sound.snip() }
+    was_adrift = not @cut.clippings.is_empty()
+    @cut.step()
+    if was_adrift { sound.chime(@cut.caught) }
+  }
+
+  fn just_listen() {
+    while not @cut.is_done() { @cut.step() }
+
+    sound.chime(@cut.caught)
+  }
+
   <Stage>
     <Workspace visit={visit} cut={edit @cut}/>
     <Caption line={@lines[@spoken - 1]}/>
   </Stage>
   <Panel title="{visit.client.label} is in the chair">
     <div class="row">
-      <button disabled={@cut.is_done()} on.click={@cut.step()}>
+      <button disabled={@cut.is_done()} on.click={snip_and_catch()}>
         <Icon name={icons.scissors}/>"Snip and catch"
       </button>
-      <button
-        class="ghost"
-        disabled={@cut.is_done()}
-        on.click={while not @cut.is_done() { @cut.step() }}
-      >
+      <button class="ghost" disabled={@cut.is_done()} on.click={just_listen()}>
         <Icon name={icons.ear}/>"Just listen"
       </button>
     </div>
