@@ -23,8 +23,7 @@ spec fn Lead.keeps_to(self, trouble: Trouble) -> Bool {
     and (every words in @retold {
       any heard in secret.heard_by(:barber) { words == story.retold(heard) }
     })
-    and (@owner is none
-      or any telling in secret.tellings { telling.listener == :barber and telling.version.who })
+    and @owner == (if secret.is_named_to(:barber) { some(story.owner) } else { none })
     and (@wish is none or secret.is_confided())
 }
 

@@ -2,9 +2,8 @@ import test_tabs { BrowserTab, css }
 import ../rules/playthrough { random_moves }
 import ../rules/season { Season }
 import ../rules/station { Happening }
-import ../rules/version { Version }
 import ../stories/all { stories }
-import ./helpers { haircut, open_after, quiet_weeks, store_moves }
+import ./helpers { haircut, open_after, quiet_weeks, said_in_chair, store_moves, was_confided }
 
 with test_tabs
 
@@ -13,16 +12,6 @@ const unheard = "Something you weren't told"
 // Between them, these seasons have every kind of event befall a trouble that the barber hasn't
 // heard.
 const seeds = [0, 108]
-
-// This goes by what was said in the chair, and not by the secret's own record.
-fn said_in_chair(season: Season, id: Int) -> List<Version> {
-  accounts = season.cuts.flat_map(cut => [cut.confidence, cut.hearsay].filter_map(it => it))
-  accounts.filter(account => account.trouble == id).map(account => account.version)
-}
-
-fn was_confided(season: Season, id: Int) -> Bool {
-  season.cuts.any(cut => cut.confidence?.trouble == id)
-}
 
 fn heading_for(season: Season, id: Int) -> Text {
   story = stories[id]

@@ -3,7 +3,10 @@ import json
 import test_tabs { BrowserTab, open_blank_tab }
 import ../game { rules_edition }
 import ../rules/people { Crew }
-import ../rules/season { Move }
+import ../rules/playthrough { random_moves }
+import ../rules/season { Move, Season }
+import ../rules/version { Version }
+import ../stories/all { stories }
 
 pub fn open_after(moves: List<Move>) -> BrowserTab {
   tab = open_blank_tab()
@@ -28,4 +31,29 @@ pub fn ring_for(client: Crew) -> BrowserTab {
   tab = open_after(quiet_weeks([:marit]) + haircut(client))
   tab.click("The ring")
   tab
+}
+
+// This goes by what was said in the chair, and not by the secret's own record.
+pub fn said_in_chair(season: Season, id: Int) -> List<Version> {
+  accounts = season.cuts.flat_map(cut => [cut.confidence, cut.hearsay].filter_map(it => it))
+  accounts.filter(account => account.trouble == id).map(account => account.version)
+}
+
+pub fn was_confided(season: Season, id: Int) -> Bool {
+  season.cuts.any(cut => cut.confidence?.trouble == id)
+}
+
+// Shows each moment of a random season that's wanted, and returns how many there were.
+pub fn visit_moments(seed: Int, is_wanted: fn(Season) -> Bool, check: fn(BrowserTab, Season)) -> Int {
+  (moves, tab) = (random_moves(seed), open_after([]))
+  var season = Season(stories), visited = 0
+  for at, move in moves {
+    expect season.play(move)
+    if not is_wanted(season) { continue }
+    store_moves(tab, moves[..=at])
+    check(tab, season)
+    visited += 1
+  }
+
+  visited
 }
