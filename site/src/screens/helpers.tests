@@ -5,6 +5,7 @@ import ../game { rules_edition }
 import ../rules/people { Crew }
 import ../rules/playthrough { random_moves }
 import ../rules/season { Move, Season }
+import ../rules/story { Story }
 import ../rules/version { Version }
 import ../stories/all { stories }
 
@@ -56,4 +57,14 @@ pub fn visit_moments(seed: Int, is_wanted: fn(Season) -> Bool, check: fn(Browser
   }
 
   visited
+}
+
+// The version that a player would take from these words.
+pub fn version_in(words: Str, story: Story) -> Version {
+  Version {
+    who: words.contains(story.owner.label),
+    what: words.contains(story.what.retold),
+    place: words.contains(story.place.retold),
+    why: words.contains(story.why.retold),
+  }
 }

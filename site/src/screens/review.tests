@@ -89,3 +89,12 @@ test "a client who has heard none of what they need asks nothing" {
 
   expect tab.texts(css(".caption")) == ["Kit: “Oh no. I wish I was the right person for that.”"]
 }
+
+test "the report quotes what you said, with nothing added" {
+  tab = open_after(quiet_weeks([:dov]) + haircut(:yuna))
+  for label in ["The shakes", "Say where", "Say why", "Tell Yuna"] { tab.click(label) }
+
+  expect tab.is_visible(
+    "You tell Yuna: “Dov has been hiding a shaking hand somewhere aboard for one reason or another.”"
+  )
+}

@@ -47,6 +47,11 @@ pub proof fn heading_follows_from_the_rumor(one: Trouble, other: Trouble) {
 }
 
 pub fn narrate(trouble: Trouble, happening: Happening) -> Text {
+  // The report quotes just the version that the barber said.
+  claim if happening is :told(listener, version) {
+    result == "You tell {listener.label}: “{trouble.story.retold(version)}”"
+  }
+
   story = trouble.story
   match happening {
     :told(listener, version) => "You tell {listener.label}: “{story.retold(version)}”"

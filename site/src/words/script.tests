@@ -1,5 +1,5 @@
 import ../rules/people { crew }
-import ../rules/playthrough { random_moves }
+import ../rules/playthrough { each_version, random_moves }
 import ../rules/season { Move }
 import ../rules/station { Happening }
 import ../rules/ties { Mood }
@@ -25,6 +25,14 @@ test "hearsay is spoken as the version that it is" {
   visit = Visit { week: 1, client: :tavi, mood: :chatty, confidence: none, hearsay }
   expect script(Season(stories), visit).last()?.text
     == "You didn't get this from me. Someone has lost a wedding ring somewhere aboard for one reason or another."
+}
+
+test "whichever version a client passes on, they say that one" {
+  version = each_version()
+  hearsay = Account { trouble: 0, version }
+  visit = Visit { week: 1, client: :tavi, mood: :chatty, confidence: none, hearsay }
+  expect script(Season(stories), visit).last()?.text
+    == "You didn't get this from me. {the_ring.retold(version)}"
 }
 
 fn week(client: Crew, move: Move) -> List<Move> { [:seat(client), :finish_cut, move, :next_week] }
