@@ -11,35 +11,27 @@ been tried only in Chromium.
     stet test
     stet prove
 
-## Open questions for the owner
-
-Each says what the game does now, and then the alternative. The first three bend the brief's rules,
-so settle those before a release. Changing a rule would change games that are under way.
-
-2. **May the report tell you what nobody has?** It says how every trouble ends, and to whom a secret
-   gets back, even if you never heard the story or the name. You can't repeat any of that. Instead,
-   it could show only the changes of warmth until landing.
-3. **May you tell a nameless rumor to its own owner?** You can't, so its absence from your choices
-   gives away whose it is. Its card also has a deadline that nobody told you. Instead, the rumor
-   could come back through you, which needs a rule for who's blamed.
-5. **Should habits hold in the chair?** They don't. Anyone who's chatty passes on all of a version
-   at once, even Yuna. Instead, Yuna could say nothing, and gossips could wait and blur as usual.
-
 ## How to play
 
 Each of the 24 weeks goes the same way.
 
 1. **Seat someone.** Hair takes three weeks to grow back.
 2. **Cut and listen.** Tap the hair to snip it, and sweep up the clippings with the pointer or a
-   finger. Two buttons do the same from the keyboard, with the same sounds. "Just listen" has one chime.
+   finger. Two buttons do the same from the keyboard, with the same sounds. "Just listen" has one
+   chime.
 3. **Repeat one secret, or keep quiet.** A secret has a who, a what, a where and a why, and you can
    blur any of them. If you had it from its owner, a lineup shows whom they'd suspect.
 4. **See what came of it.** People help, refuse, gossip or go straight to the owner.
 
+Someone sees that a trouble is their sort of thing only when the version has a detail that they
+need, other than the name. So a client who seems to be no use may just have heard the wrong part.
+People also remember a name. Once they've heard whose trouble it is, from anyone, blurring it won't
+get around a feud. The draft warns you of that if you gave the name yourself.
+
 The game saves itself in the browser after each move. A reload restarts a half-finished haircut.
 Nothing is left to chance, so the same choices always give the same six months. If a save can't be
 read, has a move that's refused, or was made under other rules, the page says that it couldn't be
-continued and starts a new season. The notice goes with your first move, or if you start over. The
+continued and starts a new season. The notice stays until your first move, or you start over. The
 old text is then kept in the browser under "season.unread".
 
 ## The rules that it keeps
@@ -57,7 +49,8 @@ These are **proved**, for any story and any order of moves.
 - **Crew members act only on versions that have reached them.** Whether they ask for a detail, help,
   refuse, go to the owner or gossip, and what they say to whom, would be the same whatever the rest
   of the story was, and whatever others had said without them. The same goes for what a client
-  passes on in the chair. The exceptions are under "What the crew know without being told".
+  passes on in the chair, which doesn't depend on any deadline. The exceptions are under "What the
+  crew know without being told".
 - **Until a version has a detail that someone needs,** other than the name, they react and act just
   as they would if they couldn't help. They don't ask, and they don't refuse.
 - **Only the willing help.** Someone is willing just when they have the skill, the version has the
@@ -69,13 +62,16 @@ These are **proved**, for any story and any order of moves.
 - **The very version that a helper heard comes back,** and it's the one that decides the suspects.
 - Every telling, good deed and return in a week's events is in its secret's record, and each list of
   suspects is the right one for that moment.
-- You say just the version that you chose. A move is refused only if it's out of turn, the client's
-  hair hasn't grown back, or you can't tell them that version. It then changes nothing.
+- You say just the version that you chose, and the report's sentence quotes that version. A move is
+  refused only if it's out of turn, the client's hair hasn't grown back, or you can't tell them that
+  version. It then changes nothing.
 - The notebook has a card for every open trouble that has reached you. It has only versions that
-  you've heard, and leaves out none that adds anything. It has the owner's name or wish only if
-  you've heard that.
+  you've heard, and leaves out none that adds anything. It has the owner's name just if you've
+  heard that, and their wish only if they've confided in you.
 - Until its owner confides it, a rumor's title, its retellings and its heading in a report would be
   the same whatever the rest of the story was. A trouble that you never heard has no title.
+- A save is accepted only if it has this edition of the rules, no part of its text is ignored, and
+  every one of its moves is played.
 
 The proofs stop at the values that the page is given, and cover calls that return. They take each
 story's witnesses and remedies as written, and the numbers for feuds, moods, blame, hair and
@@ -85,13 +81,17 @@ waiting as they stand. These are **only tested**.
   seasons, every week is compared with a separate, plain model of the whole game, in which each
   person decides from their own memories. Forty are also checked against just the three rules.
 - That the page shows what the rules give it. In two seasons, every screen before landing is read
-  for a title, a what or a why that you haven't heard.
+  for a title, a what or a why that you haven't heard. In three, the cards, buttons and drafts of
+  nameless rumors are read for their owners. Quotes are read back and compared with what was said,
+  and lineups with the words above them.
 - A retelling has the phrases of its sharp details and no others.
 - Your blame is never worse than the forecast warned of. The notes on people's habits, a client's
   remarks on their own troubles, and the names in their account of who knows are true of what
-  happened. The rest of the prose, such as the account of a good deed, is checked only by reading.
-- The endings, the haircut, saving, and the pictures. One season that an earlier build saved has to
-  keep its ending and its figures.
+  happened. A good deed is searched for words such as "finds out", since the helper may have been
+  told. The rest of the prose is checked only by reading.
+- That a good save comes back, and that any other gets the notice. Editions are raised by hand, but
+  a test fails if forty seasons, or one that was saved earlier, go differently under the same one.
+- The endings, the haircut, when its sounds are played, the feud warning, and the pictures.
 
 ## What the crew know without being told
 
@@ -103,14 +103,23 @@ waiting as they stand. These are **only tested**.
 - **Whether it's over.** Talk about a trouble stops once it's solved or has lapsed. Only its owner
   knows the deadline, and doesn't confide it in its last week. A chatty client still passes it on.
 
+## What you know without being told
+
+- **How every trouble ends, and to whom it gets back,** since the whole station sees that. The
+  report also names the owner when someone refuses to help. You can't repeat any of it.
+- **A card's deadline,** even for a rumor.
+- **Whose a nameless rumor is, if its owner is in the chair.** You can't tell it to them, so it's
+  missing from your choices.
+
 ## What the brief left open
 
 - Every tie runs from 0 to 6. A lone suspect loses 4 with the owner, two lose 2 each, and three or
   more lose nothing. If it could only have been you, the owner's friends trust you 1 less too.
 - Helping gives away what the helper heard, so that version always comes back. Help warms the owner
   to the helper by 2 and to you by 1. Keeping quiet earns 1 from the client.
-- A client who is one detail short asks for it. They can't know whether you have it, or whether it's
-  a name that will make them refuse.
+- A client who recognizes a trouble and is one detail short asks for it. They can't know whether you
+  have it, or whether it's a name that will make them refuse.
+- Habits don't hold in the chair. Anyone who's chatty passes on all of a version at once, even Yuna.
 - A secret gets its title when its owner confides it. Until then it goes by the rumor's first words.
 - A trouble that nobody solves in time costs its owner 2 with one colleague.
 - Bringing a secret back doesn't make someone a suspect, but they count as knowing it from then on.
@@ -122,8 +131,9 @@ waiting as they stand. These are **only tested**.
 All of it is in site/src. rules/ has the game, with no vars or views, and rules/secret.stet is the
 place to start. rules/knowledge.stet has the proofs about what people go by, and rules/model.tests
 has the plain model. stories/ has the writing, words/ turns events into sentences, pictures/ has the
-drawings, and screens/ has the rest of the page. A save is the list of moves, so after reordering the
-stories or changing a rule, raise `rules_edition` in game.stet, which ends games that are under way.
+drawings, and screens/ has the rest of the page. A save is the list of moves, so after reordering
+the stories or changing a rule, raise `rules_edition` in game.stet, which ends games that are under
+way.
 
 The page uses Stet's look, dialogs, tabs, tooltips and icons. It leaves out extra/data_table, since
 the lineup and the notebook are a few portrait cards with nothing to sort; toasts, since news has to

@@ -45,7 +45,11 @@ pub fn was_confided(season: Season, id: Int) -> Bool {
 }
 
 // Shows each moment of a random season that's wanted, and returns how many there were.
-pub fn visit_moments(seed: Int, is_wanted: fn(Season) -> Bool, check: fn(BrowserTab, Season)) -> Int {
+pub fn visit_moments(
+  seed: Int,
+  is_wanted: fn(Season) -> Bool,
+  check: fn(BrowserTab, Season),
+) -> Int {
   (moves, tab) = (random_moves(seed), open_after([]))
   var season = Season(stories), visited = 0
   for at, move in moves {

@@ -35,3 +35,10 @@ test "muting lasts through a reload" {
   tab.reload()
   expect tab.attribute("Mute", "aria-pressed") == "true"
 }
+
+test "the help says what people need to hear, and that they remember a name" {
+  tab = open_after([])
+  tab.click("How to play")
+  expect tab.has_text(css("dialog"), "Until they hear a detail that they need, other than the name")
+  expect tab.has_text(css("dialog"), "They remember a name")
+}
