@@ -20,7 +20,8 @@ Each of the 24 weeks goes the same way.
    finger. Two buttons do the same from the keyboard, with the same sounds. "Just listen" has one
    chime.
 3. **Repeat one secret, or keep quiet.** A secret has a who, a what, a where and a why, and you can
-   blur any of them. If you had it from its owner, a lineup shows whom they'd suspect.
+   blur any of them. If you had it from its owner, a lineup shows whom they'd suspect. Or make
+   amends instead, as below.
 4. **See what came of it.** People help, refuse, gossip or go straight to the owner.
 
 Someone sees that a trouble is their sort of thing only when the version has a detail that they
@@ -33,6 +34,36 @@ Nothing is left to chance, so the same choices always give the same six months. 
 read, has a move that's refused, or was made under other rules, the page says that it couldn't be
 continued and starts a new season. The notice stays until your first move, or you start over. The
 old text is then kept in the browser under "season.unread".
+
+## Making amends
+
+Two more moves each take the place of telling or keeping quiet that week. The notebook has a card
+for each chance, "Who's next?" marks whom it's for, and you see what the ties will become before you
+choose. The report and the diary tell of both moves. The last screen counts them, but the count has
+no bearing on the ending.
+
+**Own up** to a client for a return of their secret. It must have had one or two suspects, and you
+must have earlier repeated at least those details in one telling. You needn't have been a suspect,
+the trouble may be over, and the client may be silent. Each return can be used once.
+
+- Each colleague who was blamed for it regains the warmth that it really cost them, up to 6.
+- If you were the only suspect, the client trusts you 2 more. Otherwise they trust you 1 less.
+- The client counts you as knowing that version from then on. It isn't another return, so nobody is
+  blamed or warned, and "traced to you alone" doesn't change.
+
+**Carry an olive branch.** A client who isn't silent, and has nothing of their own to confide, gives
+you a few words for a colleague they aren't speaking to. It's for the first such colleague in the
+crew list, skipping any pair whose branch you already hold, either way round. Deliver it when that
+colleague is in the chair, unless they're silent, and the pair's tie becomes 2. Until then it
+changes nothing. It's dropped at the end of any week that leaves the pair speaking.
+
+**Second thoughts.** When either move ends a feud, one of the pair who had refused an open trouble
+of the other's thinks again, before that week's gossip and lapses. They help on the earliest version
+that they refused which has all that they need, and that version comes back as usual. Without one,
+nothing happens, and you may tell them again. Several troubles are taken in the stories' order,
+while the pair are still speaking. A feud that ends in any other way brings no second thoughts.
+Before you choose, you get the usual forecast for each version that you told and that one of the
+pair refused, whether or not it was enough.
 
 ## The rules that it keeps
 
@@ -125,6 +156,12 @@ waiting as they stand. These are **only tested**.
 - Bringing a secret back doesn't make someone a suspect, but they count as knowing it from then on.
 - A gossip whom the owner confided in holds out for four weeks before telling a colleague. So you
   can share the blame without having said a word.
+- An owner doesn't confide a version that they count you as knowing, even if that's only because
+  you owned up.
+- "Earliest" in second thoughts goes by when a version was refused. If owning up ends two feuds, and
+  both colleagues could help with one trouble, it's the one who refused such a version first.
+- A version that you told gets its forecast even if it reached the one who refused it by gossip. One
+  that you never told gets none, though it can still bring second thoughts.
 
 ## The code
 
