@@ -6,7 +6,7 @@ import ./people { Crew, Person, crew }
 import ./playthrough { Manner, random_season, whole_season }
 import ./season { Season }
 import ./station { Event, Happening, Reckoning, TroubleId }
-import ./ties { Shift }
+import ./ties { Shift, Warmth }
 import ./version { Detail, Version }
 import ./visit { Account }
 
@@ -146,7 +146,7 @@ fn Model.act(edit self, id: TroubleId, member: Crew, memory: Memory) {
   )
   match choice {
     :nothing => {}
-    :refuse => @note(id, :refused(member))
+    :refuse => @note(id, :refused(member, Version.keeping(memory.details)))
     :help => {
       @rumors[id].is_solved = true
       @warm(story.owner, member, 2)
@@ -166,14 +166,19 @@ fn Model.act(edit self, id: TroubleId, member: Crew, memory: Memory) {
 fn Model.come_back(edit self, id: TroubleId, bearer: Crew, details: [Detail]) {
   owner = stories[id].owner
   suspects = Person.all.filter(person => details.all(it => @rumors[id].believed.has((person, it))))
-  for suspect in suspects { @warm(owner, suspect, [0, -4, -2].get(suspects.size) else 0) }
+  var costs = Map<Person, Warmth>()
+  for suspect in suspects {
+    cost = min([0, 4, 2].get(suspects.size) else 0, @tie(owner, suspect))
+    @warm(owner, suspect, -cost)
+    costs[suspect] = Warmth(cost)
+  }
 
   for friend in crew {
     if suspects == [:barber] and @tie(owner, friend) >= 4 { @warm(friend, :barber, -1) }
   }
 
   @say(id, bearer, owner, details, none)
-  @note(id, :came_back(Reckoning { bearer, version: Version.keeping(details), suspects }))
+  @note(id, :came_back(Reckoning { bearer, version: Version.keeping(details), suspects, costs }))
 }
 
 // What the client confides, and what they pass on about someone else.

@@ -136,7 +136,8 @@ fn check_trouble(season: Season, id: TroubleId) {
         :gossiped(teller, listener, version) => model.retell(teller, listener, version)
         :helped(helper) =>
           expect stories[id].remedies.any(it => it.helper == helper and model.has(helper, it.needs))
-        :refused(helper) => expect model.has(helper, Version { who: true })
+        :refused(helper, version) =>
+          expect model.has(helper, Version { who: true }) and model.has(helper, version)
         :came_back(back) => {
           details = back.version.details()
           expect model.has(back.bearer, back.version)

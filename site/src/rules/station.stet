@@ -2,7 +2,7 @@
 import ./people { Crew, Person }
 import ./secret { Help, Secret, Telling, still_came_back }
 import ./story { Story }
-import ./ties { Ties, blame_among }
+import ./ties { Ties, Warmth, blame_among }
 import ./trouble { Deed, Trouble }
 import ./version { Version }
 
@@ -23,11 +23,19 @@ pub type Happening =
   | told(listener: Crew, version: Version)
   | gossiped(teller: Crew, listener: Crew, version: Version)
   | helped(helper: Crew)
-  | refused(helper: Crew)
+  | refused(helper: Crew, version: Version)
   | came_back(Reckoning)
   | lapsed
 
-pub data Reckoning { bearer: Crew, version: Version, suspects: List<Person> }
+pub data Reckoning {
+  bearer: Crew,
+  version: Version,
+  suspects: List<Person>,
+  costs: Map<Person, Warmth>,  // This is less than the blame, for a tie that had less to lose.
+}
+
+pub fn Reckoning.cost_to(self, person: Person) -> Warmth { @costs.get(person) else 0 }
+
 pub data Event { week: Int, trouble: TroubleId, happening: Happening }
 
 pub type Station {
@@ -68,9 +76,9 @@ spec fn bears_out(secret: Secret, event: Event) -> Bool {
       and listener != secret.owner
       and secret.tellings.has(Telling { teller, listener, version, week })
     :helped(helper) => secret.help?.helper == helper
-    :refused(helper) => any telling in secret.tellings {
-      telling.listener == helper and telling.version.who
-    }
+    :refused(helper, version) => helper != secret.owner
+      and secret.has_reached(helper, version)
+      and any telling in secret.tellings { telling.listener == helper and telling.version.who }
     :came_back(back) => secret.came_back(back.bearer, back.version, week, back.suspects)
     :lapsed => true
   }
@@ -253,7 +261,7 @@ fn Station.follow_up(edit self, id: TroubleId, heard: Telling) {
   if member == @troubles[id].secret.owner { return }
   match @troubles[id].deed(member, heard, @ties) else return {
     :help => @help(id, member, heard.version)
-    :refuse => @record(id, :refused(member))
+    :refuse => @record(id, :refused(member, heard.version))
     :tell_owner(version) => @bring_back(id, member, version)
     :gossip(listener, version) => {
       @troubles[id].retell(Telling { teller: member, listener, version, week: @week })
@@ -283,7 +291,7 @@ fn Station.help(edit self, id: TroubleId, helper: Crew, version: Version) {
   @ties.shift(owner, helper, warmth_for_helper)
   @ties.shift(owner, :barber, trust_for_good_luck)
   @record(id, :helped(helper))
-  @reckon(id, Reckoning { bearer: helper, version, suspects })
+  @reckon(id, helper, version, suspects)
 }
 
 fn Station.bring_back(edit self, id: TroubleId, bearer: Crew, version: Version) {
@@ -302,30 +310,33 @@ fn Station.bring_back(edit self, id: TroubleId, bearer: Crew, version: Version) 
 
   suspects = @troubles[id].bring_back(bearer, version, @week)
   proof stays_true(old @troubles[id].secret, @troubles[id].secret)
-  @reckon(id, Reckoning { bearer, version, suspects })
+  @reckon(id, bearer, version, suspects)
 }
 
-fn Station.reckon(edit self, id: TroubleId, reckoning: Reckoning) {
+fn Station.reckon(edit self, id: TroubleId, bearer: Crew, version: Version, suspects: [Person]) {
   proved require id < @troubles.size
-  proved require bears_out(@troubles[id].secret, Event {
-    week: @week,
-    trouble: id,
-    happening: :came_back(reckoning),
-  })
+  proved require @troubles[id].secret.came_back(bearer, version, @week, suspects)
 
   spec owner_before = old @troubles[id].secret.owner
   claim every person: Person {
     @ties.between(owner_before, person) == max(
       (old @ties).between(owner_before, person)
-        - if reckoning.suspects.has(person) { blame_among(reckoning.suspects.size) } else { 0 },
+        - if suspects.has(person) { blame_among(suspects.size) } else { 0 },
       0,
     )
   }
 
-  owner = @troubles[id].secret.owner
-  @ties.blame(owner, reckoning.suspects)
-  if reckoning.suspects == [:barber] { warn_friends(edit @ties, owner) }
-  @record(id, :came_back(reckoning))
+  // The record has what the return really cost each person.
+  claim @events.last()?.happening is some(:came_back(back)) and every person: Person {
+    back.cost_to(person)
+      == (old @ties).between(owner_before, person) - @ties.between(owner_before, person)
+  }
+
+  (owner, before) = (@troubles[id].secret.owner, copy @ties)
+  @ties.blame(owner, suspects)
+  costs = @ties.losses_since(before, owner, suspects)
+  if suspects == [:barber] { warn_friends(edit @ties, owner) }
+  @record(id, :came_back(Reckoning { bearer, version, suspects, costs }))
 }
 
 fn warn_friends(edit ties: Ties, owner: Crew) {

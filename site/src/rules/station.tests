@@ -18,21 +18,21 @@ fn after_telling(story: Story, listener: Crew, version: Version) -> Station {
 fn Station.happenings(self) -> List<Happening> { @events.map(event => event.happening) }
 fn Station.trusts(self) -> List<Int> { crew.map(member => Int(@ties.trust(member))) }
 
-fn back(bearer: Crew, version: Version, suspects: [Person]) -> Happening {
-  :came_back(Reckoning { bearer, version, suspects })
+fn back(bearer: Crew, version: Version, suspects: [Person], cost: Warmth) -> Happening {
+  :came_back(Reckoning { bearer, version, suspects, costs: Map.of(suspects, it => (it, cost)) })
 }
 
 test "a well blurred secret mends a feud, and nobody is blamed" {
   station = after_telling(the_ring, :dov, what_where)
   expect station.happenings()
-    == [:told(:dov, what_where), :helped(:dov), back(:dov, what_where, [:barber, :tavi, :noor])]
+    == [:told(:dov, what_where), :helped(:dov), back(:dov, what_where, [:barber, :tavi, :noor], 0)]
   expect station.ties.between(:marit, :dov) == 3
   expect station.trusts() == [4, 3, 3, 3, 3, 3]
 }
 
 test "one detail too many leaves only the barber, and the owner warns her friend" {
   station = after_telling(the_ring, :dov, what_where.adding(:why))
-  expect station.happenings().last() == back(:dov, what_where.adding(:why), [:barber])
+  expect station.happenings().last() == back(:dov, what_where.adding(:why), [:barber], 4)
   expect station.trusts() == [0, 3, 2, 3, 3, 3]
 }
 
@@ -48,7 +48,7 @@ test "repeating what the owner never told the barber leaves a friend with all th
   station.hear(0, :marit, from_the_file)
   station.tell(0, :tavi, from_the_file)
   station.pass_week()
-  expect station.happenings().last() == back(:tavi, from_the_file, [:marit])
+  expect station.happenings().last() == back(:tavi, from_the_file, [:marit], 4)
   expect station.ties.standing(:yuna, :marit) == :broken and station.ties.trust(:yuna) == 4
 }
 
@@ -57,7 +57,7 @@ test "gossip takes a week for each step, and can reach a helper" {
   expect station.happenings().last() == :gossiped(:noor, :kit, whole.blurring(:why))
   station.pass_week()
   expect station.happenings()[2..]
-    == [:helped(:kit), back(:kit, whole.blurring(:why), [:barber, :noor])]
+    == [:helped(:kit), back(:kit, whole.blurring(:why), [:barber, :noor], 2)]
 }
 
 test "witnesses who gossip hold out for four weeks, and a trouble lapses after its last" {
@@ -83,4 +83,12 @@ test "the barber can pass on only a live trouble, as heard, to someone else" {
   station.tell(0, :dov, what_where)
   station.pass_week()
   expect not station.can_tell(0, :kit, what_where)
+}
+
+test "a return costs no more than the tie had to lose" {
+  var station = Station([the_ring])
+  station.hear(0, :marit, whole)
+  station.tell(0, :dov, whole)
+  station.bring_back(0, :dov, whole)
+  expect station.happenings()[1..] == [:refused(:dov, whole), back(:dov, whole, [:barber], 3)]
 }

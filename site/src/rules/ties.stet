@@ -126,6 +126,16 @@ pub fn Ties.blame(edit self, owner: Crew, suspects: [Person]) {
   }
 }
 
+// How much an owner has cooled toward each of these people.
+pub fn Ties.losses_since(
+  self,
+  earlier: Ties,
+  owner: Crew,
+  people: [Person],
+) -> Map<Person, Warmth> {
+  Map.of(people, it => (it, Warmth(earlier.between(owner, it) - @between(owner, it))))
+}
+
 pub data Shift { one: Person, other: Crew, before: Warmth, after: Warmth }
 
 // Every tie that differs from how it was earlier. The barber, if involved, is `one`.

@@ -32,6 +32,6 @@ pub view Chronicle(report: Report) {
 table kind_of(happening: Happening) -> Str {
   :told(_, _) or :gossiped(_, _, _) => "talk"
   :helped(_)                        => "help"
-  :refused(_) or :lapsed            => "loss"
+  :refused(_, _) or :lapsed         => "loss"
   :came_back(_)                     => "return"
 }

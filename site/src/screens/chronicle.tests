@@ -80,6 +80,6 @@ test "those seasons do have unheard troubles spread, get help, come back, be ref
   }
 
   expect missed.any(it => it is :gossiped(_, _, _)) and missed.any(it => it is :helped(_))
-  expect missed.any(it => it is :came_back(_)) and missed.any(it => it is :refused(_))
+  expect missed.any(it => it is :came_back(_)) and missed.any(it => it is :refused(_, _))
   expect missed.has(:lapsed)
 }

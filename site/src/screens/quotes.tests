@@ -39,13 +39,13 @@ fn check_event(words: Str, event: Event) {
       and details_listed_in(words) == version
     :came_back(back) => expect words.starts_with("Through {back.bearer.label}")
       and details_listed_in(words) == back.version
-    :helped(_) | :refused(_) | :lapsed => {}
+    :helped(_) | :refused(_, _) | :lapsed => {}
   }
 }
 
 test "whichever version is passed on or gets back, its sentence has just those details" {
   version = each_version()
-  back = Reckoning { bearer: :kit, version, suspects: [:barber] }
+  back = Reckoning { bearer: :kit, version, suspects: [:barber], costs: Map() }
   happening: Happening =
     each(:told(:kit, version), :gossiped(:tavi, :kit, version), :came_back(back))
   check_event(narrate(Trouble(stories[0]), happening), Event { week: 1, trouble: 0, happening })

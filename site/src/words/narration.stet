@@ -58,7 +58,7 @@ pub fn narrate(trouble: Trouble, happening: Happening) -> Text {
     :gossiped(teller, listener, version) =>
       "{teller.label} passes on {the_details(version)} to {listener.label}."
     :helped(helper) => story.remedy_by(helper)?.outcome else panic("a helper always has a remedy")
-    :refused(helper) => "{helper.label} could help, but isn't speaking to {story.owner.label}."
+    :refused(helper, _) => "{helper.label} could help, but isn't speaking to {story.owner.label}."
     :came_back(reckoning) =>
       "Through {reckoning.bearer.label}, it gets back to {story.owner.label}: "
         + "{the_details(reckoning.version)}. {verdict(story.owner, reckoning)}"
