@@ -3,9 +3,9 @@
 // agreeing with it as soon as anyone goes by something that they never heard.
 import ../stories/all { stories }
 import ./people { Crew, Person, crew }
-import ./playthrough { Manner, random_season, whole_season }
-import ./season { Season }
-import ./station { Event, Happening, Reckoning, TroubleId }
+import ./playthrough { Manner, random_moves, whole_season }
+import ./season { Move, Season }
+import ./station { Amends, Event, Happening, Reckoning, Regret, TroubleId }
 import ./ties { Shift, Warmth }
 import ./version { Detail, Version }
 import ./visit { Account }
@@ -17,6 +17,7 @@ type Rumor {
   memories: List<(Person, Memory)> = [],
   plans: List<(Int, Crew, Memory)> = [],  // In this week, this person will act on this memory.
   believed: Set<(Person, Detail)> = Set(),
+  repeated: List<List<Detail>> = [],  // The barber has said each of these in one telling.
   is_solved: Bool = false,
 }
 
@@ -25,6 +26,7 @@ type Model {
   warmth: Map<(Person, Person), Int> = Map(),
   rumors: List<Rumor> = [],
   events: List<Event> = [],
+  regrets: List<Regret> = [],
 }
 
 type Choice = nothing | help | refuse | ask_owner | gossip(Crew, List<Detail>)
@@ -178,7 +180,12 @@ fn Model.come_back(edit self, id: TroubleId, bearer: Crew, details: [Detail]) {
   }
 
   @say(id, bearer, owner, details, none)
-  @note(id, :came_back(Reckoning { bearer, version: Version.keeping(details), suspects, costs }))
+  back = Reckoning { bearer, version: Version.keeping(details), suspects, costs }
+  if suspects.size <= 2 and @rumors[id].repeated.any(it => includes(it, details)) {
+    @regrets.push(Regret { id: @events.size, week: @week, trouble: id, owner, back })
+  }
+
+  @note(id, :came_back(back))
 }
 
 // What the client confides, and what they pass on about someone else.
@@ -210,9 +217,33 @@ fn Model.haircut(edit self, client: Crew) -> (Account?, Account?) {
 fn Model.tell(edit self, id: TroubleId, client: Crew, version: Version) {
   expect @is_open(id) and client != stories[id].owner
   @say(id, :barber, client, version.details(), none)
+  @rumors[id].repeated.push(version.details())
   @note(id, :told(client, version))
   @act(id, client, @memories(id, client).last() else panic("they've just been told"))
 }
+
+fn Model.own_up(edit self, client: Crew, regret: Regret) {
+  expect regret.owner == client and @regrets.has(regret)
+  @regrets.retain(it => it != regret)
+  for suspect, cost in regret.back.costs {
+    if suspect != :barber { @warm(client, suspect, cost) }
+  }
+
+  @warm(client, :barber, if regret.back.suspects == [:barber] { 2 } else { -1 })
+  for detail in regret.back.version.details() {
+    @rumors[regret.trouble].believed.add((:barber, detail))
+  }
+
+  @note(regret.trouble, :owned_up(regret))
+}
+
+fn Model.make_amends(edit self, client: Crew, amends: Amends) {
+  match amends {
+    :own_up(regret) => @own_up(client, regret)
+  }
+}
+
+fn Model.amends(self) -> List<Amends> { @regrets.map(it => Amends.own_up(it)) }
 
 fn Model.pass_week(edit self) {
   for id, story in stories {
@@ -237,16 +268,20 @@ fn Model.shifts_since(self, earlier: Model) -> List<Shift> {
   )
 }
 
-// The model takes only the barber's choices from the season: whom to seat, and what to tell them.
-fn expect_same_as_model(season: Season) {
-  var model = Model()
-  expect season.cuts.size == season.reports.size == 24
-  for at, cut in season.cuts {
-    earlier = copy model
+// The model takes only the barber's choices from the season: whom to seat, and what to say to them.
+fn expect_same_as_model(moves: [Move]) {
+  var model = Model(), season = Season(stories)
+  for move in moves {
+    expect season.play(move)
+    if season.stage is not :review(_) { continue }
+    at = season.reports.size - 1
+    (cut, earlier) = (season.cuts[at], copy model)
     events = season.station.events.filter(event => event.week == at + 1)
     expect (cut.confidence, cut.hearsay) == model.haircut(cut.client)
     if events.first() is some(Event { trouble, happening: :told(_, version), .. }) {
       model.tell(trouble, cut.client, version)
+    } else if season.reports[at].amends is some(amends) {
+      model.make_amends(cut.client, amends)
     } else {
       model.warm(cut.client, :barber, 1)
     }
@@ -254,13 +289,21 @@ fn expect_same_as_model(season: Season) {
     model.pass_week()
     expect events == model.events[earlier.events.size..]
     expect season.reports[at].shifts == model.shifts_since(earlier)
+    expect season.station.amends() == model.amends()
   }
+
+  expect season.cuts.size == season.reports.size == 24
 }
 
 test "every week of a random season goes as it does in the model" {
-  expect_same_as_model(random_season(each(0..100)))
+  expect_same_as_model(random_moves(each(0..100)))
+}
+
+test "every week of a random season with amends goes as it does in the model" {
+  set_time_limit(120s)
+  expect_same_as_model(random_moves(each(0..200), makes_amends: true))
 }
 
 test "every week of a mute, a blunt and a tactful season goes as it does in the model" {
-  expect_same_as_model(Season.replay(stories, whole_season(each(Manner.mute, :blunt, :tactful))))
+  expect_same_as_model(whole_season(each(Manner.mute, :blunt, :tactful)))
 }

@@ -2,7 +2,7 @@
 import random
 import ../stories/all { stories }
 import ./people { Crew, Person, crew }
-import ./season { Move, Season }
+import ./season { Move, Season, move_for }
 import ./station { TroubleId }
 import ./version { Detail, Version }
 import ./visit { Visit }
@@ -68,9 +68,11 @@ pub fn each_version() -> Version {
   Version.keeping(Detail.all.filter(detail => (bits >> Int(detail)) & 1 == 1))
 }
 
-pub fn random_season(seed: Int) -> Season { Season.replay(stories, random_moves(seed)) }
+pub fn random_season(seed: Int, makes_amends: Bool = false) -> Season {
+  Season.replay(stories, random_moves(seed, makes_amends: makes_amends))
+}
 
-pub fn random_moves(seed: Int) -> List<Move> {
+pub fn random_moves(seed: Int, makes_amends: Bool = false) -> List<Move> {
   var rng = random.new(seed), season = Season(stories), moves = List<Move>()
   while season.stage != :landed {
     version = Version {
@@ -83,6 +85,11 @@ pub fn random_moves(seed: Int) -> List<Move> {
     move: Move = match season.stage {
       :booking => :seat(crew[rng.below(crew.size)])
       :cutting(_) => :finish_cut
+      :sharing(_) if makes_amends and rng.chance(0.25) => {
+        open = season.station.amends()
+        if open.is_empty() { continue }
+        move_for(open[rng.below(open.size)])
+      }
       :sharing(_) => if rng.chance(0.04) {
         :keep_quiet
       } else {
@@ -145,6 +152,10 @@ fn check_trouble(season: Season, id: TroubleId) {
             == Person.all.filter(person => details.all(it => model.believed.has((person, it))))
           model.share_with_owner(back.bearer, back.version)
         }
+        :owned_up(regret) => {
+          expect model.has(:barber, regret.back.version)
+          model.share_with_owner(:barber, regret.back.version)
+        }
         :lapsed => {}
       }
     }
@@ -152,6 +163,6 @@ fn check_trouble(season: Season, id: TroubleId) {
 }
 
 test "whatever the barber does, all that's reported keeps the brief's three rules" {
-  season = random_season(each(0..40))
+  season = random_season(each(0..40), makes_amends: each(false, true))
   for id in 0..stories.size { check_trouble(season, id) }
 }

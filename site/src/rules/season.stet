@@ -1,7 +1,7 @@
 // The six months as a game: whose turn it is in the chair, and the moves that the barber can make.
 import json { Json }
 import ./people { Crew }
-import ./station { Event, Station, TroubleId }
+import ./station { Amends, Event, EventId, Station, TroubleId }
 import ./story { Story, last_week }
 import ./ties { Shift, Ties }
 import ./trouble { Reaction, Trouble }
@@ -18,8 +18,15 @@ pub type Move =
   | shrug
   | keep_quiet
   | next_week
+  | own_up(EventId)
 
 pub Move is Json
+
+pub fn move_for(amends: Amends) -> Move {
+  match amends {
+    :own_up(regret) => :own_up(regret.id)
+  }
+}
 
 // A client who is one detail short of helping asks for it.
 pub data Question { so_far: Account, detail: Detail }
@@ -36,8 +43,17 @@ pub type Stage =
   | review(Report)
   | landed
 
-// A finished week. There's no reaction if the barber kept quiet.
-pub data Report { week: Int, client: Crew, reaction: Reaction?, shifts: List<Shift> }
+// What the barber does once the hair is cut.
+type Turn = tell(Account) | keep_quiet | make_amends(Amends)
+
+// A finished week. It has neither a reaction nor amends if the barber kept quiet.
+pub data Report {
+  week: Int,
+  client: Crew,
+  reaction: Reaction?,
+  amends: Amends?,
+  shifts: List<Shift>,
+}
 
 pub type Season {
   pub readonly station: Station,
@@ -81,6 +97,7 @@ spec fn Season.allows(self, move: Move) -> Bool {
     (:sharing(visit), :tell(id, version)) => @station.can_tell(id, visit.client, version)
     (:asked(visit, question), :answer) =>
       @station.can_tell(question.so_far.trouble, visit.client, question.answered().version)
+    (:sharing(visit), :own_up(id)) => @station.regret(id)?.owner == visit.client
     (:cutting(_), :finish_cut)
       | (:sharing(_), :keep_quiet)
       | (:asked(_, _), :shrug)
@@ -133,7 +150,11 @@ pub fn Season.play(edit self, move: Move) -> Bool {
       @stage = :cutting(Visit(@station, client))
     (:cutting(visit), :finish_cut) => @finish_cut(visit)
     (:sharing(visit), :tell(trouble, version)) => return @offer(visit, Account { trouble, version })
-    (:sharing(visit), :keep_quiet) => @end_week(visit.client, none)
+    (:sharing(visit), :keep_quiet) => @end_week(visit.client, :keep_quiet)
+    (:sharing(visit), :own_up(id)) => {
+      regret = @station.regret(id) else return false
+      return @make_amends(visit.client, :own_up(regret))
+    }
     (:asked(visit, question), :answer) => return @tell(visit.client, question.answered())
     (:asked(visit, question), :shrug) => return @tell(visit.client, question.so_far)
     (:review(report), :next_week) => @stage = if report.week < last_week {
@@ -193,19 +214,27 @@ fn Season.reaction(self, client: Crew, account: Account) -> Reaction {
 
 fn Season.tell(edit self, client: Crew, account: Account) -> Bool {
   if not @station.can_tell(account.trouble, client, account.version) { return false }
-  @end_week(client, account)
+  @end_week(client, :tell(account))
   true
 }
 
-// The barber repeats one secret or keeps quiet, and the rest of the week goes by.
-fn Season.end_week(edit self, client: Crew, told: Account?) {
-  proved require if told is some(account) {
-    @station.can_tell(account.trouble, client, account.version)
+fn Season.make_amends(edit self, client: Crew, amends: Amends) -> Bool {
+  if amends.client() != client or not @station.can_make(amends) { return false }
+  @end_week(client, :make_amends(amends))
+  true
+}
+
+// The barber takes their turn, and the rest of the week goes by.
+fn Season.end_week(edit self, client: Crew, turn: Turn) {
+  proved require match turn {
+    :tell(account) => @station.can_tell(account.trouble, client, account.version)
+    :keep_quiet => true
+    :make_amends(made) => @station.can_make(made)
   }
 
   claim @stage is :review(report)
     and report.client == client
-    and if told is some(account) {
+    and if turn is :tell(account) {
       @station.events.get(old @station.events.size) == Event {
         week: report.week,
         trouble: account.trouble,
@@ -214,15 +243,22 @@ fn Season.end_week(edit self, client: Crew, told: Account?) {
     }
 
   (week, ties_before) = (@station.week, copy @station.ties)
-  reaction = told.map(account => @reaction(client, account))
-  if told is some(account) {
-    @station.tell(account.trouble, client, account.version)
-  } else {
-    @station.keep_quiet(client)
+  var reaction: Reaction? = none, amends: Amends? = none
+  match turn {
+    :tell(account) => {
+      reaction = @reaction(client, account)
+      @station.tell(account.trouble, client, account.version)
+    }
+    :keep_quiet => @station.keep_quiet(client)
+    :make_amends(made) => {
+      amends = made
+      @station.make_amends(made)
+    }
   }
 
   @station.pass_week()
-  report = Report { week, client, reaction, shifts: @station.ties.shifts_since(ties_before) }
+  shifts = @station.ties.shifts_since(ties_before)
+  report = Report { week, client, reaction, amends, shifts }
   @reports.push(report)
   @stage = :review(report)
 }

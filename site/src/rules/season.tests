@@ -62,6 +62,7 @@ test "a client who is two details short doesn't ask" {
     week: 2,
     client: :dov,
     reaction: some(:needs_more([:what, :place])),
+    amends: none,
     shifts: [],
   })
 }

@@ -30,8 +30,15 @@ pub type Secret {
         and source.version.covers(telling.version)
     }
   }
-  // The barber never takes a secret back to its owner.
-  claim every telling in @tellings { telling.teller != :barber or telling.listener != @owner }
+  // The barber never takes a secret back to its owner, except to own up to a version that a
+  // colleague had already brought.
+  claim every at, telling in @tellings {
+    telling.teller != :barber or telling.listener != @owner or any earlier in 0..at {
+      @tellings[earlier].teller != :barber
+        and @tellings[earlier].listener == @owner
+        and @tellings[earlier].version == telling.version
+    }
+  }
   // Crew members act only on versions that have reached them.
   claim if @help is some(help) {
     any telling in @tellings {
@@ -223,6 +230,23 @@ pub fn Secret.act_on(edit self, helper: Crew, version: Version, week: Int) -> Li
   @help = Help { helper, version }
   proof still_came_back(brought_back, self, helper, version, week, suspects)
   suspects
+}
+
+// The barber admits to having known a version that has come back.
+pub fn Secret.own_up(edit self, version: Version, week: Int) {
+  proved require @can_retell(:barber, version) and @has_reached(@owner, version)
+  claim @tellings == old @tellings + [Telling { teller: :barber, listener: @owner, version, week }]
+
+  // The owner counts the barber as knowing that much, and thinks no differently of anyone else.
+  claim every person: Person {
+    every detail: Detail {
+      @belief_about(person).has(detail)
+        == ((old self).belief_about(person).has(detail)
+          or (person == :barber and version.has(detail)))
+    }
+  }
+
+  @tellings.push(Telling { teller: :barber, listener: @owner, version, week })
 }
 
 // What's said later doesn't change who could have told before.

@@ -1,10 +1,12 @@
 // Everything that happens between haircuts: secrets travel, people help, and owners count suspects.
-import ./people { Crew, Person }
+import ./people { Crew, Person, crew }
 import ./secret { Help, Secret, Telling, still_came_back }
 import ./story { Story }
-import ./ties { Ties, Warmth, blame_among }
+import ./ties { Ties, Warmth, blame_among, max_warmth }
 import ./trouble { Deed, Trouble }
 import ./version { Version }
+
+part amends
 
 // A gossip holds out this long with something that the owner told them in person.
 const weeks_a_confidence_keeps = 4
@@ -19,6 +21,9 @@ const warmth_after_lapse = -2
 // A position in the station's troubles.
 pub type TroubleId = Size
 
+// A position in the station's events.
+pub type EventId = Size
+
 pub type Happening =
   | told(listener: Crew, version: Version)
   | gossiped(teller: Crew, listener: Crew, version: Version)
@@ -26,6 +31,7 @@ pub type Happening =
   | refused(helper: Crew, version: Version)
   | came_back(Reckoning)
   | lapsed
+  | owned_up(Regret)
 
 pub data Reckoning {
   bearer: Crew,
@@ -56,6 +62,12 @@ pub type Station {
   claim every method {
     @events.size >= old @events.size and every at, event in old @events { @events[at] == event }
   }
+  // No return is owned up to twice.
+  claim every at, event in @events {
+    if event.happening is :owned_up(regret) {
+      every earlier in 0..at { not @events[earlier].owns_up_to(regret.id) }
+    }
+  }
   // The barber learns nothing between haircuts.
   claim every method except [hear] {
     every id, earlier in old @troubles {
@@ -81,6 +93,12 @@ spec fn bears_out(secret: Secret, event: Event) -> Bool {
       and any telling in secret.tellings { telling.listener == helper and telling.version.who }
     :came_back(back) => secret.came_back(back.bearer, back.version, week, back.suspects)
     :lapsed => true
+    :owned_up(regret) => secret.tellings.has(Telling {
+      teller: :barber,
+      listener: secret.owner,
+      version: regret.back.version,
+      week,
+    })
   }
 }
 
@@ -354,6 +372,7 @@ fn Station.lapse(edit self, id: TroubleId) {
 fn Station.record(edit self, id: TroubleId, take happening: Happening) {
   proved require id < @troubles.size
   proved require bears_out(@troubles[id].secret, Event { week: @week, trouble: id, happening })
+  proved require if happening is :owned_up(regret) { not @has_owned_up_to(regret.id) }
 
   @events.push(Event { week: @week, trouble: id, happening })
 }

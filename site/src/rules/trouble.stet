@@ -62,6 +62,13 @@ pub fn Trouble.bring_back(edit self, bearer: Crew, version: Version, week: Int) 
   @secret.bring_back(bearer, version, week)
 }
 
+pub fn Trouble.own_up(edit self, version: Version, week: Int) {
+  proved require @secret.can_retell(:barber, version)
+    and @secret.has_reached(@secret.owner, version)
+
+  @secret.own_up(version, week)
+}
+
 // This is the only way to solve a trouble, and it's open only to the willing. It returns the
 // suspects.
 pub fn Trouble.solve(

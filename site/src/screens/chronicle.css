@@ -3,6 +3,7 @@
 .event-help, .event-loss { font: 1.15rem/1.4 var(--font-heading); }
 .event-help { border-color: var(--good); }
 .event-loss { border-color: var(--bad); }
+.event-amends { border-color: var(--good); }
 .event-return { border-color: var(--brass); }
 
 .shifts { display: flex; flex-wrap: wrap; gap: 0.35rem; margin: 0; padding: 0; list-style: none; }

@@ -39,6 +39,8 @@ fn check_event(words: Str, event: Event) {
       and details_listed_in(words) == version
     :came_back(back) => expect words.starts_with("Through {back.bearer.label}")
       and details_listed_in(words) == back.version
+    :owned_up(regret) => expect words.starts_with("You own up to {regret.owner.label} ")
+      and details_listed_in(words) == regret.back.version
     :helped(_) | :refused(_, _) | :lapsed => {}
   }
 }
