@@ -5,17 +5,27 @@ part of station
 const trust_if_they_knew = 2
 const trust_if_they_did_not = -1
 
+const warmth_after_a_branch = 2
+
 // A return that the barber can own up to.
 pub data Regret { id: EventId, week: Int, trouble: TroubleId, owner: Crew, back: Reckoning }
 
 pub fn Regret.owner_knew(self) -> Bool { @back.suspects == [:barber] }
 
-pub type Amends = own_up(Regret)
+// A few words for a colleague. It has nothing of any secret.
+pub data Branch { from: Crew, to: Crew } where from != to
+
+pub fn Branch.is_between(self, one: Person, other: Person) -> Bool {
+  (@from == one and @to == other) or (@from == other and @to == one)
+}
+
+pub type Amends = own_up(Regret) | deliver(Branch)
 
 // Who has to be in the chair.
 pub fn Amends.client(self) -> Crew {
   match self {
     :own_up(regret) => regret.owner
+    :deliver(branch) => branch.to
   }
 }
 
@@ -60,9 +70,14 @@ pub fn Station.regret(self, id: EventId) -> Regret? {
 
 // All that the barber could put right, given the right client.
 pub fn Station.amends(self) -> List<Amends> {
-  claim every amends: Amends { result.has(amends) == @can_make(amends) }
+  claim every amends: Amends {
+    result.has(amends) == match amends {
+      :own_up(regret) => @regret(regret.id) == regret
+      :deliver(branch) => @branches.has(branch)
+    }
+  }
 
-  var found = List<Amends>()
+  var found = @branches.map(branch => Amends.deliver(branch))
   for id in 0..@events.size {
     if @regret(id) is some(regret) { found.push(:own_up(regret)) }
   }
@@ -73,6 +88,7 @@ pub fn Station.amends(self) -> List<Amends> {
 pub fn Station.can_make(self, amends: Amends) -> Bool {
   match amends {
     :own_up(regret) => @regret(regret.id) == regret
+    :deliver(branch) => @branches.has(branch) and @ties.mood(branch.to) != :silent
   }
 }
 
@@ -81,6 +97,7 @@ pub fn Station.make_amends(edit self, amends: Amends) {
 
   match amends {
     :own_up(regret) => @own_up(regret)
+    :deliver(branch) => @deliver(branch)
   }
 }
 
@@ -125,4 +142,33 @@ fn give_back(edit ties: Ties, regret: Regret) {
 
   change: i8 = if regret.owner_knew() { trust_if_they_knew } else { trust_if_they_did_not }
   ties.shift(regret.owner, :barber, change)
+}
+
+// Holding a branch changes nothing else.
+pub fn Station.take_branch(edit self, branch: Branch) {
+  claim identical(self, Station { ..old self, branches: @branches })
+  claim @branches == old @branches + [branch]
+
+  @branches.push(branch)
+}
+
+fn Station.deliver(edit self, branch: Branch) {
+  claim every a: Person {
+    every b: Person {
+      @ties.between(a, b) == if branch.is_between(a, b) { 2 } else { (old @ties).between(a, b) }
+    }
+  }
+
+  @branches.retain(held => held != branch)
+  warmth = @ties.between(branch.from, branch.to)
+  @ties.shift(branch.from, branch.to, warmth_after_a_branch - i8(warmth))
+}
+
+fn Station.drop_needless_branches(edit self) {
+  claim every branch: Branch {
+    @branches.has(branch)
+      == ((old @branches).has(branch) and @ties.standing(branch.from, branch.to) == :broken)
+  }
+
+  @branches = @branches.filter(branch => @ties.standing(branch.from, branch.to) == :broken)
 }

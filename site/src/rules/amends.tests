@@ -3,11 +3,12 @@ import ../stories/all { stories }
 import ./ending { Tally }
 import ./people { Crew, Person }
 import ./season { Move, Season }
-import ./station { Regret }
+import ./station { Branch, Regret }
 import ./version { Detail, Version, whole }
 
 const ring = 0
 const helmet = 2
+const cardigan = 4
 
 // A whole week, in which the barber makes these moves after the haircut.
 fn Season.week_with(edit self, client: Crew, moves: [Move]) {
@@ -94,7 +95,7 @@ test "there's nothing to own up to among three suspects" {
 test "a colleague regains only what the return really cost them" {
   var season = Season(stories)
   season.seat([:yuna, :tavi, :noor, :dov, :yuna, :tavi])
-  expect season.tie(:yuna, :kit) == 1 and season.station.amends() == []
+  expect season.tie(:yuna, :kit) == 1 and season.regrets(:yuna) == []
   season.week_with(:dov, [:tell(helmet, whole.blurring(:why)), :shrug])
   expect season.last_suspects(helmet) == [:barber, :kit] and season.tie(:yuna, :kit) == 0
   season.own_up_to(:yuna)
@@ -117,4 +118,54 @@ test "you needn't have been a suspect, and you're counted as knowing it from the
   secret = season.station.troubles[helmet].secret
   expect secret.belief_about(:barber) == Version.keeping([:who, :what])
   expect not secret.is_confided() and secret.heard_by(:barber) == [whole.blurring(:place)]
+}
+
+const from_marit = Branch { from: :marit, to: :dov }
+const from_noor = Branch { from: :noor, to: :yuna }
+
+test "a branch comes when there's nothing to confide, and changes nothing until it's delivered" {
+  var season = Season(stories)
+  season.seat([:marit, :kit, :yuna])
+  expect season.station.branches == []
+  season.seat([:marit])
+  expect season.station.branches == [from_marit] and season.tie(:marit, :dov) == 1
+  season.week_with(:dov, [:deliver(:marit)])
+  expect season.station.branches == [] and season.tie(:marit, :dov) == 2
+
+  // It took the place of keeping quiet.
+  expect season.tie(:dov, :barber) == 3
+}
+
+test "a pair has only one branch, whichever of them gave it" {
+  var season = Season(stories)
+  season.seat([:noor, :yuna, :kit, :noor, :yuna])
+  expect season.cuts[4].confidence is none and season.station.branches == [from_noor]
+}
+
+test "a branch can be delivered only to the one whom it's for" {
+  var season = Season(stories)
+  season.seat([:marit, :kit, :yuna, :marit])
+  client: Crew = each(:dov, :tavi)
+  expect season.play(:seat(client)) and not season.play(:deliver(:marit))
+  expect season.play(:finish_cut)
+  expect not season.play(:deliver(client)) and not season.play(:deliver(:noor))
+  expect season.play(:deliver(:marit)) == (client == :dov)
+}
+
+test "a silent client takes no branch, but hears you own up" {
+  var season = Season(stories)
+  season.seat([:noor, :yuna])
+  season.tell_to(:marit, helmet, Detail.all)
+  season.seat([:noor])
+  expect season.play(:seat(:yuna)) and season.play(:finish_cut)
+  expect season.tie(:yuna, :barber) == 0 and not season.play(:deliver(:noor))
+  expect season.play(:own_up(season.regrets(:yuna)[0].id))
+  expect season.tie(:yuna, :barber) == 2 and season.station.branches == [from_noor]
+}
+
+test "a branch is dropped when the pair make up without it" {
+  var season = Season(stories)
+  season.seat([:marit, :kit, :yuna, :marit])
+  season.tell_to(:dov, ring, [:what, :place])
+  expect season.tie(:marit, :dov) == 3 and season.station.branches == []
 }

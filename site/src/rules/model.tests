@@ -5,7 +5,7 @@ import ../stories/all { stories }
 import ./people { Crew, Person, crew }
 import ./playthrough { Manner, random_moves, whole_season }
 import ./season { Move, Season }
-import ./station { Amends, Event, Happening, Reckoning, Regret, TroubleId }
+import ./station { Amends, Branch, Event, Happening, Reckoning, Regret, TroubleId }
 import ./ties { Shift, Warmth }
 import ./version { Detail, Version }
 import ./visit { Account }
@@ -27,6 +27,7 @@ type Model {
   rumors: List<Rumor> = [],
   events: List<Event> = [],
   regrets: List<Regret> = [],
+  branches: List<Branch> = [],
 }
 
 type Choice = nothing | help | refuse | ask_owner | gossip(Crew, List<Detail>)
@@ -188,8 +189,8 @@ fn Model.come_back(edit self, id: TroubleId, bearer: Crew, details: [Detail]) {
   @note(id, :came_back(back))
 }
 
-// What the client confides, and what they pass on about someone else.
-fn Model.haircut(edit self, client: Crew) -> (Account?, Account?) {
+// What the client confides, what they pass on about someone else, and the branch that they give.
+fn Model.haircut(edit self, client: Crew) -> (Account?, Account?, Branch?) {
   trust = @tie(client, :barber)
   details = Detail.all.filter(detail => trust >= if detail == :why { 3 } else { 1 })
   var own: Account? = none, other: Account? = none
@@ -211,7 +212,15 @@ fn Model.haircut(edit self, client: Crew) -> (Account?, Account?) {
     }
   }
 
-  (own, other)
+  for to in crew {
+    if trust == 0 or own is not none or to == client or @tie(client, to) > 1 { continue }
+    branch = Branch { from: client, to }
+    if @branches.has(branch) or @branches.has(Branch { from: to, to: client }) { continue }
+    @branches.push(branch)
+    return (own, other, branch)
+  }
+
+  (own, other, none)
 }
 
 fn Model.tell(edit self, id: TroubleId, client: Crew, version: Version) {
@@ -240,10 +249,17 @@ fn Model.own_up(edit self, client: Crew, regret: Regret) {
 fn Model.make_amends(edit self, client: Crew, amends: Amends) {
   match amends {
     :own_up(regret) => @own_up(client, regret)
+    :deliver(branch) => {
+      expect branch.to == client and @branches.has(branch) and @tie(client, :barber) > 0
+      @branches.retain(it => it != branch)
+      @warm(branch.from, client, 2 - @tie(branch.from, client))
+    }
   }
 }
 
-fn Model.amends(self) -> List<Amends> { @regrets.map(it => Amends.own_up(it)) }
+fn Model.amends(self) -> List<Amends> {
+  @branches.map(it => Amends.deliver(it)) + @regrets.map(it => Amends.own_up(it))
+}
 
 fn Model.pass_week(edit self) {
   for id, story in stories {
@@ -257,6 +273,7 @@ fn Model.pass_week(edit self) {
     }
   }
 
+  @branches = @branches.filter(it => @tie(it.from, it.to) <= 1)
   @week += 1
 }
 
@@ -277,7 +294,7 @@ fn expect_same_as_model(moves: [Move]) {
     at = season.reports.size - 1
     (cut, earlier) = (season.cuts[at], copy model)
     events = season.station.events.filter(event => event.week == at + 1)
-    expect (cut.confidence, cut.hearsay) == model.haircut(cut.client)
+    expect (cut.confidence, cut.hearsay, cut.branch) == model.haircut(cut.client)
     if events.first() is some(Event { trouble, happening: :told(_, version), .. }) {
       model.tell(trouble, cut.client, version)
     } else if season.reports[at].amends is some(amends) {

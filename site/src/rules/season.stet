@@ -1,7 +1,7 @@
 // The six months as a game: whose turn it is in the chair, and the moves that the barber can make.
 import json { Json }
 import ./people { Crew }
-import ./station { Amends, Event, EventId, Station, TroubleId }
+import ./station { Amends, Branch, Event, EventId, Station, TroubleId }
 import ./story { Story, last_week }
 import ./ties { Shift, Ties }
 import ./trouble { Reaction, Trouble }
@@ -19,12 +19,14 @@ pub type Move =
   | keep_quiet
   | next_week
   | own_up(EventId)
+  | deliver(from: Crew)
 
 pub Move is Json
 
 pub fn move_for(amends: Amends) -> Move {
   match amends {
     :own_up(regret) => :own_up(regret.id)
+    :deliver(branch) => :deliver(branch.from)
   }
 }
 
@@ -68,6 +70,10 @@ pub type Season {
       telling.listener != :barber or any cut in @cuts { cut.includes(id, telling) }
     }
   }
+  // A branch is held only for a feud, so delivering it never cools a tie.
+  claim every branch in @station.branches {
+    @station.ties.standing(branch.from, branch.to) == :broken
+  }
   claim if @stage is :cutting(visit) { visit.is_possible(@station) }
   claim if @stage is :asked(visit, question) {
     @station.can_tell(question.so_far.trouble, visit.client, question.so_far.version)
@@ -98,6 +104,8 @@ spec fn Season.allows(self, move: Move) -> Bool {
     (:asked(visit, question), :answer) =>
       @station.can_tell(question.so_far.trouble, visit.client, question.answered().version)
     (:sharing(visit), :own_up(id)) => @station.regret(id)?.owner == visit.client
+    (:sharing(visit), :deliver(from)) => @station.ties.mood(visit.client) != :silent
+      and any held in @station.branches { held.from == from and held.to == visit.client }
     (:cutting(_), :finish_cut)
       | (:sharing(_), :keep_quiet)
       | (:asked(_, _), :shrug)
@@ -155,6 +163,8 @@ pub fn Season.play(edit self, move: Move) -> Bool {
       regret = @station.regret(id) else return false
       return @make_amends(visit.client, :own_up(regret))
     }
+    (:sharing(visit), :deliver(from)) if from != visit.client =>
+      return @make_amends(visit.client, :deliver(Branch { from, to: visit.client }))
     (:asked(visit, question), :answer) => return @tell(visit.client, question.answered())
     (:asked(visit, question), :shrug) => return @tell(visit.client, question.so_far)
     (:review(report), :next_week) => @stage = if report.week < last_week {

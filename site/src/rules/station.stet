@@ -49,6 +49,7 @@ pub type Station {
   pub readonly troubles: List<Trouble>,
   pub readonly ties: Ties,
   pub readonly events: List<Event> = [],
+  pub readonly branches: List<Branch> = [],  // The barber is holding these.
 }
   // All that's reported really happened, so the reports keep the rules that a secret does.
   claim every event in @events {
@@ -198,6 +199,7 @@ pub fn Station.pass_week(edit self) {
 
   for id in 0..@troubles.size { @pass_week_of(id) }
 
+  @drop_needless_branches()
   @week += 1
 }
 

@@ -1,7 +1,7 @@
 // One haircut, and the secrets that the client will share during it.
-import ./people { Crew }
+import ./people { Crew, crew }
 import ./secret { Telling }
-import ./station { Station, TroubleId }
+import ./station { Branch, Station, TroubleId }
 import ./ties { Mood }
 import ./trouble { Trouble }
 import ./version { Version, whole }
@@ -9,7 +9,14 @@ import ./version { Version, whole }
 // One version of one trouble.
 pub data Account { trouble: TroubleId, version: Version }
 
-pub data Visit { week: Int, client: Crew, mood: Mood, confidence: Account?, hearsay: Account? }
+pub data Visit {
+  week: Int,
+  client: Crew,
+  mood: Mood,
+  confidence: Account?,
+  hearsay: Account?,
+  branch: Branch? = none,
+}
 
 // The client confides only their own trouble, and passes on only what has reached them of others'.
 pub spec fn Visit.is_possible(self, station: Station) -> Bool {
@@ -21,6 +28,9 @@ pub spec fn Visit.is_possible(self, station: Station) -> Bool {
       other.trouble < station.troubles.size
         and station.troubles[other.trouble].secret.owner != @client
         and station.troubles[other.trouble].secret.has_reached(@client, other.version)
+    })
+    and (if @branch is some(given) {
+      given.from == @client and station.ties.standing(given.from, given.to) == :broken
     })
 }
 
@@ -36,6 +46,7 @@ pub fn Visit.new(station: Station, client: Crew) -> Visit {
   claim result.client == client and result.is_possible(station)
   claim result.confidence == confidence(station, client)
     and result.hearsay == hearsay(station, client)
+    and result.branch == branch(station, client)
 
   Visit {
     week: station.week,
@@ -43,6 +54,7 @@ pub fn Visit.new(station: Station, client: Crew) -> Visit {
     mood: station.ties.mood(client),
     confidence: confidence(station, client),
     hearsay: hearsay(station, client),
+    branch: branch(station, client),
   }
 }
 
@@ -66,6 +78,7 @@ pub fn listen(edit station: Station, visit: Visit) {
 
   if visit.hearsay is some(other) { station.hear(other.trouble, visit.client, other.version) }
   if visit.confidence is some(own) { station.hear(own.trouble, visit.client, own.version) }
+  if visit.branch is some(given) { station.take_branch(given) }
 }
 
 table confided_when(mood: Mood) -> Version {
@@ -81,7 +94,7 @@ fn is_worth_confiding(trouble: Trouble, week: Int) -> Bool {
 
 // The client's own trouble, if they're ready to say more about it than they have so far.
 fn confidence(station: Station, client: Crew) -> Account? {
-  // An owner goes by what they've told the barber, and not by what the barber has picked up.
+  // An owner goes by what they believe the barber knows, and not by what the barber has picked up.
   claim (result is none)
     == every trouble in station.troubles { not has_more_to_say(trouble, station, client) }
   claim if result is some(account) {
@@ -109,6 +122,35 @@ spec fn has_more_to_say(trouble: Trouble, station: Station, client: Crew) -> Boo
       confided_when(station.ties.mood(client)),
       secret.tellings.size,
     )
+}
+
+// A client with nothing to confide thinks of a colleague whom they aren't speaking to.
+fn branch(station: Station, client: Crew) -> Branch? {
+  claim if result is some(given) {
+    given.from == client and would_send(station, client, given.to)
+  }
+
+  claim every other: Crew {
+    if would_send(station, client, other) { result is some(given) and Int(given.to) <= Int(other) }
+  }
+
+  if station.ties.mood(client) == :silent or confidence(station, client) is not none { return none }
+  to = try crew.first_where(
+    other => other != client
+      and station.ties.standing(client, other) == :broken
+      and not station.branches.any(held => held.is_between(client, other))
+  )
+  Branch { from: client, to }
+}
+
+spec fn would_send(station: Station, client: Crew, other: Crew) -> Bool {
+  other != client
+    and station.ties.trust(client) > 0
+    and station.ties.between(client, other) <= 1
+    and (every trouble in station.troubles { not has_more_to_say(trouble, station, client) })
+    and every held in station.branches {
+      (held.from, held.to) != (client, other) and (held.from, held.to) != (other, client)
+    }
 }
 
 // Something that has reached a chatty client about a colleague, and would be news to the barber.
