@@ -3,7 +3,8 @@ import ../stories/all { stories }
 import ./ending { Tally }
 import ./people { Crew, Person }
 import ./season { Move, Season }
-import ./station { Branch, Regret }
+import ./station { Branch, Regret, Station }
+import ./story { Remedy, Story, Witness }
 import ./version { Detail, Version, whole }
 
 const ring = 0
@@ -168,4 +169,108 @@ test "a branch is dropped when the pair make up without it" {
   season.seat([:marit, :kit, :yuna, :marit])
   season.tell_to(:dov, ring, [:what, :place])
   expect season.tie(:marit, :dov) == 3 and season.station.branches == []
+}
+
+fn Season.helper(self, id: Size) -> Crew? { @station.troubles[id].secret.help?.helper }
+
+test "a branch brings second thoughts, and the refused version comes back as usual" {
+  var season = Season(stories)
+  season.seat([:marit])
+  season.tell_to(:dov, ring, [:who, :what, :place])
+  season.seat([:yuna, :marit])
+  season.week_with(:dov, [:deliver(:marit)])
+  expect season.cuts[4].branch is none and season.helper(ring) == :dov
+  expect [Person.dov, :noor, :barber].map(it => season.tie(:marit, it)) == [4, 1, 4]
+  expect season.regrets(:marit).map(it => it.back.suspects) == [[:barber, :noor]]
+}
+
+test "two refused versions aren't spliced, and you may tell them again" {
+  var season = Season(stories)
+  season.seat([:noor])
+  season.tell_to(:yuna, cardigan, [:who, :what])
+  season.seat([:kit, :noor])
+  season.tell_to(:yuna, cardigan, [:why])
+  expect season.station.events.count(it => it.happening is :refused(:yuna, _)) == 2
+  season.seat([:dov, :marit])
+  season.week_with(:yuna, [:deliver(:noor)])
+  expect season.tie(:noor, :yuna) == 2 and season.helper(cardigan) is none
+  season.seat([:dov, :marit])
+  season.tell_to(:yuna, cardigan, [:what, :why])
+  expect season.helper(cardigan) == :yuna
+}
+
+test "owning up can end a feud too, and the client may be the one who thinks again" {
+  var season = Season(stories)
+  season.seat([:marit, :dov, :noor])
+  season.tell_to(:tavi, cardigan, [:what, :why])
+  season.tell_to(:kit, ring, [:who, :place])
+  expect season.tie(:marit, :noor) <= 1
+  season.tell_to(:marit, cardigan, [:who, :what, :place])
+  season.seat([:tavi, :noor])
+  expect season.helper(cardigan) is none
+  expect season.station.branches.has(Branch { from: :noor, to: :marit })
+  season.own_up_to(:marit)
+  expect season.helper(cardigan) == :marit and season.last_suspects(cardigan) == [:barber, :dov]
+  expect season.tie(:marit, :noor) == 5 and season.station.branches.all(it => it.from != :noor)
+}
+
+// A trouble that lasts eight weeks. Its witnesses know all but the why.
+fn story_of(owner: Crew, witnesses: [Crew], helpers: [Crew]) -> Story {
+  Story {
+    ..stories[ring],
+    owner,
+    witnesses: witnesses.map(member => Witness(member, [:who, :what, :place])),
+    remedies: helpers.map(member => Remedy(member, [:what, :place], "It's solved.")),
+  }
+}
+
+test "the earliest version that was enough comes back, in time for a trouble's last week" {
+  var station = Station([story_of(:marit, [], [:dov])])
+  station.hear(0, :marit, whole)
+  for version in [whole.blurring(:place), whole.blurring(:why), whole] {
+    station.tell(0, :dov, version)
+  }
+
+  weeks = each(7, 8)
+  station.take_branch(from_marit)
+  for _ in 0..weeks { station.pass_week() }
+
+  station.make_amends(:deliver(from_marit))
+  expect station.troubles[0].secret.help?.version
+    == if weeks == 7 { some(whole.blurring(:why)) } else { none }
+}
+
+test "troubles are taken in order, until the blame for one starts the feud again" {
+  witnesses: List<Crew> = each([:dov], [:dov, :yuna])
+  var station = Station([story_of(:marit, witnesses, [:dov]), story_of(:marit, [:dov], [:dov])])
+  for _ in 0..5 { station.pass_week() }
+
+  station.take_branch(from_marit)
+  station.make_amends(:deliver(from_marit))
+  expect station.troubles.map(it => it.secret.help is not none) == [true, witnesses.size == 2]
+}
+
+test "a feud that ends in another way brings no second thoughts, then or at later amends" {
+  var station = Station(List.filled(2, story_of(:marit, [], [:dov])))
+  for id in 0..2 { station.hear(id, :marit, whole) }
+
+  station.tell(0, :dov, whole)
+  station.tell(1, :dov, whole.blurring(:who))
+  station.pass_week()
+  expect station.ties.between(:marit, :dov) == 3 and station.amends().size == 1
+  station.make_amends(station.amends()[0])
+  expect station.troubles[0].secret.help is none
+}
+
+test "when owning up ends two feuds, the colleague who refused first is the one who helps" {
+  var station =
+    Station([story_of(:yuna, [:tavi, :kit], [:dov]), story_of(:yuna, [], [:tavi, :kit])])
+  station.hear(0, :kit, whole.blurring(:why))
+  station.hear(1, :yuna, whole)
+  station.tell(0, :dov, whole.blurring(:why))
+  helpers: List<Crew> = each([:tavi, :kit], [:kit, :tavi])
+  for helper in helpers { station.tell(1, helper, whole) }
+
+  station.make_amends(station.amends()[0])
+  expect station.troubles[1].secret.help?.helper == helpers[0]
 }

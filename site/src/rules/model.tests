@@ -18,6 +18,7 @@ type Rumor {
   plans: List<(Int, Crew, Memory)> = [],  // In this week, this person will act on this memory.
   believed: Set<(Person, Detail)> = Set(),
   repeated: List<List<Detail>> = [],  // The barber has said each of these in one telling.
+  refusals: List<(Crew, Memory)> = [],
   is_solved: Bool = false,
 }
 
@@ -149,7 +150,10 @@ fn Model.act(edit self, id: TroubleId, member: Crew, memory: Memory) {
   )
   match choice {
     :nothing => {}
-    :refuse => @note(id, :refused(member, Version.keeping(memory.details)))
+    :refuse => {
+      @rumors[id].refusals.push((member, memory))
+      @note(id, :refused(member, Version.keeping(memory.details)))
+    }
     :help => {
       @rumors[id].is_solved = true
       @warm(story.owner, member, 2)
@@ -247,12 +251,28 @@ fn Model.own_up(edit self, client: Crew, regret: Regret) {
 }
 
 fn Model.make_amends(edit self, client: Crew, amends: Amends) {
+  foes = crew.filter(other => @tie(client, other) <= 1)
   match amends {
     :own_up(regret) => @own_up(client, regret)
     :deliver(branch) => {
       expect branch.to == client and @branches.has(branch) and @tie(client, :barber) > 0
       @branches.retain(it => it != branch)
       @warm(branch.from, client, 2 - @tie(branch.from, client))
+    }
+  }
+
+  reconciled = foes.filter(other => @tie(client, other) > 1)
+  pairs = reconciled.flat_map(other => [(client, other), (other, client)])
+  for id, story in stories {
+    for (member, memory) in copy @rumors[id].refusals {
+      if not pairs.has((member, story.owner)) or @tie(member, story.owner) <= 1 { continue }
+      is_enough = story.remedies.any(
+        it => it.helper == member and includes(memory.details, it.needs.details())
+      )
+      if @is_open(id) and is_enough {
+        @note(id, :thought_again(member))
+        @act(id, member, memory)
+      }
     }
   }
 }

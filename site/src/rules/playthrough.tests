@@ -3,7 +3,7 @@ import random
 import ../stories/all { stories }
 import ./people { Crew, Person, crew }
 import ./season { Move, Season, move_for }
-import ./station { TroubleId }
+import ./station { Station, TroubleId }
 import ./version { Detail, Version }
 import ./visit { Visit }
 
@@ -68,6 +68,21 @@ pub fn each_version() -> Version {
   Version.keeping(Detail.all.filter(detail => (bits >> Int(detail)) & 1 == 1))
 }
 
+// Second thoughts are rare by chance alone, so this also has tellings that would be refused.
+fn moves_toward_amends(station: Station, client: Crew) -> List<Move> {
+  var moves = List<Move>()
+  for id, trouble in station.troubles {
+    heard = trouble.secret.heard_by(:barber).last() else continue
+    is_news = station.can_tell(id, client, heard) and not trouble.secret.can_retell(client, heard)
+    if is_news and trouble.reaction(client, heard, station.ties) == :refuses {
+      moves.push(:tell(id, heard))
+    }
+  }
+
+  if not moves.is_empty() { return moves }
+  station.amends().filter(it => it.client() == client).map(move_for)
+}
+
 pub fn random_season(seed: Int, makes_amends: Bool = false) -> Season {
   Season.replay(stories, random_moves(seed, makes_amends: makes_amends))
 }
@@ -83,12 +98,17 @@ pub fn random_moves(seed: Int, makes_amends: Bool = false) -> List<Move> {
     }
 
     move: Move = match season.stage {
+      :booking if makes_amends and rng.chance(0.8) => {
+        client = crew[rng.below(crew.size)]
+        if moves_toward_amends(season.station, client).is_empty() { continue }
+        :seat(client)
+      }
       :booking => :seat(crew[rng.below(crew.size)])
       :cutting(_) => :finish_cut
-      :sharing(_) if makes_amends and rng.chance(0.25) => {
-        open = season.station.amends()
-        if open.is_empty() { continue }
-        move_for(open[rng.below(open.size)])
+      :sharing(visit) if makes_amends and rng.chance(0.5) => {
+        options = moves_toward_amends(season.station, visit.client)
+        if options.is_empty() { continue }
+        options[rng.below(options.size)]
       }
       :sharing(_) => if rng.chance(0.04) {
         :keep_quiet
@@ -156,7 +176,7 @@ fn check_trouble(season: Season, id: TroubleId) {
           expect model.has(:barber, regret.back.version)
           model.share_with_owner(:barber, regret.back.version)
         }
-        :lapsed => {}
+        :lapsed | :thought_again(_) => {}
       }
     }
   }

@@ -32,6 +32,7 @@ pub type Happening =
   | came_back(Reckoning)
   | lapsed
   | owned_up(Regret)
+  | thought_again(helper: Crew)
 
 pub data Reckoning {
   bearer: Crew,
@@ -93,7 +94,7 @@ spec fn bears_out(secret: Secret, event: Event) -> Bool {
       and secret.has_reached(helper, version)
       and any telling in secret.tellings { telling.listener == helper and telling.version.who }
     :came_back(back) => secret.came_back(back.bearer, back.version, week, back.suspects)
-    :lapsed => true
+    :lapsed | :thought_again(_) => true
     :owned_up(regret) => secret.tellings.has(Telling {
       teller: :barber,
       listener: secret.owner,

@@ -68,6 +68,11 @@ pub fn Ties.standing(self, one: Crew, other: Crew) -> Standing { standing_at(@be
 pub fn Ties.trust(self, member: Crew) -> Warmth { @between(member, :barber) }
 pub fn Ties.mood(self, member: Crew) -> Mood { mood_at(@trust(member)) }
 
+// Whether a feud in the earlier ties has ended.
+pub fn Ties.has_made_up(self, earlier: Ties, one: Crew, other: Crew) -> Bool {
+  earlier.standing(one, other) == :broken and @standing(one, other) != :broken
+}
+
 // Between two who are equally warm, the crew list decides.
 pub spec fn Ties.puts_first(self, member: Crew, one: Crew, other: Crew) -> Bool {
   @between(member, one) > @between(member, other)

@@ -33,6 +33,6 @@ table kind_of(happening: Happening) -> Str {
   :told(_, _) or :gossiped(_, _, _) => "talk"
   :helped(_)                        => "help"
   :refused(_, _) or :lapsed         => "loss"
-  :owned_up(_)                      => "amends"
+  :owned_up(_) or :thought_again(_) => "amends"
   :came_back(_)                     => "return"
 }

@@ -41,7 +41,7 @@ fn check_event(words: Str, event: Event) {
       and details_listed_in(words) == back.version
     :owned_up(regret) => expect words.starts_with("You own up to {regret.owner.label} ")
       and details_listed_in(words) == regret.back.version
-    :helped(_) | :refused(_, _) | :lapsed => {}
+    :helped(_) | :refused(_, _) | :lapsed | :thought_again(_) => {}
   }
 }
 

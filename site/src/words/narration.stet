@@ -63,6 +63,8 @@ pub fn narrate(trouble: Trouble, happening: Happening) -> Text {
       "Through {reckoning.bearer.label}, it gets back to {story.owner.label}: "
         + "{the_details(reckoning.version)}. {verdict(story.owner, reckoning)}"
     :lapsed => story.lapse.outcome
+    :thought_again(helper) =>
+      "{helper.label} is speaking to {story.owner.label} now, and thinks again."
     :owned_up(regret) =>
       "You own up to {regret.owner.label} for what got back in week {regret.week}: "
         + "{the_details(regret.back.version)}."
