@@ -76,7 +76,8 @@ fn lead_on(trouble: Trouble, id: TroubleId, week: Int) -> Lead? {
     retold: without_repeats(heard).map(it => story.retold(it)),
     wish: if secret.is_confided() { story.wish } else { none },
     told: Person.all.filter(
-      person => secret.tellings.any(it => it.teller == :barber and it.listener == person)
+      person => person != story.owner
+        and secret.tellings.any(it => it.teller == :barber and it.listener == person)
     ),
     weeks_left: story.due - week + 1,
   }

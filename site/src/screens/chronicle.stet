@@ -2,13 +2,18 @@
 import ../game
 import ../rules/season { Report }
 import ../rules/station { Happening }
-import ../words/narration { describe, heading, narrate }
+import ../words/narration { delivery, describe, heading, narrate }
 
 pub view Chronicle(report: Report) {
   live events = game.station.events.filter(event => event.week == report.week)
   live trouble_ids = Set.of(@events.map(event => event.trouble))
 
-  if @events.is_empty() {
+  if report.amends is some(:deliver(branch)) {
+    <article class="pile">
+      <h3 class="eyebrow">"An olive branch"</h3>
+      <p class="event event-amends">{delivery(branch)}</p>
+    </article>
+  } else if @events.is_empty() {
     <p class="prose muted">"A quiet week. The sun comes up 112 times."</p>
   }
   for id in @trouble_ids {

@@ -6,7 +6,7 @@ import ../rules/people { Crew }
 import ../rules/playthrough { random_moves }
 import ../rules/season { Move, Season }
 import ../rules/story { Story }
-import ../rules/version { Version }
+import ../rules/version { Detail, Version }
 import ../stories/all { stories }
 
 pub fn open_after(moves: List<Move>) -> BrowserTab {
@@ -26,6 +26,10 @@ pub fn quiet_weeks(clients: [Crew]) -> List<Move> {
 }
 
 pub fn haircut(client: Crew) -> List<Move> { [:seat(client), :finish_cut] }
+
+pub fn telling_week(client: Crew, id: Size, details: [Detail]) -> List<Move> {
+  haircut(client) + [:tell(id, Version.keeping(details)), :next_week]
+}
 
 // Marit has told the barber about her ring, and it's the barber's turn to talk to the next client.
 pub fn ring_for(client: Crew) -> BrowserTab {

@@ -11,6 +11,10 @@ pub data Voice {
   sulk: Text,             // This describes them when they're silent.
   resolved: Text,         // They've heard something that they can help with.
   stumped: Text,          // They've heard something that they can't.
+  branch: Text,           // Their olive branch. It suits any colleague, and hints at no secret.
+  moved: Text,            // They've been brought a branch.
+  knew: Text,             // The barber has owned up, and was the only suspect.
+  did_not_know: Text,     // The barber has owned up, and a colleague had been blamed.
   fond_goodbye: Text,
   cold_goodbye: Text,
 }
@@ -52,6 +56,10 @@ const marit = Voice {
   sulk: "Marit straps herself in, and opens a manual.",
   resolved: "I didn't hear that. But I may have to make an inspection.",
   stumped: "Hm. I can't fix that with an order.",
+  branch: "I have reviewed our last conversation, and I would like to amend my part of it.",
+  moved: "Understood. You may report that it was well received.",
+  knew: "I knew that. But I hadn't expected you to report it yourself, and that goes in the log too.",
+  did_not_know: "So it was you. Then I've been unjust to one of my crew, and I'll see to that first.",
   fond_goodbye: "I've put you in my report under life support.",
   cold_goodbye: "Thank you for your service. That will be all.",
 }
@@ -81,6 +89,10 @@ const dov = Voice {
   sulk: "Dov folds his arms under the cape, and looks at a rivet.",
   resolved: "Huh. I might be passing that way with a toolbox.",
   stumped: "There's no wrench for that.",
+  branch: "I was loud. Some of it was wrong. Come and hold the other end of something.",
+  moved: "Huh. Those exact words? I suppose I could pass a wrench.",
+  knew: "I know. Still. Most leaks don't come and tell you.",
+  did_not_know: "You? Then I've been hammering on the wrong pipe. I hate that.",
   fond_goodbye: "I oiled the chair. Don't make anything of it.",
   cold_goodbye: "Your chair still squeaks. So do you.",
 }
@@ -110,6 +122,10 @@ const yuna = Voice {
   sulk: "Yuna holds up two fingers, for two centimeters.",
   resolved: "I see. I think it's time that I made a house call.",
   stumped: "Poor thing. I've nothing in the cupboard for that.",
+  branch: "I've been short with you, and I'd like to correct the notes. You don't need an appointment.",
+  moved: "Would you say that again, slowly? Thank you. I think that we'll pull through.",
+  knew: "Yes, I'd made that diagnosis. It still helps to hear it from the patient.",
+  did_not_know: "Then I got it wrong, and someone else took the medicine. I wish you'd come in sooner.",
   fond_goodbye: "Every doctor needs a doctor. Mine had a comb.",
   cold_goodbye: "I'll be growing it out, I think.",
 }
@@ -139,6 +155,10 @@ const tavi = Voice {
   sulk: "Tavi says nothing at all. You hadn't known that he could.",
   resolved: "Say no more. No, really, I'm going right now.",
   stumped: "No! Really? I'm no use at all, but go on.",
+  branch: "I've kept your place at the table, friend. It looks terrible without you.",
+  moved: "For me? Truly? Get this cape off, friend, I have someone to hug.",
+  knew: "Of course it was you! But you said it to my face, and that's half the recipe.",
+  did_not_know: "You, friend? And I've been slamming pots at somebody else! Oh, that's bitter.",
   fond_goodbye: "There's a plate for you at my house, friend. Forever.",
   cold_goodbye: "I used to love talking to you. That's the pity.",
 }
@@ -168,6 +188,10 @@ const noor = Voice {
   sulk: "Noor has brought a seedling, and keeps her eyes on that.",
   resolved: "Oh. Oh, I could do something about that.",
   stumped: "If it were a tomato, I'd know what to suggest.",
+  branch: "A lot of things look dead and aren't. I'd like to try watering this one.",
+  moved: "Oh. I thought that had died back for good. I'll find it some light.",
+  knew: "I know it was. I've been waiting to see whether you'd say so. Thank you.",
+  did_not_know: "Oh. It was you. I've been pulling up the wrong plant.",
   fond_goodbye: "Take this cutting. It does best if you talk to it.",
   cold_goodbye: "Plants don't repeat things. I'd forgotten why I like them.",
 }
@@ -197,6 +221,10 @@ const kit = Voice {
   sulk: "Kit keeps one headphone on. It isn't plugged in.",
   resolved: "Wait, I could do that! I could actually be useful!",
   stumped: "Oh no. I wish I was the right person for that.",
+  branch: "Sorry. Also, hello. I'm on the usual frequency, if you ever want.",
+  moved: "Really? For me? I've got a reply drafted. I've got nine.",
+  knew: "I did sort of know. But nobody ever says it, so, thanks. It's actually fine now.",
+  did_not_know: "Wait, that was you? Oh no. I've been so weird to the wrong person.",
   fond_goodbye: "Can I write to you? A real one?",
   cold_goodbye: "Bye. It's fine. I hope it was a good story.",
 }

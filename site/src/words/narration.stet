@@ -2,7 +2,7 @@
 import ../rules/lead { are_same_rumor, title_of }
 import ../rules/people { Crew }
 import ../rules/season { Report }
-import ../rules/station { Happening, Reckoning }
+import ../rules/station { Branch, Happening, Reckoning, Regret }
 import ../rules/ties { Shift, mood_at, standing_at }
 import ../rules/trouble { Trouble }
 import ../rules/version { Version }
@@ -13,6 +13,16 @@ import ./script { Line }
 // What the client says on the way out.
 pub fn parting(report: Report) -> Line {
   voice = voice_of(report.client)
+  if report.amends is some(amends) {
+    return Line {
+      tone: :chat,
+      text: match amends {
+        :own_up(regret) => if regret.owner_knew() { voice.knew } else { voice.did_not_know }
+        :deliver(_) => voice.moved
+      },
+    }
+  }
+
   reaction = report.reaction else return Line {
     tone: :aside,
     text: "You talk about the weather over Chile. {report.client.label} notices that you don't gossip.",
@@ -67,8 +77,20 @@ pub fn narrate(trouble: Trouble, happening: Happening) -> Text {
       "{helper.label} is speaking to {story.owner.label} now, and thinks again."
     :owned_up(regret) =>
       "You own up to {regret.owner.label} for what got back in week {regret.week}: "
-        + "{the_details(regret.back.version)}."
+        + "{the_details(regret.back.version)}. {pardon(regret)}"
   }
+}
+
+fn pardon(regret: Regret) -> Text {
+  if regret.owner_knew() {
+    return "{regret.owner.label} knew, but is glad to hear it from you."
+  }
+
+  "That clears {names(regret.back.suspects.filter(it => it != :barber))}."
+}
+
+pub fn delivery(branch: Branch) -> Text {
+  "You bring {branch.to.label} a few words from {branch.from.label}: “{voice_of(branch.from).branch}”"
 }
 
 fn the_details(version: Version) -> Text {

@@ -30,7 +30,11 @@ pub fn time_left(weeks: Int) -> Text {
 // What the barber can expect if this version gets back. Only its owner can say who else knows.
 pub fn forecast(secret: Secret, version: Version) -> Text {
   if not secret.is_confided() {
-    return "You have this at second hand. Its owner will suspect others, and not you, unless they confide in you before it gets back."
+    if secret.suspects(version).has(:barber) {
+      return "You have this at second hand, but you've owned up to knowing this much. Its owner will suspect you and whoever else they think knows."
+    }
+
+    return "You have this at second hand. Its owner will suspect others, and not you, unless they confide in you before it gets back, or you own up to it."
   }
 
   (owner, suspects) = (secret.owner, secret.suspects(version))
@@ -41,7 +45,7 @@ pub fn forecast(secret: Secret, version: Version) -> Text {
   }
 
   if suspects.has(:barber) { return verdict }
-  "{verdict} You're in the clear, unless {owner.label} tells you the rest before it gets back."
+  "{verdict} You're in the clear, unless {owner.label} tells you the rest before it gets back, or you own up to it."
 }
 
 expect names([:barber]) == "you" and names([:barber, :dov, :kit]) == "you, Dov and Kit"

@@ -1,6 +1,7 @@
 import ../rules/people { crew }
 import ../rules/playthrough { random_moves }
 import ../rules/season { Season }
+import ../rules/secret { Telling }
 import ../rules/ties { blame_among }
 import ../rules/version { Detail, whole }
 import ../stories/all { stories }
@@ -65,4 +66,19 @@ test "what the notebook says of each person's habits is true of every move in fo
     expect season.play(move)
     expect crew.filter(member => not kept_to_note(member, before, season)) == []
   }
+}
+
+test "a forecast doesn't say that you're clear of a rumor that you've owned up to" {
+  (rumor, admitted) = (whole.blurring(:why), Version.keeping([:who, :what]))
+  var secret = Secret(:marit)
+  secret.confide(:yuna, rumor, 1)
+  for listener in [Person.barber, :dov] {
+    secret.retell(Telling { teller: :yuna, listener, version: rumor, week: 2 })
+  }
+
+  _ = secret.bring_back(:dov, admitted, 3)
+  expect forecast(secret, admitted).ends_with("or you own up to it.")
+  secret.own_up(admitted, 4)
+  expect forecast(secret, admitted).contains("will suspect you and")
+  expect forecast(secret, rumor).contains("and not you")
 }

@@ -27,6 +27,13 @@ pub fn script(season: Season, visit: Visit) -> List<Line> {
     lines.push(line(:chat, voice.musings[chats % voice.musings.size]))
   }
 
+  if visit.branch is some(branch) {
+    lines.push(
+      line(:aside, "{branch.from.label} asks you to take a few words to {branch.to.label}.")
+    )
+    lines.push(line(:clue, voice.branch))
+  }
+
   if visit.hearsay is some(other) {
     story = season.station.troubles[other.trouble].story
     lines.push(line(:secret, "You didn't get this from me. {story.retold(other.version)}"))
@@ -84,6 +91,7 @@ fn aftermath(season: Season, visit: Visit) -> Text? {
     match event.happening {
       :came_back(reckoning) => match reckoning.suspects {
         [:barber] => return voice_of(owner).betrayed
+        [:barber, other] if not secret.is_confided() => return "That thing you owned up to has come back again. It was you or {other.label}, this time."
         [:barber, other] => return "What I told you got around. It was you or {other.label}, and I keep changing my mind."
         else => {}
       }

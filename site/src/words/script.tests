@@ -2,10 +2,12 @@ import ../rules/people { crew }
 import ../rules/playthrough { each_version, random_moves }
 import ../rules/season { Move }
 import ../rules/station { Happening }
+import ../rules/story { Story, Witness }
 import ../rules/ties { Mood }
 import ../rules/version { Version, whole }
 import ../stories/all { stories }
 import ../stories/marit { the_ring }
+import ../stories/yuna { the_helmet }
 
 fn marits_lines(mood: Mood, version: Version) -> List<Text> {
   confidence = Account { trouble: 0, version }
@@ -68,9 +70,9 @@ test "a client doesn't say that they told the barber about a trouble that they k
 }
 
 // The game as it stands at each haircut of a random season.
-fn haircuts(seed: Int) -> List<(Season, Visit)> {
+fn haircuts(seed: Int, makes_amends: Bool) -> List<(Season, Visit)> {
   var season = Season(stories), found = List<(Season, Visit)>()
-  for move in random_moves(seed) {
+  for move in random_moves(seed, makes_amends: makes_amends) {
     expect season.play(move)
     if season.stage is :cutting(visit) { found.push((copy season, visit)) }
   }
@@ -79,7 +81,7 @@ fn haircuts(seed: Int) -> List<(Season, Visit)> {
 }
 
 test "a client's remark is true of a trouble of theirs, and of one they confided if it says so" {
-  for (season, visit) in haircuts(each(0..100)) {
+  for (season, visit) in haircuts(each(0..100), each(false, true)) {
     cuts = season.cuts.filter(cut => cut.client == visit.client)
     since = cuts.last()?.week else continue
     recent = season.station.events.filter(
@@ -99,6 +101,14 @@ test "a client's remark is true of a trouble of theirs, and of one they confided
       some(remark) if remark == voice.betrayed => suspects.has([:barber])
       some(remark) if remark.contains("What I told you") =>
         suspects.any(it => it is [:barber, other] and remark.contains(other.label))
+      some(remark) if remark.contains("you owned up to") => recent.any(
+        event => event.happening is :came_back(back)
+          and back.suspects is [:barber, other]
+          and remark.contains(other.label)
+          and season.station.events.any(
+            it => it.trouble == event.trouble and it.happening is :owned_up(_)
+          )
+      )
       some(remark) => remark.contains("too late") and recent.any(it => it.happening == :lapsed)
     }
   }
@@ -114,7 +124,7 @@ test "an owner's account of who knows includes someone who has already brought i
 }
 
 test "an owner names just the colleagues who they believe know something, as of that haircut" {
-  for (season, visit) in haircuts(each(0..100)) {
+  for (season, visit) in haircuts(each(0..100), each(false, true)) {
     own = visit.confidence else continue
     (story, secret) = (stories[own.trouble], season.station.troubles[own.trouble].secret)
     account =
@@ -129,4 +139,26 @@ test "an owner names just the colleagues who they believe know something, as of 
       expect believed == at_first or mentions.any(it => it.text != story.who_knows)
     }
   }
+}
+
+test "each of the crew has their own words for making amends, and they name nobody" {
+  lines =
+    crew.map(it => voice_of(it)).flat_map(it => [it.branch, it.moved, it.knew, it.did_not_know])
+  expect Set.of(lines).size == 24
+  expect lines.all(words => crew.all(member => not words.contains(member.label)))
+}
+
+test "a client doesn't say that they told you something that you only owned up to" {
+  // Yuna has a second trouble to confide, so the barber has this one only from Marit.
+  rumor = Story { ..the_helmet, due: 20, witnesses: [Witness(:marit, [:who, :what])] }
+  repeat = week(:marit, :tell(0, Version.keeping([:who, :what])))
+  clients: List<Crew> = [:marit, :dov, :kit, :marit, :dov, :kit]
+  moves = clients.flat_map(client => week(client, :keep_quiet))
+    + repeat
+    + week(:yuna, :own_up(1))
+    + week(:dov, :keep_quiet)
+    + repeat
+  season = Season.replay([rumor, Story { ..rumor, witnesses: [] }], moves)
+  expect aftermath(season, Visit(season.station, :yuna))
+    == "That thing you owned up to has come back again. It was you or Marit, this time."
 }

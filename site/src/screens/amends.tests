@@ -1,0 +1,74 @@
+// Making amends, as the player sees it.
+import test_tabs { css }
+import ../rules/season { Move, Season, move_for }
+import ../rules/version { Detail }
+import ../stories/all { stories }
+import ../stories/voices { voice_of }
+import ./helpers { haircut, open_after, quiet_weeks, telling_week }
+
+with test_tabs
+
+const ring = 0
+const helmet = 2
+
+// Yuna suspects you and Kit.
+const kit_is_blamed =
+  quiet_weeks([:yuna, :dov]) + telling_week(:tavi, helmet, [:who, :what, :place])
+
+// Marit knows that it was you.
+const you_are_blamed =
+  quiet_weeks([:marit]) + telling_week(:kit, ring, Detail.all) + quiet_weeks([:tavi])
+
+const dov_has_refused =
+  quiet_weeks([:marit]) + telling_week(:dov, ring, [:who, :what, :place]) + quiet_weeks([:yuna])
+
+// These moves, and then the first amends that can be made to the client in the chair.
+fn then_amends(moves: List<Move>) -> List<Move> {
+  season = Season.replay(stories, moves)
+  open = season.station.amends().filter(it => it.client() == season.cuts.last()?.client)
+  moves + [move_for(open[0])]
+}
+
+test "the report and the diary tell of owning up, and whom it clears" {
+  tab = open_after(then_amends(kit_is_blamed + haircut(:yuna)))
+  words = "You own up to Yuna for what got back in week 3: the who, the what and the where. That clears Kit."
+  expect tab.texts(css(".caption")) == ["Yuna: “{voice_of(:yuna).did_not_know}”"]
+  expect tab.texts(css(".panel .shifts li"))
+    == ["Yuna trusts you less, and is now guarded", "Yuna and Kit are speaking again"]
+  for label in ["Diary", "Week 4: Yuna's haircut"] { tab.click(label) }
+
+  expect tab.texts(css(".event")) == [words, words]
+}
+
+test "a client who knew that it was you says so" {
+  tab = open_after(then_amends(you_are_blamed + haircut(:marit)))
+  expect tab.texts(css(".caption")) == ["Marit: “{voice_of(:marit).knew}”"]
+  expect tab.has_text(css(".panel .event"), "Marit knew, but is glad to hear it from you.")
+}
+
+test "a client says the words of their branch in the chair" {
+  tab = open_after(dov_has_refused + [:seat(:marit)])
+  tab.click("Just listen")
+  expect tab.texts(css(".talk li")).reversed()[..2]
+    == [voice_of(:marit).branch, "Marit asks you to take a few words to Dov."]
+}
+
+test "the report and the diary tell of a branch, and then of the second thoughts" {
+  tab = open_after(then_amends(dov_has_refused + quiet_weeks([:marit]) + haircut(:dov)))
+  expect tab.texts(css(".caption")) == ["Dov: “{voice_of(:dov).moved}”"]
+  events = tab.texts(css(".panel .event"))
+  expect events[..2] == [
+    "You bring Dov a few words from Marit: “{voice_of(:marit).branch}”",
+    "Dov is speaking to Marit now, and thinks again.",
+  ]
+  expect events[2].starts_with("Dov opens the vent") and events[3].contains("you and Noor")
+  for label in ["Diary", "Week 5: Dov's haircut"] { tab.click(label) }
+
+  expect tab.texts(css("details[open] .event")) == events
+}
+
+test "owning up isn't noted as passing the secret on" {
+  moves = quiet_weeks([:yuna, :kit]) + telling_week(:marit, helmet, Detail.all)
+  tab = open_after(then_amends(moves + haircut(:yuna)))
+  expect tab.texts(css(".told")) == ["You've told Marit."]
+}
