@@ -266,3 +266,36 @@ fn Station.think_again(edit self, id: TroubleId, earlier: Ties) {
   @record(id, :thought_again(refusal.helper))
   @help(id, refusal.helper, refusal.version)
 }
+
+// What the barber is shown before choosing. The station is as it would be before second thoughts.
+pub data Outlook { station: Station, refusals: List<Refusal> }
+
+// It has each refusal that would be thought over, if the barber has told that version. Whether one
+// was enough isn't for the barber to know.
+pub fn Station.outlook(self, amends: Amends) -> Outlook? {
+  claim (result is not none) == @can_make(amends)
+  claim if result is some(outlook) {
+    every it: Refusal {
+      outlook.refusals.has(it)
+        == (@has_told(it.trouble, it.version) and any event in outlook.station.events {
+          event.trouble == it.trouble
+            and event.happening == :refused(it.helper, it.version)
+            and outlook.station.is_worth_a_thought(event, @ties)
+        })
+    }
+  }
+
+  if not @can_make(amends) { return none }
+  var after = copy self, refusals = List<Refusal>()
+  after.mend(amends)
+  for event in after.events {
+    it = after.refusal_to_rethink(event, @ties) else continue
+    if @has_told(it.trouble, it.version) and not refusals.has(it) { refusals.push(it) }
+  }
+
+  Outlook { station: after, refusals }
+}
+
+fn Station.has_told(self, id: TroubleId, version: Version) -> Bool {
+  @events.any(it => it.trouble == id and it.happening is :told(_, said) and said == version)
+}

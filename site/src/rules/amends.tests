@@ -3,7 +3,7 @@ import ../stories/all { stories }
 import ./ending { Tally }
 import ./people { Crew, Person }
 import ./season { Move, Season }
-import ./station { Branch, Regret, Station }
+import ./station { Branch, Refusal, Regret, Station }
 import ./story { Remedy, Story, Witness }
 import ./version { Detail, Version, whole }
 
@@ -273,4 +273,26 @@ test "when owning up ends two feuds, the colleague who refused first is the one 
 
   station.make_amends(station.amends()[0])
   expect station.troubles[1].secret.help?.helper == helpers[0]
+}
+
+test "the outlook for owning up counts you as knowing that version already" {
+  rumor = whole.blurring(:why)
+  var station = Station([story_of(:yuna, [:marit, :kit], [:kit])])
+  station.hear(0, :marit, rumor)
+  station.tell(0, :dov, rumor)
+  station.tell(0, :kit, rumor)
+  outlook = station.outlook(station.amends()[0]) else panic("you can own up to anyone")
+  expect outlook.refusals == [Refusal { trouble: 0, helper: :kit, version: rumor }]
+  expect outlook.station.troubles[0].secret.suspects(rumor) == [:barber, :marit, :dov, :kit]
+}
+
+test "the outlook has no version that you never told, though it may still bring help" {
+  var station = Station([story_of(:marit, [:dov], [:dov])])
+  station.hear(0, :marit, whole)
+  for _ in 0..5 { station.pass_week() }
+
+  station.take_branch(from_marit)
+  expect station.outlook(:deliver(from_marit))?.refusals == []
+  station.make_amends(:deliver(from_marit))
+  expect station.troubles[0].secret.help?.helper == :dov
 }

@@ -1,15 +1,16 @@
 // Making amends, as the player sees it.
 import test_tabs { css }
 import ../rules/season { Move, Season, move_for }
-import ../rules/version { Detail }
+import ../rules/version { Detail, Version, whole }
 import ../stories/all { stories }
 import ../stories/voices { voice_of }
-import ./helpers { haircut, open_after, quiet_weeks, telling_week }
+import ./helpers { haircut, open_after, quiet_weeks, telling_week, version_in }
 
 with test_tabs
 
 const ring = 0
 const helmet = 2
+const cardigan = 4
 
 // Yuna suspects you and Kit.
 const kit_is_blamed =
@@ -71,4 +72,70 @@ test "owning up isn't noted as passing the secret on" {
   moves = quiet_weeks([:yuna, :kit]) + telling_week(:marit, helmet, Detail.all)
   tab = open_after(then_amends(moves + haircut(:yuna)))
   expect tab.texts(css(".told")) == ["You've told Marit."]
+}
+
+const ends_a_feud =
+  "Once they're speaking, either may think again about a trouble that they refused."
+
+test "before you own up, the page shows what the ties will become" {
+  tab = open_after(kit_is_blamed + haircut(:yuna))
+  expect tab.texts(css(".panel .source")) == ["The helmet, week 3. Yuna blamed you and Kit."]
+  expect tab.texts(css(".changes p")) == [
+    "Yuna's trust in you will go from 3 to 2: guarded.",
+    "Yuna and Kit will go from 1 to 3: civil.",
+    ends_a_feud,
+  ]
+  tab.click("Own up for week 3")
+  expect tab.has_text(css(".panel"), "That clears Kit.")
+}
+
+test "a feud that won't end isn't said to" {
+  moves = quiet_weeks([:yuna, :tavi, :noor, :dov, :yuna, :tavi])
+    + haircut(:dov)
+    + [:tell(helmet, whole.blurring(:why)), :shrug, :next_week]
+  tab = open_after(moves + haircut(:yuna))
+  expect tab.texts(css(".changes p"))[1..] == ["Yuna and Kit will go from 0 to 1: not speaking."]
+}
+
+test "before you deliver a branch, the page warns of what second thoughts would bring back" {
+  tab = open_after(dov_has_refused + quiet_weeks([:marit]) + haircut(:dov))
+  expect tab.texts(css(".changes p")) == ["Marit and Dov will go from 1 to 2: civil.", ends_a_feud]
+  expect tab.texts(css(".refused .prose"))
+    == ["“Marit has lost a wedding ring behind the vent in Node Two for one reason or another.”"]
+  expect tab.texts(css(".forecast")) == ["Marit would suspect you and Noor, and cool toward both."]
+  tab.click("Deliver Marit's words")
+  expect tab.has_text(css(".panel .event-help"), "Dov opens the vent")
+}
+
+test "each refused version has its forecast, even if it wasn't enough" {
+  moves = quiet_weeks([:noor])
+    + telling_week(:yuna, cardigan, [:who, :what])
+    + quiet_weeks([:kit, :noor])
+    + telling_week(:yuna, cardigan, [:why])
+    + quiet_weeks([:dov, :marit])
+  tab = open_after(moves + haircut(:yuna))
+  expect tab.texts(css(".refused .prose")).map(words => version_in(words, stories[cardigan]))
+    == [Version.keeping([:who, :what]), Version { why: true }]
+  expect tab.texts(css(".forecast")) == [
+    "Noor would suspect you, Dov and Tavi: too many to blame.",
+    "Only you could have told. Noor would be sure of it.",
+  ]
+  tab.click("Deliver Noor's words")
+  expect tab.is_visible("Yuna and Noor are speaking again") and tab.count(css(".event-help")) == 0
+}
+
+// Yuna is silent, and you have Noor's branch for her.
+const yuna_is_silent =
+  quiet_weeks([:noor, :yuna]) + telling_week(:marit, helmet, Detail.all) + quiet_weeks([:noor])
+
+test "the page says why a silent client can't be given a branch, and lets you own up" {
+  tab = open_after(yuna_is_silent + haircut(:yuna))
+  expect tab.is_disabled("Deliver Noor's words") and tab.has_text(css(".panel"), "Yuna is silent")
+  expect tab.texts(css(".changes p")) == ["Yuna's trust in you will go from 0 to 2: guarded."]
+  tab.click("Own up for week 3")
+  expect tab.is_visible("Yuna trusts you more, and is now guarded")
+}
+
+test "amends are offered only to the client whom they're for" {
+  expect open_after(yuna_is_silent + haircut(:dov)).count(css(".panel .amends")) == 0
 }

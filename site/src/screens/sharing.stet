@@ -8,6 +8,7 @@ import ../rules/version { Detail, Version }
 import ../rules/visit { Visit }
 import ../words/phrases { habit_note, time_left }
 import ../words/script { Line, known_sidelines }
+import ./amends { AmendsChoices }
 import ./lineup { Lineup }
 import ./parts { Caption, MoveButton, Panel, Stage }
 
@@ -45,6 +46,7 @@ pub view Sharing(visit: Visit) {
       </div>
     }
     if @chosen is some(lead) { <Draft key={lead.id} lead={lead} client={@client}/> }
+    <AmendsChoices client={@client}/>
     <MoveButton class.primary={@offers.is_empty()} move={:keep_quiet}>
       "Keep quiet, and earn a little trust"
     </MoveButton>

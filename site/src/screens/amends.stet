@@ -1,0 +1,94 @@
+// The cards for making amends, in the notebook and after a haircut.
+import ../game
+import ../pictures/face { Portrait }
+import ../rules/people { Crew, crew }
+import ../rules/season { move_for }
+import ../rules/station { Amends, Outlook }
+import ../stories/voices { voice_of }
+import ../words/narration { foretell, heading }
+import ../words/phrases { names }
+import ./lineup { Lineup }
+import ./parts { MoveButton }
+
+pub view AmendsCard(amends: Amends, children: view()) {
+  <li class="pile amends">
+    match amends {
+      :own_up(regret) => {
+        trouble = game.station.troubles[regret.trouble]
+        <Header member={regret.owner} title="Own up to {regret.owner.label}"/>
+        <p class="prose">{trouble.story.retold(regret.back.version)}</p>
+        <p class="muted source">
+          "{heading(trouble)}, week {regret.week}. {regret.owner.label} blamed {names(regret.back.suspects)}."
+        </p>
+      }
+      :deliver(branch) => {
+        <Header member={branch.to} title="An olive branch for {branch.to.label}"/>
+        <p class="prose">"“{voice_of(branch.from).branch}”"</p>
+        <p class="muted source">"From {branch.from.label}."</p>
+      }
+    }
+    children()
+  </li>
+}
+
+view Header(member: Crew, title: Str) {
+  <header><Portrait person={member}/><h3>{title}</h3></header>
+}
+
+// All that could be put right with the client in the chair.
+pub view AmendsChoices(client: Crew) {
+  live choices = game.station.amends().filter(amends => amends.client() == client)
+
+  if not @choices.is_empty() {
+    <section class="choices">
+      <h3 class="eyebrow">"Or make amends"</h3>
+      <ul class="pile">
+        for i, amends in @choices key i {
+          <AmendsCard amends={amends}><Choice amends={amends}/></AmendsCard>
+        }
+      </ul>
+    </section>
+  }
+}
+
+view Choice(amends: Amends) {
+  live outlook = game.station.outlook(amends)
+  live label = match amends {
+    :own_up(regret) => "Own up for week {regret.week}"
+    :deliver(branch) => "Deliver {branch.from.label}'s words"
+  }
+
+  if @outlook is some(outlook) {
+    <Consequences client={amends.client()} outlook={outlook}/>
+  } else {
+    <p class="bad">
+      "{amends.client().label} is silent, and won't take a message from you until you've earned some trust."
+    </p>
+  }
+  <MoveButton disabled={@outlook is none} move={move_for(amends)}>{@label}</MoveButton>
+}
+
+view Consequences(client: Crew, outlook: Outlook) {
+  live ties = outlook.station.ties
+  live shifts = @ties.shifts_since(game.station.ties)
+
+  <div class="changes">
+    for i, shift in @shifts key i {
+      <p class={if shift.after > shift.before { "good" } else { "bad" }}>
+        {foretell(shift)}
+      </p>
+    }
+    if @shifts.is_empty() { <p>"No tie will change."</p> }
+    if crew.any(other => @ties.has_made_up(game.station.ties, client, other)) {
+      <p>"Once they're speaking, either may think again about a trouble that they refused."</p>
+    }
+  </div>
+  for i, refusal in outlook.refusals key i {
+    trouble = outlook.station.troubles[refusal.trouble]
+    <div class="pile refused">
+      <h4 class="eyebrow">"{refusal.helper.label} refused this. If it gets back"</h4>
+      <p class="prose">"“{trouble.story.retold(refusal.version)}”"</p>
+      <Lineup secret={trouble.secret} version={refusal.version}/>
+    </div>
+  }
+}
