@@ -85,6 +85,10 @@ pub fn Station.amends(self) -> List<Amends> {
   found
 }
 
+pub fn Station.amends_for(self, client: Crew) -> List<Amends> {
+  @amends().filter(amends => amends.client() == client)
+}
+
 pub fn Station.can_make(self, amends: Amends) -> Bool {
   match amends {
     :own_up(regret) => @regret(regret.id) == regret

@@ -80,7 +80,7 @@ fn moves_toward_amends(station: Station, client: Crew) -> List<Move> {
   }
 
   if not moves.is_empty() { return moves }
-  station.amends().filter(it => it.client() == client).map(move_for)
+  station.amends_for(client).map(move_for)
 }
 
 pub fn random_season(seed: Int, makes_amends: Bool = false) -> Season {

@@ -10,7 +10,7 @@ import ../words/phrases { names }
 import ./lineup { Lineup }
 import ./parts { MoveButton }
 
-pub view AmendsCard(amends: Amends, children: view()) {
+pub view AmendsCard(amends: Amends, is_offered: Bool = false) {
   <li class="pile amends">
     match amends {
       :own_up(regret) => {
@@ -27,7 +27,7 @@ pub view AmendsCard(amends: Amends, children: view()) {
         <p class="muted source">"From {branch.from.label}."</p>
       }
     }
-    children()
+    if is_offered { <Choice amends={amends}/> }
   </li>
 }
 
@@ -37,14 +37,14 @@ view Header(member: Crew, title: Str) {
 
 // All that could be put right with the client in the chair.
 pub view AmendsChoices(client: Crew) {
-  live choices = game.station.amends().filter(amends => amends.client() == client)
+  live choices = game.station.amends_for(client)
 
   if not @choices.is_empty() {
     <section class="choices">
       <h3 class="eyebrow">"Or make amends"</h3>
       <ul class="pile">
         for i, amends in @choices key i {
-          <AmendsCard amends={amends}><Choice amends={amends}/></AmendsCard>
+          <AmendsCard amends={amends} is_offered={true}/>
         }
       </ul>
     </section>

@@ -1,10 +1,11 @@
 // Making amends, as the player sees it.
 import test_tabs { css }
+import ../rules/playthrough { whole_season }
 import ../rules/season { Move, Season, move_for }
 import ../rules/version { Detail, Version, whole }
 import ../stories/all { stories }
 import ../stories/voices { voice_of }
-import ./helpers { haircut, open_after, quiet_weeks, telling_week, version_in }
+import ./helpers { haircut, open_after, quiet_weeks, store_moves, telling_week, version_in }
 
 with test_tabs
 
@@ -26,7 +27,7 @@ const dov_has_refused =
 // These moves, and then the first amends that can be made to the client in the chair.
 fn then_amends(moves: List<Move>) -> List<Move> {
   season = Season.replay(stories, moves)
-  open = season.station.amends().filter(it => it.client() == season.cuts.last()?.client)
+  open = season.station.amends_for(season.cuts[season.cuts.size - 1].client)
   moves + [move_for(open[0])]
 }
 
@@ -138,4 +139,47 @@ test "the page says why a silent client can't be given a branch, and lets you ow
 
 test "amends are offered only to the client whom they're for" {
   expect open_after(yuna_is_silent + haircut(:dov)).count(css(".panel .amends")) == 0
+}
+
+const cards = css(".notebook .amends h3")
+
+test "a chance to own up has a card and a mark until it's used" {
+  tab = open_after(kit_is_blamed)
+  expect tab.texts(cards) == ["Own up to Yuna"]
+  expect tab.texts(css(".errands:not(:empty)")) == ["You could own up"]
+  expect tab.has_text("Seat Yuna", "You could own up")
+  for label in ["Seat Yuna", "Just listen", "Your turn to talk", "Own up for week 3", "Next week"] {
+    tab.click(label)
+  }
+
+  tab.reload()
+  expect tab.is_visible("Month 2 · Week 5 of 24")
+  expect not tab.texts(cards).has("Own up to Yuna") and not tab.has_text("Seat Yuna", "own up")
+}
+
+test "a branch is something to tell you, and then has a card and marks whom it's for" {
+  tab = open_after(dov_has_refused)
+  expect tab.has_text("Seat Marit", "Has something to tell you") and tab.count(cards) == 0
+  store_moves(tab, dov_has_refused + quiet_weeks([:marit]))
+  expect tab.texts(cards) == ["An olive branch for Dov"]
+  expect tab.texts(css(".errands:not(:empty)")) == ["A branch from Marit"]
+  expect tab.has_text("Seat Dov", "A branch from Marit")
+  for label in ["Seat Dov", "Just listen", "Your turn to talk", "Deliver Marit's words"] {
+    tab.click(label)
+  }
+
+  tab.reload()
+  expect tab.texts(cards) == ["Own up to Marit"]
+}
+
+test "you keep the card for a branch that a silent client wouldn't take" {
+  tab = open_after(yuna_is_silent + quiet_weeks([:yuna]))
+  expect tab.texts(cards) == ["An olive branch for Yuna", "Own up to Yuna"]
+  expect tab.has_text("Seat Yuna", "A branch from Noor · You could own up")
+}
+
+test "the cards go once the last haircut is over" {
+  moves = whole_season(:blunt)
+  expect open_after(moves[..moves.size - 2]).count(cards) > 0
+  expect open_after(moves[..moves.size - 1]).count(cards) == 0
 }

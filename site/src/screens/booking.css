@@ -16,3 +16,4 @@
 .about { display: grid; flex: 1; }
 small { color: var(--dim); }
 .news { color: var(--brass); }
+.errands { color: var(--good); }

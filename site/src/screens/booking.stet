@@ -25,12 +25,14 @@ pub view Booking() {
 view Client(member: Crew) {
   live weeks = game.season.weeks_to_regrow(member)
   live skills = ["{member.job}"] + known_sidelines(game.season, member)
-  live has_news = @weeks == 0 and Visit(game.station, member).confidence is not none
+  live visit = Visit(game.station, member)
+  live has_news = @weeks == 0 and (@visit.confidence is not none or @visit.branch is not none)
+  live errands = errands_for(member)
 
   <button
     class="plain client"
     aria-label="Seat {member.label}"
-    aria-describedby="state-{member.name}"
+    aria-describedby="state-{member.name} errands-{member.name}"
     disabled={@weeks > 0}
     on.click={game.play(:seat(member))}
   >
@@ -46,7 +48,19 @@ view Client(member: Crew) {
           "Could use a trim"
         }
       </small>
+      <small id="errands-{member.name}" class="errands">{@errands.join(" · ")}</small>
     </span>
     <Trust member={member}/>
   </button>
+}
+
+fn errands_for(member: Crew) -> List<Text> {
+  amends = game.station.amends_for(member)
+  var errands = List<Text>()
+  for it in amends {
+    if it is :deliver(branch) { errands.push("A branch from {branch.from.label}") }
+  }
+
+  if amends.any(it => it is :own_up(_)) { errands.push("You could own up") }
+  errands
 }

@@ -4,9 +4,11 @@ import ../game
 import ../pictures/face { Portrait }
 import ../rules/lead { Lead, leads }
 import ../rules/people { Crew, crew }
+import ../rules/story { last_week }
 import ../rules/ties { Standing }
 import ../words/phrases { habit_note, in_words, names, time_left }
 import ../words/script { known_sidelines }
+import ./amends { AmendsCard }
 import ./chronicle { Chronicle }
 import ./parts { Name, Trust }
 
@@ -43,6 +45,7 @@ pub view Notebook() {
 
 view Secrets() {
   live open = leads(game.station)
+  live amends = game.station.amends()
 
   if @open.is_empty() {
     <p class="muted">
@@ -52,6 +55,12 @@ view Secrets() {
   <ul class="cards">
     for lead in @open { <LeadCard lead={lead}/> }
   </ul>
+  if not @amends.is_empty() and game.station.week <= last_week {
+    <h3 class="eyebrow to-make">"Amends to make"</h3>
+    <ul class="cards">
+      for i, it in @amends key i { <AmendsCard amends={it}/> }
+    </ul>
+  }
 }
 
 view LeadCard(lead: Lead) {
