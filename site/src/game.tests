@@ -144,7 +144,8 @@ test "a season that was saved under this edition still comes out as it did" {
   tab = open_tab("/")
   tab.store(:local, "season", saved_season.replace("\n", ""))
   tab.reload()
-  expect tab.is_visible("Six closed doors") and tab.texts(css(".figures b")) == ["5", "3", "1", "9"]
+  expect tab.is_visible("Six closed doors")
+    and tab.texts(css(".figures b")) == ["5", "3", "1", "9", "0", "0"]
   expect not tab.is_visible(notice)
 }
 

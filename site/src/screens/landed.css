@@ -1,6 +1,6 @@
 .follow { padding: 1rem 1.25rem; }
 .trail li { display: grid; grid-template-columns: 7rem 1fr; }
-.figures { display: grid; grid-template-columns: repeat(4, 1fr); gap: 0.4rem; margin: 0; padding: 0; list-style: none; }
+.figures { display: grid; grid-template-columns: repeat(3, 1fr); gap: 0.4rem; margin: 0; padding: 0; list-style: none; }
 
 .figures li {
   padding: 0.6rem 0.4rem;

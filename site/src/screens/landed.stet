@@ -42,6 +42,8 @@ pub view Landed() {
 
 view Figures(tally: Tally) {
   live launch = Ties.at_launch()
+  live owned_up = game.season.reports.count(report => report.amends is some(:own_up(_)))
+  live delivered = game.season.reports.count(report => report.amends is some(:deliver(_)))
 
   <ul class="figures">
     <li><b>"{tally.helped}"</b>" of {game.station.troubles.size} troubles solved"</li>
@@ -53,6 +55,12 @@ view Figures(tally: Tally) {
     <li>
       <b>"{tally.feuds}"</b>
       " {if tally.feuds == 1 { "feud" } else { "feuds" }}, from {pairs_who_are(@launch, :broken)} at launch"
+    </li>
+    <li>
+      <b>"{@owned_up}"</b>" {if @owned_up == 1 { "time" } else { "times" }} that you owned up"
+    </li>
+    <li>
+      <b>"{@delivered}"</b>" olive {if @delivered == 1 { "branch" } else { "branches" }} delivered"
     </li>
   </ul>
 }

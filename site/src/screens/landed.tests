@@ -1,5 +1,5 @@
 import test_tabs { css }
-import ../rules/playthrough { Manner, whole_season }
+import ../rules/playthrough { Manner, random_moves, whole_season }
 import ./helpers { open_after }
 
 with test_tabs
@@ -17,7 +17,7 @@ test "each kind of barber gets their own ending, with figures that match the web
   figures = tab.texts(css(".figures b"))
   expect figures[0] == solved and (figures[1] != "0") == (manner == :blunt)
   expect figures[2..]
-    == ["{tab.count(css(".tie.tie-friends"))}", "{tab.count(css(".tie.tie-broken"))}"]
+    == ["{tab.count(css(".tie.tie-friends"))}", "{tab.count(css(".tie.tie-broken"))}", "0", "0"]
   expect tab.is_visible("“Your chair still squeaks. So do you.”") == (manner == :blunt)
 }
 
@@ -32,4 +32,13 @@ test "after landing, a secret can be followed through every telling" {
   tab.click("Fly again")
   tab.click("Go back")
   expect tab.is_visible("Who's next?")
+}
+
+test "the last screen counts each kind of amends" {
+  moves = random_moves(1, makes_amends: true)
+  (owned_up, delivered) =
+    (moves.count(it => it is :own_up(_)), moves.count(it => it is :deliver(_)))
+  expect (owned_up, delivered) == (3, 1)
+  expect open_after(moves).texts(css(".figures li"))[4..]
+    == ["3 times that you owned up", "1 olive branch delivered"]
 }
