@@ -2,7 +2,7 @@ import widgets/dialog
 import ../rules/ties { Mood }
 
 pub view Help(on.close) {
-  <dialog.Dialog aria-label="The barber's trade" style.width="36rem" on.close={on.close()}>
+  <dialog.Dialog aria-label="The barber's trade" style.width="58rem" on.close={on.close()}>
     <div class="pile">
       <h2 tabindex="-1" autofocus>"The barber's trade"</h2>
       <p>
@@ -36,6 +36,27 @@ pub view Help(on.close) {
         <b>"Read the reports. "</b>
         "The whole station sees how a trouble ends and whom it gets back to, but you can repeat only what you heard in the chair. "
         "You can't tell anyone their own secret, even without the name."
+      </p>
+      <p>
+        <b>"Own up, "</b>
+        "in place of telling or keeping quiet, if a version that you let out got back with one or two suspects. "
+        "You can do it once for each return, even if the owner is silent. "
+        "Colleagues who were blamed regain what it cost them. "
+        "You gain 2 trust if you were the only suspect, and otherwise lose 1. "
+        "The owner counts you as knowing that version from then on."
+      </p>
+      <p>
+        <b>"Or carry an olive branch. "</b>
+        "A client with nothing to confide gives you a few words for someone they aren't speaking to. "
+        "Deliver them on your turn with that colleague, and the two are just civil again, at 2. "
+        "Nobody who's silent gives or takes a branch, and it's dropped if the pair make up without it."
+      </p>
+      <p>
+        <b>"Expect second thoughts. "</b>
+        "When either move ends a feud, whoever refused an open trouble of the other's helps after all, "
+        "on the first version they refused that had all they need. That version gets back as usual. "
+        "If none was enough, you can tell them again. "
+        "Your notebook lists the amends that you could make, and you see the ties and forecasts before you choose."
       </p>
       <p><b>"Earn trust "</b>"by keeping quiet, and when a client's trouble gets solved."</p>
       <ul>

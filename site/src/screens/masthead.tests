@@ -42,3 +42,11 @@ test "the help says what people need to hear, and that they remember a name" {
   expect tab.has_text(css("dialog"), "Until they hear a detail that they need, other than the name")
   expect tab.has_text(css("dialog"), "They remember a name")
 }
+
+test "the help explains both ways to make amends, and second thoughts" {
+  tab = open_after([])
+  tab.click("How to play")
+  for words in ["Own up", "carry an olive branch", "Expect second thoughts"] {
+    expect tab.has_text(css("dialog"), words)
+  }
+}
