@@ -70,15 +70,18 @@ pub fn Station.regret(self, id: EventId) -> Regret? {
 
 // All that the barber could put right, given the right client.
 pub fn Station.amends(self) -> List<Amends> {
-  claim every amends: Amends {
-    result.has(amends) == match amends {
-      :own_up(regret) => @regret(regret.id) == regret
-      :deliver(branch) => @branches.has(branch)
-    }
+  claim every branch: Branch { result.has(:deliver(branch)) == @branches.has(branch) }
+  claim every id: EventId {
+    (@regret(id) is not none) == any amends in result { amends is :own_up(it) and it.id == id }
   }
 
   var found = @branches.map(branch => Amends.deliver(branch))
   for id in 0..@events.size {
+    invariant every done: EventId {
+      (done < id and @regret(done) is not none)
+        == any amends in found { amends is :own_up(it) and it.id == done }
+    }
+
     if @regret(id) is some(regret) { found.push(:own_up(regret)) }
   }
 
@@ -104,7 +107,11 @@ pub fn Station.make_amends(edit self, amends: Amends) {
 
   earlier = copy @ties
   @mend(amends)
-  for id in 0..@troubles.size { @think_again(id, earlier) }
+  for id in 0..@troubles.size {
+    invariant @tells_only_owners_since(old self)
+
+    @think_again(id, earlier)
+  }
 }
 
 spec fn Station.tells_only_owners_since(self, earlier: Station) -> Bool {
@@ -118,6 +125,7 @@ spec fn Station.tells_only_owners_since(self, earlier: Station) -> Bool {
 // The move itself, without second thoughts.
 fn Station.mend(edit self, amends: Amends) {
   proved require @can_make(amends)
+  claim @tells_only_owners_since(old self)
 
   match amends {
     :own_up(regret) => @own_up(regret)
@@ -258,6 +266,7 @@ fn Station.second_thought(self, id: TroubleId, earlier: Ties) -> Refusal? {
 fn Station.think_again(edit self, id: TroubleId, earlier: Ties) {
   proved require id < @troubles.size
   spec thought = (old self).second_thought(id, earlier)
+  claim @tells_only_owners_since(old self)
 
   // The help is on the very version that was refused. Without one, nothing happens.
   claim if thought is some(it) {

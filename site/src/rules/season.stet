@@ -140,6 +140,14 @@ pub fn Season.play(edit self, move: Move) -> Bool {
     }
   }
 
+  // Amends are the ones that the player chose, and take the place of telling or keeping quiet.
+  claim before Station.make_amends(amends: made) { move_for(made) == move }
+  claim if result and move is :own_up(_) | :deliver(_) {
+    Station.make_amends.calls.size == 1
+      and Station.tell never called
+      and Station.keep_quiet never called
+  }
+
   // Whether a client asks, and for what, follows from their reaction to what they've been told.
   claim if result and old @stage is :sharing(visit) and move is :tell(id, version) {
     match (old @station.troubles[id]).reaction(visit.client, version, old @station.ties) {
