@@ -173,3 +173,9 @@ test "the rules are still those of their edition" {
   expect (rules_edition, codec.hex(sha256.sha256(courses.join("\n")))[..16])
     == (1, "844583ad582c6283")
 }
+
+test "the rules for making amends are still those of their edition" {
+  courses = List.filled_by(40, seed => course_of(random_season(seed, makes_amends: true)))
+  expect (rules_edition, codec.hex(sha256.sha256(courses.join("\n")))[..16])
+    == (1, "4a67d2ccfa335a22")
+}

@@ -2,7 +2,8 @@
 import ../stories/all { stories }
 import ./ending { Tally }
 import ./people { Crew, Person }
-import ./season { Move, Season }
+import ./playthrough { random_moves }
+import ./season { Move, Report, Season }
 import ./station { Branch, Refusal, Regret, Station }
 import ./story { Remedy, Story, Witness }
 import ./version { Detail, Version, whole }
@@ -295,4 +296,25 @@ test "the outlook has no version that you never told, though it may still bring 
   expect station.outlook(:deliver(from_marit))?.refusals == []
   station.make_amends(:deliver(from_marit))
   expect station.troubles[0].secret.help?.helper == :dov
+}
+
+test "second thoughts about a version that you told them bring just the suspects that were foreseen" {
+  var season = Season(stories)
+  for move in random_moves(each(0..100), makes_amends: true) {
+    before = copy season.station
+    expect season.play(move)
+    :review(Report { amends: some(amends), .. }) = season.stage else continue
+    outlook = before.outlook(amends) else panic("the move was allowed")
+    events = season.station.events[before.events.size..]
+    for at, event in events {
+      if event.happening is not :thought_again(_) { continue }
+      :came_back(back) = events[at + 2].happening else panic("help comes back")
+      was_told = before.events.any(
+        it => it.trouble == event.trouble and it.happening == :told(back.bearer, back.version)
+      )
+      refusal = Refusal { trouble: event.trouble, helper: back.bearer, version: back.version }
+      expect outlook.refusals.has(refusal) or not was_told
+      expect outlook.station.troubles[event.trouble].secret.suspects(back.version) == back.suspects
+    }
+  }
 }

@@ -183,3 +183,29 @@ test "the cards go once the last haircut is over" {
   expect open_after(moves[..moves.size - 2]).count(cards) > 0
   expect open_after(moves[..moves.size - 1]).count(cards) == 0
 }
+
+test "a branch's card goes, undelivered, when owning up ends the same feud" {
+  moves = quiet_weeks([:marit, :dov, :noor])
+    + telling_week(:tavi, cardigan, [:what, :why])
+    + telling_week(:kit, ring, [:who, :place])
+    + telling_week(:marit, cardigan, [:who, :what, :place])
+    + quiet_weeks([:tavi, :noor])
+  tab = open_after(moves + haircut(:marit))
+  expect tab.texts(cards).has("An olive branch for Marit")
+
+  // Marit also refused what you told Tavi, once Kit passed it on. Either move would end the feud.
+  forecasts: List<Text> = [
+    "Noor would suspect you and Dov, and cool toward both.",
+    "Only you could have told. Noor would be sure of it.",
+  ]
+  expect tab.texts(css(".forecast")) == forecasts + forecasts
+  tab.click("Own up for week 5")
+  expect tab.has_text(css(".panel"), "Marit orders Noor to hand over the wool")
+  expect not tab.texts(cards).has("An olive branch for Marit")
+}
+
+test "a choice with a lineup fits a small phone" {
+  tab = open_after(dov_has_refused + quiet_weeks([:marit]) + haircut(:dov))
+  tab.resize(340, 700)
+  expect not tab.overflows_horizontally(css("html"))
+}

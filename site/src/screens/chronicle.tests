@@ -83,3 +83,19 @@ test "those seasons do have unheard troubles spread, get help, come back, be ref
   expect missed.any(it => it is :came_back(_)) and missed.any(it => it is :refused(_, _))
   expect missed.has(:lapsed)
 }
+
+test "making amends shows no title, what or why that the barber hasn't heard" {
+  set_time_limit(120s)
+  moves = random_moves(each(17, 150), makes_amends: true)
+  tab = open_after([])
+  var season = Season(stories)
+  for at, move in moves[..moves.size - 1] {
+    expect season.play(move)
+    store_moves(tab, moves[..=at])
+    expect_nothing_unheard(tab, season)
+    expect tab.count(css(".notebook .amends")) == season.station.amends().size
+      or season.reports.size == 24
+  }
+
+  expect season.station.events.count(it => it.happening is :thought_again(_)) >= 3
+}
