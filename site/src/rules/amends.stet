@@ -107,11 +107,7 @@ pub fn Station.make_amends(edit self, amends: Amends) {
 
   earlier = copy @ties
   @mend(amends)
-  for id in 0..@troubles.size {
-    invariant @tells_only_owners_since(old self)
-
-    @think_again(id, earlier)
-  }
+  for id in 0..@troubles.size { @think_again(id, earlier) }
 }
 
 spec fn Station.tells_only_owners_since(self, earlier: Station) -> Bool {
