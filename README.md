@@ -94,8 +94,19 @@ These are **proved**, for any story and any order of moves.
 - Every telling, good deed and return in a week's events is in its secret's record, and each list of
   suspects is the right one for that moment.
 - You say just the version that you chose, and the report's sentence quotes that version. A move is
-  refused only if it's out of turn, the client's hair hasn't grown back, or you can't tell them that
-  version. It then changes nothing.
+  refused only if it's out of turn, the client's hair hasn't grown back, you can't tell them that
+  version, or you can't make those amends to them. It then changes nothing.
+- **Owning up gives each colleague back just what that return cost them, up to 6, and never twice.**
+  You can do it just when the rule above says so. It changes the client's trust as above, and no
+  other tie. It's the only way that you say a secret to its owner, and that version had already come
+  back. They then count you as knowing it, and think no differently of what anyone else knows.
+- **Making amends gives nobody a new detail of someone else's secret.** Neither the move nor its
+  second thoughts tell anything to anyone but that secret's owner.
+- A branch is given just when the rule above says so. You hold one only for a pair who aren't
+  speaking, and delivering it sets their tie to 2 and changes no other.
+- Second thoughts follow only the two moves for making amends. When a trouble is thought over, help
+  comes on the earliest refused version that's enough, and without one nothing changes. That each
+  trouble is thought over, in order and before the week's gossip, is only tested.
 - The notebook has a card for every open trouble that has reached you. It has only versions that
   you've heard, and leaves out none that adds anything. It has the owner's name just if you've
   heard that, and their wish only if they've confided in you.
@@ -108,20 +119,25 @@ The proofs stop at the values that the page is given, and cover calls that retur
 story's witnesses and remedies as written, and the numbers for feuds, moods, blame, hair and
 waiting as they stand. These are **only tested**.
 
-- Those numbers, the other changes of warmth, how much a client confides, and lapses. In 103
-  seasons, every week is compared with a separate, plain model of the whole game, in which each
-  person decides from their own memories. Forty are also checked against just the three rules.
-- That the page shows what the rules give it. In two seasons, every screen before landing is read
+- Those numbers, the other changes of warmth, how much a client confides, and lapses. In 303
+  seasons, 200 of them with amends, every week is compared with a separate, plain model of the whole
+  game, in which each person decides from their own memories. That covers the amends on offer, and
+  when a branch is dropped. Eighty are also checked against just the three rules.
+- That the page shows what the rules give it. In four seasons, every screen before landing is read
   for a title, a what or a why that you haven't heard. In three, the cards, buttons and drafts of
   nameless rumors are read for their owners. Quotes are read back and compared with what was said,
   and lineups with the words above them.
 - A retelling has the phrases of its sharp details and no others.
+- The ties that you're shown before making amends, and that second thoughts about a version that you
+  told bring just the suspects who were forecast. The words of a branch are the same whatever the
+  secrets are, and only reading shows that they hint at none.
 - Your blame is never worse than the forecast warned of. The notes on people's habits, a client's
   remarks on their own troubles, and the names in their account of who knows are true of what
   happened. A good deed is searched for words such as "finds out", since the helper may have been
   told. The rest of the prose is checked only by reading.
 - That a good save comes back, and that any other gets the notice. Editions are raised by hand, but
-  a test fails if forty seasons, or one that was saved earlier, go differently under the same one.
+  a test fails if eighty seasons, or one that was saved earlier, go differently under the same one.
+  Forty of those, and the saved one, are from before there were amends.
 - The endings, the haircut, when its sounds are played, the feud warning, and the pictures.
 
 ## What the crew know without being told
@@ -137,7 +153,8 @@ waiting as they stand. These are **only tested**.
 ## What you know without being told
 
 - **How every trouble ends, and to whom it gets back,** since the whole station sees that. The
-  report also names the owner when someone refuses to help. You can't repeat any of it.
+  report also names the owner when someone refuses to help. So a card for owning up names the owner,
+  even for a nameless rumor. You can't repeat any of it.
 - **A card's deadline,** even for a rumor.
 - **Whose a nameless rumor is, if its owner is in the chair.** You can't tell it to them, so it's
   missing from your choices.
@@ -158,6 +175,7 @@ waiting as they stand. These are **only tested**.
   can share the blame without having said a word.
 - An owner doesn't confide a version that they count you as knowing, even if that's only because
   you owned up.
+- If a helper is also blamed, the return's cost to them is counted after the 2 that helping earned.
 - "Earliest" in second thoughts goes by when a version was refused. If owning up ends two feuds, and
   both colleagues could help with one trouble, it's the one who refused such a version first.
 - A version that you told gets its forecast even if it reached the one who refused it by gossip. One
@@ -166,11 +184,12 @@ waiting as they stand. These are **only tested**.
 ## The code
 
 All of it is in site/src. rules/ has the game, with no vars or views, and rules/secret.stet is the
-place to start. rules/knowledge.stet has the proofs about what people go by, and rules/model.tests
-has the plain model. stories/ has the writing, words/ turns events into sentences, pictures/ has the
-drawings, and screens/ has the rest of the page. A save is the list of moves, so after reordering
-the stories or changing a rule, raise `rules_edition` in game.stet, which ends games that are under
-way.
+place to start. rules/amends.stet has owning up, branches and second thoughts, rules/knowledge.stet
+has the proofs about what people go by, and rules/model.tests has the plain model. stories/ has the
+writing, words/ turns events into sentences, pictures/ has the drawings, and screens/ has the rest
+of the page. A save is the list of moves, which name a story or a return by its position. So after
+reordering the stories, changing a rule or recording more events for the same moves, raise
+`rules_edition` in game.stet, which ends games that are under way.
 
 The page uses Stet's look, dialogs, tabs, tooltips and icons. It leaves out extra/data_table, since
 the lineup and the notebook are a few portrait cards with nothing to sort; toasts, since news has to
