@@ -51,6 +51,15 @@ pub fn leads(station: Station) -> List<Lead> {
 
   var found = List<Lead>()
   for id, trouble in station.troubles {
+    // This is proved without the invariant too, but only by a long search.
+    invariant every done, earlier in station.troubles {
+      if done < id
+          and earlier.is_open(station.week)
+          and not earlier.secret.heard_by(:barber).is_empty() {
+        any lead in found { lead.id == done and lead.has_all_of(earlier) }
+      }
+    }
+
     if not trouble.is_open(station.week) { continue }
     if lead_on(trouble, id, station.week) is some(lead) { found.push(lead) }
   }
