@@ -35,6 +35,21 @@ read, has a move that's refused, or was made under other rules, the page says th
 continued and starts a new season. The notice stays until your first move, or you start over. The
 old text is then kept in the browser under "season.unread".
 
+## Where a rumor came from
+
+Right after passing on a rumor, a client says how they came by that version. They go back one step.
+
+| How it first reached them | What they say |
+|-|-|
+| From a colleague's gossip | "I had it from Tavi." |
+| From its owner | "I had it straight from Yuna." |
+| From its owner, in a version without the who | "I had it first hand." |
+
+On a card, each sentence that came to you as a rumor has a line under it, such as "Kit told you in
+week 7, and had it from Tavi." A rumor has no lineup, so that's your best clue to who would take the
+blame. When a sentence gives way to a fuller one, its line goes with it. A sentence that its owner
+has confided has no line, even if you had it as a rumor first. Cards for making amends have none.
+
 ## Making amends
 
 Two more moves each take the place of telling or keeping quiet that week. The notebook has a card
@@ -168,6 +183,8 @@ waiting as they stand. These are **only tested**.
 - A client who recognizes a trouble and is one detail short asks for it. They can't know whether you
   have it, or whether it's a name that will make them refuse.
 - Habits don't hold in the chair. Anyone who's chatty passes on all of a version at once, even Yuna.
+- A client who had a nameless version from its owner doesn't say from whom, since a retold secret
+  never gains detail. That holds even if they, or you, have the name from another telling.
 - A secret gets its title when its owner confides it. Until then it goes by the rumor's first words.
 - A trouble that nobody solves in time costs its owner 2 with one colleague.
 - Bringing a secret back doesn't make someone a suspect, but they count as knowing it from then on.
