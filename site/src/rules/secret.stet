@@ -9,6 +9,10 @@ pub data Telling { teller: Person, listener: Person, version: Version, week: Int
 // Who acted on the secret, and the version that they acted on.
 pub data Help { helper: Crew, version: Version }
 
+// How someone came by a version, as they'd tell it. The owner's name is a detail of the secret, so
+// it's here only if the version has it.
+pub type Source = gossip(teller: Person) | first_hand(owner: Crew?)
+
 pub type Secret {
   pub readonly owner: Crew,
   pub readonly tellings: List<Telling> = [],
@@ -93,6 +97,16 @@ pub fn Secret.can_retell(self, teller: Person, version: Version) -> Bool {
   }
 
   @tellings.any(telling => telling.listener == teller and telling.version.covers(version))
+}
+
+// Where this person first got a version that they can retell.
+pub fn Secret.source_of(self, person: Person, version: Version) -> Source {
+  require @can_retell(person, version)
+
+  first = @tellings.first_where(it => it.listener == person and it.version.covers(version))
+    else panic("they've heard it")
+  if first.teller != @owner { return :gossip(first.teller) }
+  :first_hand(if version.who { @owner } else { none })
 }
 
 // Whether the barber has it from its owner, and not just at second hand.

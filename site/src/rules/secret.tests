@@ -45,3 +45,21 @@ test "two halves can't be spliced into a fuller version" {
 test "someone who has heard nothing can repeat nothing" (version: Version) {
   expect not marits_secret().can_retell(:noor, version)
 }
+
+test "a source is whoever first gave someone that much, and goes back only one step" {
+  var secret = marits_secret()
+  secret.retell(Telling { teller: :tavi, listener: :kit, version: what_where, week: 2 })
+  secret.retell(Telling { teller: :yuna, listener: :kit, version: who_what, week: 3 })
+  secret.retell(Telling { teller: :kit, listener: :noor, version: who_what, week: 4 })
+  secret.retell(Telling { teller: :barber, listener: :noor, version: who_what, week: 5 })
+  expect secret.source_of(:kit, what_where) == :gossip(:tavi)
+  expect secret.source_of(:kit, who_what) == :gossip(:yuna)
+  expect secret.source_of(:noor, who_what) == :gossip(:kit)
+}
+
+test "a name that was heard elsewhere isn't added to a nameless version's source" {
+  var secret = marits_secret()
+  secret.retell(Telling { teller: :yuna, listener: :tavi, version: who_what, week: 2 })
+  expect secret.source_of(:yuna, who_what) == :first_hand(:marit)
+  expect secret.source_of(:tavi, what_where) == :first_hand(none)
+}

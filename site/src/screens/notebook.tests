@@ -70,7 +70,8 @@ test "a chatty client passes on a trouble in its last week, and its card says so
   tab = open_after(quiet_weeks([:noor, :tavi, :kit, :noor, :yuna, :tavi]) + [:seat(:noor)])
   words = "Dov has been hiding a shaking hand at the airlock bench for one reason or another."
   tab.click("Just listen")
-  expect tab.texts(css(".talk li")).last() == "You didn't get this from me. {words}"
+  expect tab.texts(css(".talk li")).reversed()[..2]
+    == ["I had it straight from Dov.", "You didn't get this from me. {words}"]
   tab.click("Your turn to talk")
   expect tab.texts(css(".lead .prose"))[0] == words
   expect tab.texts(css(".lead small"))[0] == "last chance"

@@ -1,6 +1,6 @@
 // Short pieces of wording that several screens share.
 import ../rules/people { Crew, Person }
-import ../rules/secret { Secret }
+import ../rules/secret { Secret, Source }
 import ../rules/trouble { habit_of }
 import ../rules/version { Version }
 
@@ -20,6 +20,15 @@ pub fn habit_note(member: Crew) -> Text {
     :keeps_it => "Never gossips to a colleague"
     :asks_the_owner => "Goes straight to anyone you name, unless they're feuding"
     :gossips(left_out) => "Gossips to a friend, leaving out {left_out.label}"
+  }
+}
+
+// The chair and the notebook both use these words.
+pub fn had_it(source: Source) -> Text {
+  match source {
+    :gossip(teller) => "had it from {teller.label}"
+    :first_hand(some(owner)) => "had it straight from {owner.label}"
+    :first_hand(none) => "had it first hand"
   }
 }
 

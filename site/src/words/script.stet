@@ -4,7 +4,7 @@ import ../rules/season { Season }
 import ../rules/station { Station }
 import ../rules/visit { Account, Visit }
 import ../stories/voices { voice_of }
-import ./phrases { names }
+import ./phrases { had_it, names }
 
 pub type Tone = aside | chat | secret | clue
 pub data Line { tone: Tone, text: Text }
@@ -35,8 +35,9 @@ pub fn script(season: Season, visit: Visit) -> List<Line> {
   }
 
   if visit.hearsay is some(other) {
-    story = season.station.troubles[other.trouble].story
-    lines.push(line(:secret, "You didn't get this from me. {story.retold(other.version)}"))
+    trouble = season.station.troubles[other.trouble]
+    lines.push(line(:secret, "You didn't get this from me. {trouble.story.retold(other.version)}"))
+    lines.push(line(:clue, "I {had_it(trouble.secret.source_of(visit.client, other.version))}."))
   }
 
   lines

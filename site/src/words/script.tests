@@ -22,19 +22,29 @@ test "an open client gives the reason, a guarded one doesn't, and a silent one s
   expect not marits_lines(:silent, whole).has(the_ring.what.said)
 }
 
-test "hearsay is spoken as the version that it is" {
-  hearsay = Account { trouble: 0, version: Version { what: true } }
+// Tavi's last two lines, as he passes on a version that he had from Marit herself.
+fn tavis_hearsay(version: Version) -> (Text, Text) {
+  story = Story { ..the_ring, witnesses: [Witness { member: :tavi, knows: version }] }
+  hearsay = Account { trouble: 0, version }
   visit = Visit { week: 1, client: :tavi, mood: :chatty, confidence: none, hearsay }
-  expect script(Season(stories), visit).last()?.text
+  lines = script(Season([story]), visit).reversed()
+  (lines[1].text, lines[0].text)
+}
+
+test "hearsay is spoken as the version that it is" {
+  expect tavis_hearsay(Version { what: true }).0
     == "You didn't get this from me. Someone has lost a wedding ring somewhere aboard for one reason or another."
 }
 
 test "whichever version a client passes on, they say that one" {
   version = each_version()
-  hearsay = Account { trouble: 0, version }
-  visit = Visit { week: 1, client: :tavi, mood: :chatty, confidence: none, hearsay }
-  expect script(Season(stories), visit).last()?.text
-    == "You didn't get this from me. {the_ring.retold(version)}"
+  expect tavis_hearsay(version).0 == "You didn't get this from me. {the_ring.retold(version)}"
+}
+
+test "a client who had it first hand names the owner only if the version does" {
+  version = each_version()
+  expect tavis_hearsay(version).1
+    == if version.who { "I had it straight from Marit." } else { "I had it first hand." }
 }
 
 fn week(client: Crew, move: Move) -> List<Move> { [:seat(client), :finish_cut, move, :next_week] }
