@@ -1,18 +1,25 @@
 // A trouble as far as the barber knows it, with none of the details that they haven't heard.
 import ./people { Crew, Person }
+import ./secret { Secret, Source }
 import ./station { Station, TroubleId }
 import ./trouble { Trouble }
 import ./version { Detail, Version }
+
+// Who passed a version on in the chair, when, and how they said that they came by it.
+pub data Rumor { teller: Person, week: Int, source: Source }
+
+// One version on a card. It's no longer a rumor once its owner has confided it.
+pub data Sentence { words: Text, rumor: Rumor? }
 
 pub data Lead {
   key id: TroubleId,
   title: Text,
   owner: Crew?,
-  version: Version,    // This is the fullest that the barber has heard.
-  retold: List<Text>,  // There's more than one if no single version has all that was heard.
-  wish: Text?,         // Only the owner ever says what they wish for.
-  told: List<Person>,  // The barber has already passed it on to these.
-  weeks_left: Int,     // This counts the present week.
+  version: Version,        // This is the fullest that the barber has heard.
+  retold: List<Sentence>,  // There's more than one if no single version has all that was heard.
+  wish: Text?,             // Only the owner ever says what they wish for.
+  told: List<Person>,      // The barber has already passed it on to these.
+  weeks_left: Int,         // This counts the present week.
 }
 
 // Whether a lead has only what the barber has heard of this trouble.
@@ -20,8 +27,8 @@ spec fn Lead.keeps_to(self, trouble: Trouble) -> Bool {
   (story, secret) = (trouble.story, trouble.secret)
   secret.has_reached(:barber, @version)
     and @title == title_of(trouble)
-    and (every words in @retold {
-      any heard in secret.heard_by(:barber) { words == story.retold(heard) }
+    and (every sentence in @retold {
+      any heard in secret.heard_by(:barber) { sentence.words == story.retold(heard) }
     })
     and @owner == (if secret.is_named_to(:barber) { some(story.owner) } else { none })
     and (@wish is none or secret.is_confided())
@@ -32,7 +39,8 @@ spec fn Lead.has_all_of(self, trouble: Trouble) -> Bool {
   versions = trouble.secret.heard_by(:barber)
   every heard in versions {
     any shown in versions {
-      shown.covers(heard) and @retold.has(trouble.story.retold(shown))
+      shown.covers(heard)
+        and any sentence in @retold { sentence.words == trouble.story.retold(shown) }
     }
   }
 }
@@ -82,7 +90,7 @@ fn lead_on(trouble: Trouble, id: TroubleId, week: Int) -> Lead? {
     title: try title_of(trouble),
     owner: if heard.any(it => it.who) { story.owner } else { none },
     version,
-    retold: without_repeats(heard).map(it => story.retold(it)),
+    retold: without_repeats(heard).map(it => sentence_for(trouble, it)),
     wish: if secret.is_confided() { story.wish } else { none },
     told: Person.all.filter(
       person => person != story.owner
@@ -90,6 +98,17 @@ fn lead_on(trouble: Trouble, id: TroubleId, week: Int) -> Lead? {
     ),
     weeks_left: story.due - week + 1,
   }
+}
+
+fn sentence_for(trouble: Trouble, version: Version) -> Sentence {
+  Sentence { words: trouble.story.retold(version), rumor: rumor_of(trouble.secret, version) }
+}
+
+fn rumor_of(secret: Secret, version: Version) -> Rumor? {
+  tellings = secret.tellings.filter(it => it.listener == :barber and it.version == version)
+  if tellings.any(it => it.teller == secret.owner) { return none }
+  first = try tellings.first()
+  Rumor { teller: first.teller, week: first.week, source: secret.source_of(first.teller, version) }
 }
 
 fn fullest(versions: [Version]) -> Version? { versions.max_by(it => it.details().size) }
@@ -142,7 +161,8 @@ pub proof fn card_follows_from_the_rumor(one: Trouble, other: Trouble, id: Troub
   spec (card, other_card) = (lead_on(one, id, week), lead_on(other, id, week))
 
   claim card?.title == other_card?.title
-  claim card?.retold == other_card?.retold and card?.wish == other_card?.wish
+  claim card?.retold.map(it => it.words) == other_card?.retold.map(it => it.words)
+  claim card?.wish == other_card?.wish
 
   spec shown = without_repeats(one.secret.heard_by(:barber))
   prove shown == without_repeats(other.secret.heard_by(:barber))

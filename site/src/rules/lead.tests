@@ -5,7 +5,7 @@ test "leads are what the barber has heard, the most urgent first" {
   var station = Station(stories)
   expect leads(station).is_empty()
   station.hear(0, :tavi, Version.keeping([:what, :place]))
-  expect leads(station)[0].retold
+  expect leads(station)[0].retold.map(it => it.words)
     == ["Someone has lost a wedding ring behind the vent in Node Two for one reason or another."]
   station.hear(1, :dov, whole)
   expect leads(station)
@@ -19,7 +19,7 @@ test "a card has each version that adds something, and no other" {
   station.hear(2, :marit, whole.blurring(:place))
   station.hear(2, :kit, whole.blurring(:why))
   station.hear(2, :yuna, whole.blurring(:why))
-  expect leads(station)[0].retold == [
+  expect leads(station)[0].retold.map(it => it.words) == [
     "Yuna has been having panic attacks somewhere aboard ever since a helmet filled with water.",
     "Yuna has been having panic attacks in the suit room for one reason or another.",
   ]

@@ -15,4 +15,4 @@ header h3 { flex: 1; font-size: 1rem; }
 small:not(.bad) { color: var(--dim); font-weight: 400; }
 .prose { font-size: 1.05rem; line-height: 1.3; }
 .told { color: var(--brass); }
-.wish, .told { font-size: 0.82rem; }
+.rumor, .wish, .told { font-size: 0.82rem; }

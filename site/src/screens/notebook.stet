@@ -6,7 +6,7 @@ import ../rules/lead { Lead, leads }
 import ../rules/people { Crew, crew }
 import ../rules/story { last_week }
 import ../rules/ties { Standing }
-import ../words/phrases { habit_note, in_words, names, time_left }
+import ../words/phrases { habit_note, in_words, names, rumor_note, time_left }
 import ../words/script { known_sidelines }
 import ./amends { AmendsCard }
 import ./chronicle { Chronicle }
@@ -70,10 +70,13 @@ view LeadCard(lead: Lead) {
       <h3>{lead.title}</h3>
       <small class.bad={lead.weeks_left <= 2}>{time_left(lead.weeks_left)}</small>
     </header>
-    for i, words in lead.retold key i { <p class="prose">{words}</p> }
-    <p class="muted wish">
-      if lead.wish is some(wish) { "“{wish}”" } else { "Heard at second hand." }
-    </p>
+    for i, sentence in lead.retold key i {
+      <div>
+        <p class="prose">{sentence.words}</p>
+        if sentence.rumor is some(rumor) { <p class="muted rumor">{rumor_note(rumor)}</p> }
+      </div>
+    }
+    if lead.wish is some(wish) { <p class="muted wish">"“{wish}”"</p> }
     if not lead.told.is_empty() { <p class="told">"You've told {names(lead.told)}."</p> }
   </li>
 }

@@ -1,4 +1,5 @@
 // Short pieces of wording that several screens share.
+import ../rules/lead { Rumor }
 import ../rules/people { Crew, Person }
 import ../rules/secret { Secret, Source }
 import ../rules/trouble { habit_of }
@@ -30,6 +31,10 @@ pub fn had_it(source: Source) -> Text {
     :first_hand(some(owner)) => "had it straight from {owner.label}"
     :first_hand(none) => "had it first hand"
   }
+}
+
+pub fn rumor_note(rumor: Rumor) -> Text {
+  "{rumor.teller.label} told you in week {rumor.week}, and {had_it(rumor.source)}."
 }
 
 pub fn time_left(weeks: Int) -> Text {
