@@ -2,6 +2,9 @@
 // rules. Each person has their own memories here, and decides from those alone, so the game stops
 // agreeing with it as soon as anyone goes by something that they never heard.
 import ../stories/all { stories }
+import ../words/phrases { rumor_note }
+import ../words/script { script }
+import ./lead { leads }
 import ./people { Crew, Person, crew }
 import ./playthrough { Manner, random_moves, whole_season }
 import ./season { Move, Season }
@@ -19,6 +22,7 @@ type Rumor {
   believed: Set<(Person, Detail)> = Set(),
   repeated: List<List<Detail>> = [],  // The barber has said each of these in one telling.
   refusals: List<(Crew, Memory)> = [],
+  card: List<(List<Detail>, Text?)> = [],  // Each sentence, and the line under it.
   is_solved: Bool = false,
 }
 
@@ -29,6 +33,7 @@ type Model {
   events: List<Event> = [],
   regrets: List<Regret> = [],
   branches: List<Branch> = [],
+  sources: List<Text> = [],  // What clients have said of how they came by their rumors.
 }
 
 type Choice = nothing | help | refuse | ask_owner | gossip(Crew, List<Detail>)
@@ -193,6 +198,28 @@ fn Model.come_back(edit self, id: TroubleId, bearer: Crew, details: [Detail]) {
   @note(id, :came_back(back))
 }
 
+fn Model.write_down(edit self, id: TroubleId, details: [Detail], take line: Text?) {
+  edit card = @rumors[id].card
+  card.retain(it => not includes(details, it.0))
+  if not card.any(it => includes(it.0, details)) { card.push((details, line)) }
+}
+
+fn Model.give_source(edit self, id: TroubleId, client: Crew, details: [Detail]) {
+  first =
+    @memories(id, client).first_where(it => it.details == details) else panic("they remember it")
+  expect first.from != :barber
+  how: Text = if first.from != stories[id].owner {
+    "from {first.from.label}"
+  } else if first.name is some(owner) {
+    "straight from {owner.label}"
+  } else {
+    "first hand"
+  }
+
+  @sources.push("I had it {how}.")
+  @write_down(id, details, "{client.label} told you in week {@week}, and had it {how}.")
+}
+
 // What the client confides, what they pass on about someone else, and the branch that they give.
 fn Model.haircut(edit self, client: Crew) -> (Account?, Account?, Branch?) {
   trust = @tie(client, :barber)
@@ -210,6 +237,8 @@ fn Model.haircut(edit self, client: Crew) -> (Account?, Account?, Branch?) {
     }
   }
 
+  if other is some(it) { @give_source(it.trouble, client, it.version.details()) }
+  if own is some(it) { @write_down(it.trouble, it.version.details(), none) }
   for account in [other, own] {
     if account is some(it) {
       @say(it.trouble, client, :barber, it.version.details(), none)
@@ -305,11 +334,25 @@ fn Model.shifts_since(self, earlier: Model) -> List<Shift> {
   )
 }
 
+fn Model.expect_cards_of(self, season: Season) {
+  for lead in leads(season.station) {
+    shown = lead.retold.map(it => (it.words, it.rumor.map(rumor_note)))
+    noted = @rumors[lead.id].card.map(it => (stories[lead.id].retold(Version.keeping(it.0)), it.1))
+    expect shown.size == noted.size and noted.all(it => shown.has(it))
+  }
+}
+
 // The model takes only the barber's choices from the season: whom to seat, and what to say to them.
 fn expect_same_as_model(moves: [Move]) {
-  var model = Model(), season = Season(stories)
+  var model = Model(), season = Season(stories), sources = List<Text>()
   for move in moves {
     expect season.play(move)
+    if season.stage is :cutting(visit) {
+      sources.append(
+        script(season, visit).map(it => it.text).filter(it => it.starts_with("I had it "))
+      )
+    }
+
     if season.stage is not :review(_) { continue }
     at = season.reports.size - 1
     (cut, earlier) = (season.cuts[at], copy model)
@@ -327,6 +370,8 @@ fn expect_same_as_model(moves: [Move]) {
     expect events == model.events[earlier.events.size..]
     expect season.reports[at].shifts == model.shifts_since(earlier)
     expect season.station.amends() == model.amends()
+    expect sources == model.sources
+    model.expect_cards_of(season)
   }
 
   expect season.cuts.size == season.reports.size == 24
@@ -339,6 +384,11 @@ test "every week of a random season goes as it does in the model" {
 test "every week of a random season with amends goes as it does in the model" {
   set_time_limit(120s)
   expect_same_as_model(random_moves(each(0..200), makes_amends: true))
+}
+
+test "every week of a discreet season, with many rumors, goes as it does in the model" {
+  set_time_limit(120s)
+  expect_same_as_model(random_moves(each(0..50), makes_amends: each(false, true), discretion: 0.3))
 }
 
 test "every week of a mute, a blunt and a tactful season goes as it does in the model" {

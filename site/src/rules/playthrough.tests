@@ -87,7 +87,8 @@ pub fn random_season(seed: Int, makes_amends: Bool = false) -> Season {
   Season.replay(stories, random_moves(seed, makes_amends: makes_amends))
 }
 
-pub fn random_moves(seed: Int, makes_amends: Bool = false) -> List<Move> {
+// Only a barber who often keeps quiet has chatty clients, and hears many rumors.
+pub fn random_moves(seed: Int, makes_amends: Bool = false, discretion: F64 = 0.04) -> List<Move> {
   var rng = random.new(seed), season = Season(stories), moves = List<Move>()
   while season.stage != :landed {
     version = Version {
@@ -110,7 +111,7 @@ pub fn random_moves(seed: Int, makes_amends: Bool = false) -> List<Move> {
         if options.is_empty() { continue }
         options[rng.below(options.size)]
       }
-      :sharing(_) => if rng.chance(0.04) {
+      :sharing(_) => if rng.chance(discretion) {
         :keep_quiet
       } else {
         :tell(rng.below(stories.size), version)
