@@ -33,6 +33,12 @@ pub view Help(on.close) {
         "In your chair, anyone who's chatty will talk, whatever their habits."
       </p>
       <p>
+        <b>"Note the source. "</b>
+        "A client who passes on a rumor says how they came by it, and its card keeps that, with who told you and when. "
+        "A rumor has no lineup, so that's your best clue to who would take the blame. "
+        "They go back only one step, and won't name an owner whom the rumor doesn't."
+      </p>
+      <p>
         <b>"Read the reports. "</b>
         "The whole station sees how a trouble ends and whom it gets back to, but you can repeat only what you heard in the chair. "
         "You can't tell anyone their own secret, even without the name."

@@ -50,3 +50,9 @@ test "the help explains both ways to make amends, and second thoughts" {
     expect tab.has_text(css("dialog"), words)
   }
 }
+
+test "the help says that a rumor comes with its source" {
+  tab = open_after([])
+  tab.click("How to play")
+  expect tab.has_text(css("dialog"), "says how they came by it, and its card keeps that")
+}
