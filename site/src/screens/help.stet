@@ -2,7 +2,7 @@ import widgets/dialog
 import ../rules/ties { Mood }
 
 pub view Help(on.close) {
-  <dialog.Dialog aria-label="The barber's trade" style.width="58rem" on.close={on.close()}>
+  <dialog.Dialog aria-label="The barber's trade" style.width="66rem" on.close={on.close()}>
     <div class="pile">
       <h2 tabindex="-1" autofocus>"The barber's trade"</h2>
       <p>
