@@ -80,3 +80,23 @@ pub proof fn hearsay_follows_from_what_is_heard(one: Trouble, other: Trouble, cl
 
   claim one.news_from(client) == other.news_from(client)
 }
+
+// A talk as its listener knows it. They can tell that it's first hand, but not always from whom.
+spec fn talks_with(secret: Secret, member: Crew) -> [(Person?, Version)] {
+  secret.tellings
+    .filter(it => it.listener == member)
+    .map(it => (if it.teller == secret.owner { none } else { some(it.teller) }, it.version))
+}
+
+pub proof fn source_follows_from_what_is_heard(
+  one: Secret,
+  other: Secret,
+  client: Crew,
+  version: Version,
+) {
+  require talks_with(one, client) == talks_with(other, client)
+  require one.can_retell(client, version) and other.can_retell(client, version)
+  require not version.who or one.owner == other.owner
+
+  claim one.source_of(client, version) == other.source_of(client, version)
+}

@@ -1,6 +1,6 @@
 // A trouble as far as the barber knows it, with none of the details that they haven't heard.
 import ./people { Crew, Person }
-import ./secret { Secret, Source }
+import ./secret { Secret, Source, Telling }
 import ./station { Station, TroubleId }
 import ./trouble { Trouble }
 import ./version { Detail, Version }
@@ -28,10 +28,25 @@ spec fn Lead.keeps_to(self, trouble: Trouble) -> Bool {
   secret.has_reached(:barber, @version)
     and @title == title_of(trouble)
     and (every sentence in @retold {
-      any heard in secret.heard_by(:barber) { sentence.words == story.retold(heard) }
+      any heard in secret.heard_by(:barber) {
+        sentence.words == story.retold(heard) and is_note_on(secret, heard, sentence.rumor)
+      }
     })
     and @owner == (if secret.is_named_to(:barber) { some(story.owner) } else { none })
     and (@wish is none or secret.is_confided())
+}
+
+// Whether this is what belongs under a version that the barber has heard.
+spec fn is_note_on(secret: Secret, version: Version, rumor: Rumor?) -> Bool {
+  is_confided = any telling in secret.tellings {
+    telling.teller == secret.owner and telling.listener == :barber and telling.version == version
+  }
+
+  note = rumor else return is_confided
+  said = Telling { teller: note.teller, listener: :barber, version, week: note.week }
+  not is_confided
+    and secret.tellings.has(said)
+    and note.source == secret.source_of(note.teller, version)
 }
 
 // Whether a lead leaves out nothing that the barber could pass on.
@@ -105,6 +120,8 @@ fn sentence_for(trouble: Trouble, version: Version) -> Sentence {
 }
 
 fn rumor_of(secret: Secret, version: Version) -> Rumor? {
+  claim if secret.has_reached(:barber, version) { is_note_on(secret, version, result) }
+
   tellings = secret.tellings.filter(it => it.listener == :barber and it.version == version)
   if tellings.any(it => it.teller == secret.owner) { return none }
   first = try tellings.first()

@@ -102,11 +102,29 @@ pub fn Secret.can_retell(self, teller: Person, version: Version) -> Bool {
 // Where this person first got a version that they can retell.
 pub fn Secret.source_of(self, person: Person, version: Version) -> Source {
   require @can_retell(person, version)
+  claim @came_by(person, version, result)
 
-  first = @tellings.first_where(it => it.listener == person and it.version.covers(version))
-    else panic("they've heard it")
+  // A nameless version doesn't gain the name from its source.
+  claim version.who or (result != :gossip(@owner) and result is not :first_hand(some(_)))
+
+  talks = @tellings.filter(it => it.listener == person)
+  first = talks.first_where(it => it.version.covers(version)) else panic("they've heard it")
   if first.teller != @owner { return :gossip(first.teller) }
   :first_hand(if version.who { @owner } else { none })
+}
+
+// Whether this source was the first to give a person that much.
+pub spec fn Secret.came_by(self, person: Person, version: Version, source: Source) -> Bool {
+  talks = @tellings.filter(it => it.listener == person)
+  any at, telling in talks {
+    telling.version.covers(version)
+      and (every earlier in 0..at { not talks[earlier].version.covers(version) })
+      and match source {
+        :gossip(teller) => telling.teller == teller and teller != @owner
+        :first_hand(some(name)) => telling.teller == @owner and version.who and name == @owner
+        :first_hand(none) => telling.teller == @owner and not version.who
+      }
+  }
 }
 
 // Whether the barber has it from its owner, and not just at second hand.
@@ -271,6 +289,12 @@ proof fn same_suspects(earlier: Secret, later: Secret, count: Int) {
       later.had_shared(person, detail, count) == earlier.had_shared(person, detail, count)
     }
   }
+}
+
+// What's said later doesn't change a source, so a card goes on agreeing with the chair.
+pub proof fn same_source(earlier: Secret, later: Secret, person: Person, version: Version) {
+  require later.follows_from(earlier) and earlier.can_retell(person, version)
+  claim later.source_of(person, version) == earlier.source_of(person, version)
 }
 
 pub proof fn still_came_back(

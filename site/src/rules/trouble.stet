@@ -213,3 +213,18 @@ pub fn Trouble.news_from(self, client: Crew) -> Version? {
 
   @secret.heard_by(client).first_where(version => not @secret.can_retell(:barber, version))
 }
+
+// A client's source gave them the very version that they pass on, and is never the barber.
+pub proof fn source_gave_the_news(trouble: Trouble, client: Crew, version: Version) {
+  require trouble.news_from(client) == version
+
+  spec secret = trouble.secret
+  spec giver = match secret.source_of(client, version) {
+    :gossip(teller) => teller
+    :first_hand(_) => secret.owner
+  }
+
+  claim giver != :barber and any telling in secret.tellings {
+    telling.teller == giver and telling.listener == client and telling.version == version
+  }
+}
