@@ -125,6 +125,11 @@ These are **proved**, for any story and any order of moves.
 - The notebook has a card for every open trouble that has reached you. It has only versions that
   you've heard, and leaves out none that adds anything. It has the owner's name just if you've
   heard that, and their wish only if they've confided in you.
+- **A rumor's source really gave the client that very version,** and was the first to. It's never
+  you, and the owner is named as the source just if it was them and the version has the who. A
+  source follows from the client's own talks alone, and nothing that's said later changes it.
+- A sentence on a card has a line unless its owner has confided that version. The line has who said
+  it to you, the week in which they did, and their source for it.
 - Until its owner confides it, a rumor's title, its retellings and its heading in a report would be
   the same whatever the rest of the story was. A trouble that you never heard has no title.
 - A save is accepted only if it has this edition of the rules, no part of its text is ignored, and
@@ -134,14 +139,16 @@ The proofs stop at the values that the page is given, and cover calls that retur
 story's witnesses and remedies as written, and the numbers for feuds, moods, blame, hair and
 waiting as they stand. These are **only tested**.
 
-- Those numbers, the other changes of warmth, how much a client confides, and lapses. In 303
-  seasons, 200 of them with amends, every week is compared with a separate, plain model of the whole
+- Those numbers, the other changes of warmth, how much a client confides, and lapses. In 403
+  seasons, 250 of them with amends, every week is compared with a separate, plain model of the whole
   game, in which each person decides from their own memories. That covers the amends on offer, and
   when a branch is dropped. Eighty are also checked against just the three rules.
 - That the page shows what the rules give it. In four seasons, every screen before landing is read
   for a title, a what or a why that you haven't heard. In three, the cards, buttons and drafts of
   nameless rumors are read for their owners. Quotes are read back and compared with what was said,
   and lineups with the words above them.
+- The words for a rumor's source, in the chair and on its card. Both are compared with the plain
+  model's in all of its seasons, a hundred of which have a discreet barber who hears many rumors.
 - A retelling has the phrases of its sharp details and no others.
 - The ties that you're shown before making amends, and that second thoughts about a version that you
   told bring just the suspects who were forecast. The words of a branch are the same whatever the
