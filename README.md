@@ -84,65 +84,84 @@ pair refused, whether or not it was enough.
 
 These are **proved**, for any story and any order of moves.
 
-- **A retold secret never gains detail.** Whatever anyone but the owner says, they had heard all of
-  it in one earlier telling. Nobody can splice two partial versions together, not even you. No
-  retelling can pass as the owner's own words: an owner tells only the story's witnesses, and you
-  during their own haircut.
+Secrets and suspects:
+
+- **A retold secret never gains detail.** Anyone who repeats a secret had heard all that they say in
+  one earlier telling. Nobody can splice two partial versions together, not even you. Only the
+  story's witnesses have it from its owner, and you during the owner's haircut.
 - **An owner suspects exactly those who they believe knew all the details that came back.** They
   believe that someone knows a detail if it has passed between the two of them. What's said behind
-  their back doesn't change that. There's always at least one suspect, and when a secret comes back,
-  that costs nobody their standing with its owner unless they're a suspect.
-- **Crew members act only on versions that have reached them.** Whether they ask for a detail, help,
-  refuse, go to the owner or gossip, and what they say to whom, would be the same whatever the rest
-  of the story was, and whatever others had said without them. The same goes for what a client
-  passes on in the chair, which doesn't depend on any deadline. The exceptions are under "What the
-  crew know without being told".
-- **Until a version has a detail that someone needs,** other than the name, they react and act just
-  as they would if they couldn't help. They don't ask, and they don't refuse.
-- **Only the willing help.** Someone is willing just when they have the skill, the version has the
-  details that they need, and no grudge stops them. If you tell someone who's willing, they do help.
-- **Nobody helps a person they're feuding with, once they've heard whose trouble it is,** in this
-  telling or any other so far. They refuse as soon as they recognize the trouble, and only while the
-  feud lasts. A remembered name doesn't supply a detail that they need, and isn't added to what they
-  repeat or bring back.
+  their back doesn't change that. There's always at least one suspect, and the owner cools toward
+  nobody else for it.
 - **The very version that a helper heard comes back,** and it's the one that decides the suspects.
-- Every telling, good deed and return in a week's events is in its secret's record, and each list of
-  suspects is the right one for that moment.
-- You say just the version that you chose, and the report's sentence quotes that version. A move is
-  refused only if it's out of turn, the client's hair hasn't grown back, you can't tell them that
-  version, or you can't make those amends to them. It then changes nothing.
-- **Owning up gives each colleague back just what that return cost them, up to 6, and never twice.**
-  You can do it just when the rule above says so. It changes the client's trust as above, and no
-  other tie. It's the only way that you say a secret to its owner, and that version had already come
-  back. They then count you as knowing it, and think no differently of what anyone else knows.
-- **Making amends gives nobody a new detail of someone else's secret.** Neither the move nor its
-  second thoughts tell anything to anyone but that secret's owner.
-- A branch is given just when the rule above says so. You hold one only for a pair who aren't
-  speaking, and delivering it sets their tie to 2 and changes no other.
-- Second thoughts follow only the two moves for making amends. When a trouble is thought over, help
-  comes on the earliest refused version that's enough, and without one nothing changes. That each
-  trouble is thought over, in order and before the week's gossip, is only tested.
-- The notebook has a card for every open trouble that has reached you. It has only versions that
-  you've heard, and leaves out none that adds anything. It has the owner's name just if you've
-  heard that, and their wish only if they've confided in you.
-- **A rumor's source really gave the client that very version,** and was the first to. It's never
-  you, and the owner is named as the source just if it was them and the version has the who. A
-  source follows from the client's own talks alone, and nothing that's said later changes it.
-- A sentence on a card has a line unless its owner has confided that version. The line has who said
-  it to you, the week in which they did, and their source for it.
-- Until its owner confides it, a rumor's title, its retellings and its heading in a report would be
-  the same whatever the rest of the story was. A trouble that you never heard has no title.
-- A save is accepted only if it has this edition of the rules, no part of its text is ignored, and
+
+What the crew do:
+
+- **Crew members act only on versions that have reached them.** What they haven't heard has no
+  bearing on whether they ask for a detail, help, refuse, go to the owner or gossip, or on what they
+  say to whom. Nor does it, or any deadline, affect what a client passes on in the chair. The
+  exceptions are under "What the crew know without being told".
+- **Until a version has a detail that someone needs,** other than the name, they act just as they
+  would if they couldn't help. They don't ask, and they don't refuse.
+- **Only the willing help.** Someone is willing when they have the skill, the version has the
+  details that they need, and no feud stops them. If you tell someone who's willing, they do help.
+- **Nobody helps a person they're feuding with, once they've heard whose trouble it is,** in this
+  telling or any other. They refuse as soon as they recognize the trouble, and only while the feud
+  lasts. A remembered name doesn't supply a detail that they need, and isn't added to what they
+  repeat or bring back.
+
+Your moves:
+
+- **You say just the version that you chose,** and the report quotes that version.
+- A move is refused only if it's out of turn, the client's hair hasn't grown back, you can't tell
+  them that version, or you can't make those amends to them. It then changes nothing.
+- A save is accepted only if it has this edition of the rules, none of its text is ignored, and
   every one of its moves is played.
 
-The proofs stop at the values that the page is given, and cover calls that return. They take each
-story's witnesses and remedies as written, and the numbers for feuds, moods, blame, hair and
-waiting as they stand. These are **only tested**.
+Making amends:
+
+- **You can own up just when the rule above says so, and never twice for one return.** It's the only
+  way that you say a secret to its owner, and that version had already come back.
+- **Making amends gives nobody a new detail of someone else's secret.**
+- A client offers a branch just when the rule above says so. You hold one only for a pair who aren't
+  speaking.
+- Second thoughts follow only owning up or delivering a branch.
+
+The next three rules are proved for each step alone. It's only tested that your move really takes
+the step, and that each trouble is then thought over, in order and before the week's gossip.
+
+- Owning up gives each colleague back just what that return cost them, though no tie goes above 6.
+  The client's trust changes as above, and no other tie does. The client then counts you as knowing
+  that version, and thinks no differently of what anyone else knows.
+- Delivering a branch sets the pair's tie to 2, and changes no other.
+- On second thoughts, help comes on the earliest refused version that's enough. Without one, nothing
+  changes.
+
+The reports and the notebook:
+
+- Every telling, good deed and return in a report really happened, and its suspects are the right
+  ones for that moment.
+- The notebook has a card for every open trouble that has reached you. A card has only versions that
+  you've heard, and leaves out none that adds anything. It names the owner just if you've heard the
+  name, and has their wish only if they've confided in you.
+- **A rumor's source really gave the client that very version,** and was the first to. It's never
+  you. The owner is named as the source just if it was them and the version has the who. A source
+  depends only on the client's own talks, and nothing that's said later changes it.
+- A sentence on a card has a line under it unless its owner has confided that version. The line has
+  who said it to you, the week in which they did, and their source.
+- Until its owner confides it, a rumor's title, sentences and heading in a report give away nothing
+  more of the story. A trouble that you never heard has no title.
+
+The proofs don't cover what the page draws, or rule out a crash. They take each story's witnesses
+and remedies as written, and the numbers for feuds, moods, blame, hair and waiting as they stand.
+These are **only tested**.
 
 - Those numbers, the other changes of warmth, how much a client confides, and lapses. In 403
   seasons, 250 of them with amends, every week is compared with a separate, plain model of the whole
   game, in which each person decides from their own memories. That covers the amends on offer, and
   when a branch is dropped. Eighty are also checked against just the three rules.
+- That nothing is left out: each refusal and piece of gossip gets into the report, and each branch
+  that's offered gets into your notebook. Second thoughts go by the refusals that were reported.
 - That the page shows what the rules give it. In four seasons, every screen before landing is read
   for a title, a what or a why that you haven't heard. In three, the cards, buttons and drafts of
   nameless rumors are read for their owners. Quotes are read back and compared with what was said,
@@ -153,10 +172,11 @@ waiting as they stand. These are **only tested**.
 - The ties that you're shown before making amends, and that second thoughts about a version that you
   told bring just the suspects who were forecast. The words of a branch are the same whatever the
   secrets are, and only reading shows that they hint at none.
-- Your blame is never worse than the forecast warned of. The notes on people's habits, a client's
-  remarks on their own troubles, and the names in their account of who knows are true of what
-  happened. A good deed is searched for words such as "finds out", since the helper may have been
-  told. The rest of the prose is checked only by reading.
+- Your blame is never worse than the forecast warned of. The tests miss a case where it is, which
+  REVIEWS.md gives.
+- The notes on people's habits, a client's remarks on their own troubles, and the names in their
+  account of who knows are true of what happened. A good deed is searched for words such as "finds
+  out", since the helper may have been told. The rest of the prose is checked only by reading.
 - That a good save comes back, and that any other gets the notice. Editions are raised by hand, but
   a test fails if eighty seasons, or one that was saved earlier, go differently under the same one.
   Forty of those, and the saved one, are from before there were amends.
