@@ -67,3 +67,45 @@ README.md names each of these, so I don't count them as bugs.
 3. **A save that can't be continued is kept, but the page can't bring it back.** Cut the stored
    "season" short, reload and make a move. The old text is under "season.unread", which only the
    browser's own tools can reach. Raising the rules' edition does that to every game under way.
+
+## 2027-01-09, of f77c0f3
+
+A second look at the same code, where the review above didn't go. It found one bug, in the layout,
+and none in the rules. The bug and the three gaps above are still open.
+
+### What I tried
+
+All of it was in the built page, in Chromium.
+
+- The ticket's eight cases, which all read as it says.
+- 300 random seasons, each played in this build and in that of 6099124, from before the ticket.
+  The chair, cards, drafts, reports, endings and saves were the same, but for the lines on sources.
+- The last screen of each. Its counts of amends and of "traced to you alone" agreed with the
+  reports, and so did who told whom in the eighteen trails.
+- Replacing the game from another tab 205 times, over open drafts and half-done haircuts, and
+  starting over after about half of them. Also Back to a page that another tab had outrun, a frozen
+  tab, blocked storage, and closing the browser during a haircut. No game was lost without a notice.
+- Two weeks and both dialogs by keyboard alone, the names that a screen reader is given, high
+  contrast, and the notes that are played, with and without Mute.
+- Short screens, with emulated touch.
+
+I didn't try a real phone, a real screen reader or other browsers, or listen to the sounds.
+
+### Bug: on a phone held sideways, a haircut's words are off the screen, and swiping won't scroll
+
+Open a new game on a touch screen of 844 by 390 pixels, and seat Marit. Swipe up on the picture to
+see the rest of it. Then snip all seven locks, and tap each clipping that you can see.
+
+**What it did.** The page jumps to the top, and the picture runs from 96 to 600 pixels down, so it's
+cut off at her chin. Her words start at 600, and "Snip and catch" and "Just listen" are below them.
+A swipe on the picture doesn't scroll. One on the title bar moved the page 73 pixels, which left
+hardly anything but picture to touch. Only the 10-pixel margins at its sides still scroll.
+
+Clippings drift out of sight too. I caught all that were in view within 6 seconds, and the last came
+back after 57. None of her words were on the screen until the haircut was over. Her words are
+hidden, and the picture won't scroll, at 667 by 375, 740 by 360 and 896 by 414 too. At 390 by 844
+everything fits, and at 915 by 412 the buttons are beside the picture.
+
+**The right answer** is that you can read the client while you cut, and reach every clipping and the
+buttons. SPEC.md says, "Everyone on the station talks while you chase their floating clippings", and
+README.md offers a finger for it. Nothing is lost, and turning the phone upright gets around it.
