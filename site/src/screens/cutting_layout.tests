@@ -1,0 +1,73 @@
+// A haircut is all in view on any screen that's wider than it's tall.
+import test_tabs { BrowserTab, css, open_blank_tab, wait }
+import ../rules/haircut { head, lock_angles, room_height, room_width }
+
+with test_tabs
+
+const picture = css(".workspace")
+const words = css(".caption span")
+
+// A touch screen, with the page open on it.
+data Screen { tab: BrowserTab, width: Int, height: Int }
+
+fn Screen.new(size: (Int, Int)) -> Screen {
+  (tab, (width, height)) = (open_blank_tab(), size)
+  tab.add_touch_screen()
+  tab.resize(width, height)
+  tab.visit("/")
+  Screen { tab, width, height }
+}
+
+fn Screen.shows(self, target: Str) -> Bool {
+  box = @tab.bounding_box(target)
+  0.0 <= box.x <= F64(@width) - box.width and 0.0 <= box.y <= F64(@height) - box.height
+}
+
+fn Screen.expect_haircut_in_view(self) {
+  expect [picture, words, "Snip and catch", "Just listen"].filter(it => not @shows(it)) == []
+}
+
+// The point is in the picture's own units.
+fn Screen.touch(self, x: F64, y: F64) {
+  @tab.finger_down(picture, x, y)
+  @tab.finger_up()
+}
+
+fn Screen.snip(self, lock: F64) {
+  radians = lock.to_radians()
+  @touch(head.x + radians.sin() * 108.0, head.y - radians.cos() * 108.0)
+}
+
+// The finger goes to where a clipping is drawn, so this also checks that the picture isn't skewed.
+fn Screen.catch_a_clipping(self) {
+  adrift = @tab.bounding_boxes(css(".clipping circle"))
+  room = @tab.bounding_box(css(".workspace > rect:first-of-type"))
+  (x, y) = (adrift[0].x + adrift[0].width / 2.0, adrift[0].y + adrift[0].height / 2.0)
+  expect 0.0 < x < F64(@width) and 0.0 < y < F64(@height)
+  @touch((x - room.x) * room_width / room.width, (y - room.y) * room_height / room.height)
+  expect @tab.count(css(".clipping")) < adrift.size
+}
+
+test "on a phone held sideways, Marit's haircut can be followed and finished by finger" {
+  set_time_limit(120s)
+  screen = Screen(each((844, 390), (640, 360), (667, 375), (896, 414), (915, 412)))
+  tab = screen.tab
+  tab.tap("Seat Marit")
+  screen.expect_haircut_in_view()
+  tab.reload()
+  screen.expect_haircut_in_view()
+  expect tab.texts(words) == ["“Regulation length, please. You have eleven minutes.”"]
+
+  for lock in lock_angles { screen.snip(lock) }
+
+  wait(1s)
+  while tab.count(css(".clipping")) > 0 {
+    screen.catch_a_clipping()
+    screen.expect_haircut_in_view()
+    expect tab.texts(words) == ["“{tab.texts(css(".talk li:last-child"))[0]}”"]
+  }
+
+  expect screen.shows("Your turn to talk")
+  tab.tap("Your turn to talk")
+  expect tab.is_visible("Anything to tell Marit?")
+}
