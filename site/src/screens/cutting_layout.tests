@@ -1,6 +1,11 @@
 // A haircut is all in view on any screen that's wider than it's tall.
 import test_tabs { BrowserTab, css, open_blank_tab, wait }
 import ../rules/haircut { head, lock_angles, room_height, room_width }
+import ../rules/playthrough { random_moves }
+import ../rules/season { Move, Season }
+import ../stories/all { stories }
+import ../words/script { script }
+import ./helpers { store_moves }
 
 with test_tabs
 
@@ -70,4 +75,44 @@ test "on a phone held sideways, Marit's haircut can be followed and finished by 
   expect screen.shows("Your turn to talk")
   tab.tap("Your turn to talk")
   expect tab.is_visible("Anything to tell Marit?")
+}
+
+// The moves that lead to the haircut with the longest line, and to the one with the most to read.
+fn wordiest_haircuts() -> List<List<Move>> {
+  var found = List<(List<Move>, List<Int>)>()
+  for seed in 0..20 {
+    moves = random_moves(seed, makes_amends: true, discretion: 0.5)
+    var season = Season(stories)
+    for at, move in moves {
+      expect season.play(move)
+      :cutting(visit) = season.stage else continue
+      found.push((moves[..=at].list(), script(season, visit).map(line => Int(line.text.size))))
+    }
+  }
+
+  [found.max_by(it => it.1.max() else 0), found.max_by(it => it.1.sum())].filter_map(it => it?.0)
+}
+
+test "on any screen that's wider than it's tall, the wordiest haircuts stay in view to the end" {
+  set_time_limit(240s)
+
+  // The page's layout changes between 896 and 897.
+  (width, haircuts) = (each(640, 740, 896, 897, 1100, 1366, 2560), wordiest_haircuts())
+  expect haircuts.size == 2
+  screen = Screen((width, 360))
+  for height in [360, 480, 600, width - 1] {
+    screen.tab.resize(width, height)
+    for moves in haircuts {
+      store_moves(screen.tab, moves)
+      screen.tab.reload()
+      screen.expect_haircut_in_view()
+      while not screen.tab.is_disabled("Snip and catch") {
+        screen.tab.tap("Snip and catch")
+        screen.expect_haircut_in_view()
+      }
+
+      expect screen.shows("Your turn to talk")
+      expect not screen.tab.overflows_horizontally(css("html"))
+    }
+  }
 }
