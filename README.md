@@ -29,6 +29,10 @@ need, other than the name. So a client who seems to be no use may just have hear
 People also remember a name. Once they've heard whose trouble it is, from anyone, blurring it won't
 get around a feud. The draft warns you of that if you gave the name yourself.
 
+On any screen that's wider than it's tall, down to 640 by 360, a haircut needs no scrolling. The
+whole picture, the client's latest words and both buttons stay in view. What they said earlier
+scrolls beside the picture.
+
 The game saves itself in the browser after each move. A reload restarts a half-finished haircut.
 Nothing is left to chance, so the same choices always give the same six months. If a save can't be
 read, has a move that's refused, or was made under other rules, the page says that it couldn't be

@@ -14,7 +14,7 @@ import ./sound { BrowserSpeaker, Speaker }
 with Speaker = BrowserSpeaker {}
 
 view Page() {
-  <div class="page dark">
+  <div class="page dark" class.cutting={game.season.stage is :cutting(_)}>
     <Masthead/>
     if game.is_save_lost {
       <p class="alert warning lost-save" role="alert">

@@ -11,3 +11,8 @@
 .talk .tone-aside { border-color: transparent; color: var(--dim); font-style: italic; }
 .talk .tone-chat { color: var(--dim); }
 .talk .tone-secret { border-color: var(--brass); color: #ffdfa8; }
+
+/* Where the panel has no room to grow, the talk scrolls. A reversed column keeps its end in view. */
+@media (orientation: landscape) {
+  .so-far { display: flex; flex-direction: column-reverse; overflow: hidden auto; }
+}

@@ -39,9 +39,13 @@ pub view Cutting(visit: Visit) {
         <Icon name={icons.ear}/>"Just listen"
       </button>
     </div>
-    <ol class="pile talk prose" aria-live="polite">
-      for i, line in @lines[..@spoken] key i { <li class="tone-{line.tone.name}">{line.text}</li> }
-    </ol>
+    <div class="so-far">
+      <ol class="pile talk prose" aria-live="polite">
+        for i, line in @lines[..@spoken] key i {
+          <li class="tone-{line.tone.name}">{line.text}</li>
+        }
+      </ol>
+    </div>
     if @cut.is_done() {
       <MoveButton class="primary" autofocus move={:finish_cut}>"Your turn to talk"</MoveButton>
     }

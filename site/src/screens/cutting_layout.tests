@@ -19,8 +19,14 @@ fn Screen.new(size: (Int, Int)) -> Screen {
   (tab, (width, height)) = (open_blank_tab(), size)
   tab.add_touch_screen()
   tab.resize(width, height)
+  tab.set_frame_rate(20)
   tab.visit("/")
   Screen { tab, width, height }
+}
+
+fn Screen.set_height(edit self, height: Int) {
+  @height = height
+  @tab.resize(@width, height)
 }
 
 fn Screen.shows(self, target: Str) -> Bool {
@@ -99,15 +105,15 @@ test "on any screen that's wider than it's tall, the wordiest haircuts stay in v
   // The page's layout changes between 896 and 897.
   (width, haircuts) = (each(640, 740, 896, 897, 1100, 1366, 2560), wordiest_haircuts())
   expect haircuts.size == 2
-  screen = Screen((width, 360))
+  var screen = Screen((width, 360))
   for height in [360, 480, 600, width - 1] {
-    screen.tab.resize(width, height)
+    screen.set_height(height)
     for moves in haircuts {
       store_moves(screen.tab, moves)
       screen.tab.reload()
       screen.expect_haircut_in_view()
       while not screen.tab.is_disabled("Snip and catch") {
-        screen.tab.tap("Snip and catch")
+        screen.tab.click("Snip and catch")
         screen.expect_haircut_in_view()
       }
 
