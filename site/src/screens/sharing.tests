@@ -1,7 +1,7 @@
-import test_tabs { css }
+import test_tabs { BrowserTab, css }
 import ../rules/people { Crew }
 import ../rules/version { Version, whole }
-import ./helpers { haircut, open_after, quiet_weeks, ring_for }
+import ./helpers { haircut, open_after, quiet_weeks, ring_for, telling_week }
 
 with test_tabs
 
@@ -151,4 +151,65 @@ test "there's no warning for a name that you gave, if there's no feud" {
   tab = open_after(quiet_weeks([:marit]) + told + quiet_weeks([:dov, :kit]) + haircut(:yuna))
   tab.click("The ring")
   expect tab.is_visible("Tell Yuna") and tab.count(css(".feud")) == 0
+}
+
+const if_blurred = "If it's blurred on the way, you could still be suspected."
+
+test "a rumor's draft warns that it could be blurred to the part that you've owned up to" {
+  (helmet, unsent, second_opinion) = (2, 6, 13)
+  tab = open_after(
+    quiet_weeks([:marit, :dov, :kit, :marit, :yuna, :noor])
+      + telling_week(:dov, helmet, Detail.all)
+      + quiet_weeks([:marit, :kit, :noor, :marit])
+      + telling_week(:tavi, unsent, Detail.all)
+      + quiet_weeks([:kit, :noor])
+      + telling_week(:marit, second_opinion, [:who])
+      + haircut(:yuna)
+  )
+  for label in ["Own up for week 15", "Next week"] { tab.click(label) }
+
+  for client in ["Noor", "Kit", "Yuna", "Noor"] { seat_quietly(tab, client) }
+
+  for label in ["Seat Tavi", "Just listen", "Your turn to talk"] { tab.click(label) }
+
+  clear = "You have this at second hand. Its owner will suspect others, and not you, unless they confide in you before it gets back, or you own up to it."
+  tab.click("Yuna is worried about something")
+  expect tab.is_visible("{clear} {if_blurred}")
+  tab.click("Say where")
+  expect tab.is_visible(
+    "You have this at second hand, but you've owned up to knowing this much. Its owner will suspect you and whoever else they think knows."
+  )
+  for label in ["Say where", "Say who"] { tab.click(label) }
+
+  expect tab.is_visible(clear)
+  for label in ["Say who", "Tell Tavi", "Next week"] { tab.click(label) }
+
+  for label in ["Seat Yuna", "Just listen", "Your turn to talk", keep_quiet] { tab.click(label) }
+
+  expect tab.has_text(
+    css(".panel"),
+    "That narrows it to you and Marit, and Yuna cools toward both.",
+  )
+}
+
+const keep_quiet = "Keep quiet, and earn a little trust"
+
+fn seat_quietly(tab: BrowserTab, client: Str) {
+  for label in ["Seat {client}", "Just listen", "Your turn to talk", keep_quiet, "Next week"] {
+    tab.click(label)
+  }
+}
+
+test "a draft warns that it could be blurred to the part that its owner confided" {
+  stowaway = 3
+  tab = open_after(
+    quiet_weeks([:yuna, :kit, :tavi, :yuna])
+      + telling_week(:kit, stowaway, [:what, :why])
+      + quiet_weeks([:tavi, :yuna, :dov])
+      + haircut(:noor)
+  )
+  tab.click("Unsent")
+  expect tab.texts(css(".forecast")) == [
+    "Only Yuna could have told. Dov would be sure of it. You're in the clear, unless Dov tells you the rest before it gets back, or you own up to it. {if_blurred}",
+  ]
 }
