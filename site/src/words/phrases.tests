@@ -6,18 +6,36 @@ import ../rules/ties { blame_among }
 import ../rules/version { Detail, whole }
 import ../stories/all { stories }
 
-// The most that a player who reads this forecast has been warned that they could lose.
-fn warned_of(words: Str) -> Int {
-  if words.contains("Only you") or words.contains("before it gets back") { return blame_among(1) }
-  if words.contains("suspect you and") { blame_among(2) } else { 0 }
+// The most that a player who read this forecast was warned that they could lose. A condition counts
+// only if it came true.
+fn warned_of(words: Str, has_shared_more: Bool, was_blurred: Bool) -> Int {
+  if words.contains("Only you") or (has_shared_more and words.contains("before it gets back")) {
+    return blame_among(1)
+  }
+
+  if words.contains("suspect you and") or (was_blurred and words.contains("still be suspected")) {
+    return blame_among(2)
+  }
+
+  0
 }
 
 const confidences: List<Version?> = [none, whole.blurring(:why), whole]
 
+// Yuna is a witness who passes this on to the barber, and then takes it back to the owner.
+fn own_up_to_rumor(edit secret: Secret, version: Version) {
+  secret.confide(:yuna, version, 1)
+  secret.retell(Telling { teller: :yuna, listener: :barber, version, week: 1 })
+  _ = secret.bring_back(:yuna, version, 1)
+  secret.own_up(version, 1)
+}
+
 test "whatever happens before it gets back, the barber's blame is no worse than was forecast" (
   witnesses: List<(Crew, Version)>,
+  owned_up_before: Version?,
   told: Version,
-  lost_on_the_way: Detail?,
+  lost_on_the_way: List<Detail>,
+  owned_up_after: Version?,
 ) {
   var secret = Secret(:marit)
   for (member, knows) in witnesses {
@@ -25,12 +43,19 @@ test "whatever happens before it gets back, the barber's blame is no worse than 
   }
 
   if confidences[each(0..3)] is some(version) { secret.confide(:barber, version, 1) }
+  if owned_up_before is some(version) { own_up_to_rumor(edit secret, version) }
   if not secret.can_retell(:barber, told) { secret.confide(:yuna, told, 1) }
   words = forecast(secret, told)
 
+  believed = secret.belief_about(:barber)
   if confidences[each(0..3)] is some(version) { secret.confide(:barber, version, 2) }
-  suspects = secret.suspects(lost_on_the_way.map(detail => told.blurring(detail)) else told)
-  expect not suspects.has(:barber) or blame_among(suspects.size) <= warned_of(words)
+  if owned_up_after is some(version) { own_up_to_rumor(edit secret, version) }
+  back = Version.keeping(told.details().filter(detail => not lost_on_the_way.has(detail)))
+  suspects = secret.suspects(back)
+  warned = warned_of(words, secret.belief_about(:barber) != believed, back != told)
+
+  // Nobody passes on a version with no details.
+  expect back.is_blank() or not suspects.has(:barber) or blame_among(suspects.size) <= warned
 }
 
 // Whether someone's note was true of one move. A note that's reworded needs its meaning given here.
