@@ -33,6 +33,10 @@ On any screen that's wider than it's tall, down to 640 by 360, a haircut needs n
 whole picture, the client's latest words and both buttons stay in view. What they said earlier
 scrolls beside the picture.
 
+A gossip can drop the very detail that cleared you. So when the owner counts you as knowing some of
+a draft's details, but not all, its forecast adds, "If it's blurred on the way, you could still be
+suspected." That goes for rumors too, and for your two choices when a client asks for a detail.
+
 The game saves itself in the browser after each move. A reload restarts a half-finished haircut.
 Nothing is left to chance, so the same choices always give the same six months. If a save can't be
 read, has a move that's refused, or was made under other rules, the page says that it couldn't be

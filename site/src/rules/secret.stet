@@ -214,6 +214,17 @@ pub fn Secret.suspects(self, version: Version) -> List<Person> {
   Person.all.filter(person => person != @owner and @belief_about(person).covers(version))
 }
 
+// Whether the barber isn't a suspect for this version, but would be if it lost some details.
+pub fn Secret.could_blurring_expose(self, version: Version) -> Bool {
+  claim result
+    == (not @could_have_told(:barber, version, @tellings.size) and any detail: Detail {
+      version.has(detail) and @had_shared(:barber, detail, @tellings.size)
+    })
+
+  believed = @belief_about(:barber)
+  not believed.covers(version) and version.details().any(detail => believed.has(detail))
+}
+
 // The owner tells someone, or knowingly lets them see.
 pub fn Secret.confide(edit self, listener: Person, version: Version, week: Int) {
   proved require listener != @owner
@@ -288,6 +299,21 @@ proof fn same_suspects(earlier: Secret, later: Secret, count: Int) {
     every detail: Detail {
       later.had_shared(person, detail, count) == earlier.had_shared(person, detail, count)
     }
+  }
+}
+
+// Whatever is said meanwhile, and however much is lost on the way back, the barber's blame is no
+// worse than could be foreseen.
+pub proof fn blame_is_no_worse(now: Secret, later: Secret, told: Version, back: Version) {
+  require later.follows_from(now) and told.covers(back) and not back.is_blank()
+  spec (foreseen, suspects) = (now.suspects(told), later.suspects(back))
+
+  // Everyone who was going to share the blame still does.
+  claim every person in foreseen { suspects.has(person) }
+
+  // Unless the owner has confided more or heard the barber own up, suspicion is no surprise.
+  claim if suspects.has(:barber) and later.belief_about(:barber) == now.belief_about(:barber) {
+    foreseen.has(:barber) or now.could_blurring_expose(told)
   }
 }
 

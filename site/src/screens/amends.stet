@@ -88,7 +88,7 @@ view Consequences(client: Crew, outlook: Outlook) {
     <div class="pile refused">
       <h4 class="eyebrow">"{refusal.helper.label} refused this. If it gets back"</h4>
       <p class="prose">"“{trouble.story.retold(refusal.version)}”"</p>
-      <Lineup secret={trouble.secret} version={refusal.version}/>
+      <Lineup secret={trouble.secret} version={refusal.version} comes_straight_back={true}/>
     </div>
   }
 }

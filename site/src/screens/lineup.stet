@@ -3,19 +3,25 @@ import ../pictures/face { Portrait }
 import ../rules/people { Person }
 import ../rules/secret { Secret }
 import ../rules/version { Version }
-import ../words/phrases { forecast, in_words }
+import ../words/phrases { draft_forecast, forecast, in_words }
 import ./parts { Name }
 
 // Only the owner can tell the barber who else they think knows.
-pub view Lineup(secret: Secret, version: Version) {
-  if secret.is_confided() {
-    <Suspects secret={secret} version={version}/>
+pub view Lineup(secret: Secret, version: Version, comes_straight_back: Bool = false) {
+  live words = if comes_straight_back {
+    forecast(secret, version)
   } else {
-    <p>{forecast(secret, version)}</p>
+    draft_forecast(secret, version)
+  }
+
+  if secret.is_confided() {
+    <Suspects secret={secret} version={version} words={@words}/>
+  } else {
+    <p>{@words}</p>
   }
 }
 
-view Suspects(secret: Secret, version: Version) {
+view Suspects(secret: Secret, version: Version, words: Str) {
   live suspects = secret.suspects(version)
 
   <ul class="lineup">
@@ -32,7 +38,7 @@ view Suspects(secret: Secret, version: Version) {
       </li>
     }
   </ul>
-  <p class="forecast among-{@suspects.size}" role="status">{forecast(secret, version)}</p>
+  <p class="forecast among-{@suspects.size}" role="status">{words}</p>
 }
 
 fn alibi(believed: Version, version: Version) -> Text {

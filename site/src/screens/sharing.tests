@@ -5,6 +5,11 @@ import ./helpers { haircut, open_after, quiet_weeks, ring_for, telling_week }
 
 with test_tabs
 
+const helmet = 2
+const stowaway = 3
+const unsent = 6
+const second_opinion = 13
+
 const rumor = "Someone has been having panic attacks"
 
 test "each detail that's blurred changes the words, and widens the suspects" {
@@ -156,7 +161,6 @@ test "there's no warning for a name that you gave, if there's no feud" {
 const if_blurred = "If it's blurred on the way, you could still be suspected."
 
 test "a rumor's draft warns that it could be blurred to the part that you've owned up to" {
-  (helmet, unsent, second_opinion) = (2, 6, 13)
   tab = open_after(
     quiet_weeks([:marit, :dov, :kit, :marit, :yuna, :noor])
       + telling_week(:dov, helmet, Detail.all)
@@ -200,16 +204,23 @@ fn seat_quietly(tab: BrowserTab, client: Str) {
   }
 }
 
+// Dov has confided all of "Unsent" but the why, which you have from Yuna.
+const dov_was_guarded = quiet_weeks([:yuna, :kit, :tavi, :yuna])
+  + telling_week(:kit, stowaway, [:what, :why])
+  + quiet_weeks([:tavi, :yuna, :dov])
+
 test "a draft warns that it could be blurred to the part that its owner confided" {
-  stowaway = 3
-  tab = open_after(
-    quiet_weeks([:yuna, :kit, :tavi, :yuna])
-      + telling_week(:kit, stowaway, [:what, :why])
-      + quiet_weeks([:tavi, :yuna, :dov])
-      + haircut(:noor)
-  )
+  tab = open_after(dov_was_guarded + haircut(:noor))
   tab.click("Unsent")
   expect tab.texts(css(".forecast")) == [
     "Only Yuna could have told. Dov would be sure of it. You're in the clear, unless Dov tells you the rest before it gets back, or you own up to it. {if_blurred}",
   ]
+}
+
+test "your choices when a client asks for a detail have that warning too" {
+  tab = open_after(dov_was_guarded + haircut(:tavi))
+  for label in ["Unsent", "Say who", "Tell Tavi"] { tab.click(label) }
+
+  expect tab.is_visible("Tavi wants to know who")
+  expect tab.texts(css(".forecast")).map(words => words.ends_with(if_blurred)) == [true, true]
 }

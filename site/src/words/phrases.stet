@@ -41,7 +41,14 @@ pub fn time_left(weeks: Int) -> Text {
   if weeks == 1 { "last chance" } else { "{weeks} weeks left" }
 }
 
-// What the barber can expect if this version gets back. Only its owner can say who else knows.
+// What the barber can expect from telling this version, which gossips may blur before it gets back.
+pub fn draft_forecast(secret: Secret, version: Version) -> Text {
+  words = forecast(secret, version)
+  if not secret.could_blurring_expose(version) { return words }
+  "{words} If it's blurred on the way, you could still be suspected."
+}
+
+// What the barber can expect if this very version gets back. Only its owner can say who else knows.
 pub fn forecast(secret: Secret, version: Version) -> Text {
   if not secret.is_confided() {
     if secret.suspects(version).has(:barber) {

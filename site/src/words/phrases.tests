@@ -1,5 +1,5 @@
 import ../rules/people { crew }
-import ../rules/playthrough { random_moves }
+import ../rules/playthrough { each_version, random_moves }
 import ../rules/season { Season }
 import ../rules/secret { Telling }
 import ../rules/ties { blame_among }
@@ -45,7 +45,7 @@ test "whatever happens before it gets back, the barber's blame is no worse than 
   if confidences[each(0..3)] is some(version) { secret.confide(:barber, version, 1) }
   if owned_up_before is some(version) { own_up_to_rumor(edit secret, version) }
   if not secret.can_retell(:barber, told) { secret.confide(:yuna, told, 1) }
-  words = forecast(secret, told)
+  words = draft_forecast(secret, told)
 
   believed = secret.belief_about(:barber)
   if confidences[each(0..3)] is some(version) { secret.confide(:barber, version, 2) }
@@ -56,6 +56,26 @@ test "whatever happens before it gets back, the barber's blame is no worse than 
 
   // Nobody passes on a version with no details.
   expect back.is_blank() or not suspects.has(:barber) or blame_among(suspects.size) <= warned
+}
+
+test "a draft's forecast adds a sentence just if the barber is thought to know only part of it" {
+  (known, told) = (each_version(), each_version())
+  var secret = Secret(:marit)
+  secret.confide(:yuna, whole, 1)
+  if each(false, true) {
+    secret.confide(:barber, known, 1)
+  } else {
+    own_up_to_rumor(edit secret, known)
+  }
+
+  shared = told.details().count(detail => known.has(detail))
+  added: Text = if 0 < shared < told.details().size {
+    " If it's blurred on the way, you could still be suspected."
+  } else {
+    ""
+  }
+
+  expect draft_forecast(secret, told) == forecast(secret, told) + added
 }
 
 // Whether someone's note was true of one move. A note that's reworded needs its meaning given here.
