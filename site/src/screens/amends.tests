@@ -11,6 +11,7 @@ with test_tabs
 
 const ring = 0
 const helmet = 2
+const stowaway = 3
 const cardigan = 4
 
 // Yuna suspects you and Kit.
@@ -208,4 +209,40 @@ test "a choice with a lineup fits a small phone" {
   tab = open_after(dov_has_refused + quiet_weeks([:marit]) + haircut(:dov))
   tab.resize(340, 700)
   expect not tab.overflows_horizontally(css("html"))
+}
+
+test "a refused version has its forecast if you've heard it, whoever told it to them" {
+  moves = quiet_weeks([:tavi])
+    + telling_week(:yuna, stowaway, Detail.all)
+    + telling_week(:kit, helmet, [:what])
+    + telling_week(:noor, helmet, Detail.all)
+    + telling_week(:tavi, cardigan, Detail.all)
+    + telling_week(:yuna, cardigan, [:what, :place])
+  tab = open_after(moves + haircut(:noor))
+  expect tab.texts(css(".refused .prose")) == [
+    "“Someone has unraveled a cardigan in the greenhouse fan for one reason or another.”",
+    "“Noor has unraveled a cardigan somewhere aboard and is too ashamed to admit borrowing it.”",
+  ]
+  expect tab.texts(css(".refused:has(.lineup) .forecast")) == [
+    "Noor would suspect you and Dov, and cool toward both.",
+    "Only you could have told. Noor would be sure of it.",
+  ]
+  expect not tab.screen().contains("haven't heard in full")
+  tab.click("Deliver Yuna's words")
+  expect tab.has_text(css(".panel .event-return"), "Only you could have told.")
+}
+
+fn unheard_line(helper: Str) -> Text {
+  "{helper} refused something that you haven't heard in full. If it gets back, you can't tell who'll be blamed."
+}
+
+test "a refused version that you haven't heard gets a warning, and nothing more" {
+  moves = quiet_weeks([:kit, :marit, :noor, :tavi])
+    + telling_week(:marit, cardigan, [:who, :what, :place])
+    + quiet_weeks([:yuna])
+  tab = open_after(moves + haircut(:dov))
+  expect tab.texts(css(".refused")) == [unheard_line("Marit")]
+  expect tab.count(css(".lineup")) == 0 and not tab.screen().contains("The shakes")
+  tab.click("Deliver Marit's words")
+  expect tab.is_visible("Marit and Dov are speaking again") and tab.count(css(".event-help")) == 0
 }
