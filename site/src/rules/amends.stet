@@ -294,6 +294,15 @@ pub fn Station.outlook(self, amends: Amends) -> Outlook? {
     }
   }
 
+  // No version that the barber has heard can come back on second thoughts without a forecast.
+  claim if result is some(outlook) {
+    every id, trouble in @troubles {
+      if outlook.station.second_thought(id, @ties) is some(it) {
+        outlook.refusals.has(it) or not trouble.secret.can_retell(:barber, it.version)
+      }
+    }
+  }
+
   if not @can_make(amends) { return none }
   var after = copy self, refusals = List<Refusal>()
   after.mend(amends)

@@ -5,7 +5,7 @@ import ../rules/season { Move, Season, move_for }
 import ../rules/version { Detail, Version, whole }
 import ../stories/all { stories }
 import ../stories/voices { voice_of }
-import ./helpers { haircut, open_after, quiet_weeks, store_moves, telling_week, version_in }
+import ./helpers { haircut, open_after, quiet_weeks, store_moves, telling_week, unheard_line, version_in }
 
 with test_tabs
 
@@ -230,10 +230,6 @@ test "a refused version has its forecast if you've heard it, whoever told it to 
   expect not tab.screen().contains("haven't heard in full")
   tab.click("Deliver Yuna's words")
   expect tab.has_text(css(".panel .event-return"), "Only you could have told.")
-}
-
-fn unheard_line(helper: Str) -> Text {
-  "{helper} refused something that you haven't heard in full. If it gets back, you can't tell who'll be blamed."
 }
 
 test "a refused version that you haven't heard gets a warning, and nothing more" {

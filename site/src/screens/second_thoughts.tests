@@ -1,0 +1,124 @@
+// What a card for amends says of second thoughts, in whole seasons.
+import test_tabs { BrowserTab, css }
+import ../rules/playthrough { random_moves }
+import ../rules/season { Move, Season, move_for }
+import ../rules/station { Amends, Reckoning, Refusal }
+import ../rules/version { Version }
+import ../stories/all { stories }
+import ../words/phrases { names }
+import ./helpers { open_after, said_in_chair, store_moves, unheard_line }
+
+with test_tabs
+
+// This goes by the ties, the reports and the rules in README.md.
+fn could_be_thought_over(season: Season, amends: Amends) -> List<Refusal> {
+  station = season.station
+  station.events.filter_map(event => {
+    :refused(helper, version) = event.happening else return none
+    owner = stories[event.trouble].owner
+    warmth = station.ties.between(helper, owner)
+    ends_feud = warmth <= 1 and match amends {
+      :deliver(branch) => branch.is_between(helper, owner)
+      :own_up(it) => (it.owner == owner and warmth + it.back.cost_to(helper) >= 2)
+        or (it.owner == helper and warmth + it.back.cost_to(owner) >= 2)
+    }
+
+    is_open = station.troubles[event.trouble].is_open(station.week)
+    if ends_feud and is_open { Refusal { trouble: event.trouble, helper, version } } else { none }
+  })
+}
+
+fn has_heard(season: Season, id: Int, version: Version) -> Bool {
+  said_in_chair(season, id).any(heard => heard.covers(version))
+}
+
+// The card has each version that the barber has heard, a line for the rest, and nothing else.
+fn expect_each_refusal(tab: BrowserTab, card: Str, season: Season, amends: Amends) {
+  var sentences = List<Text>(), lines = List<Text>()
+  for it in could_be_thought_over(season, amends) {
+    sentence = "“{stories[it.trouble].retold(it.version)}”"
+    line = unheard_line(it.helper.label)
+    if has_heard(season, it.trouble, it.version) {
+      if not sentences.has(sentence) { sentences.push(sentence) }
+    } else if not lines.has(line) {
+      lines.push(line)
+    }
+  }
+
+  shown = tab.texts(css("{card} .refused"))
+  expect tab.texts(css("{card} .refused .prose")) == sentences
+  expect shown[sentences.size..] == lines
+
+  // A refused version comes straight back, if it comes at all.
+  expect shown.all(words => not words.contains("blurred"))
+}
+
+// The returns that making these amends really brings, each with its trouble.
+fn returns_from(season: Season, amends: Amends) -> List<(Int, Reckoning)> {
+  var after = copy season, returns = List<(Int, Reckoning)>()
+  expect after.play(move_for(amends))
+  events = after.station.events[season.station.events.size..]
+  for at, event in events {
+    if event.happening is not :thought_again(_) { continue }
+    :came_back(back) = events[at + 2].happening else panic("help comes back")
+    returns.push((event.trouble, back))
+  }
+
+  returns
+}
+
+fn expect_no_surprise(tab: BrowserTab, card: Str, season: Season, amends: Amends) {
+  shown = tab.texts(css("{card} .refused"))
+  for (id, back) in returns_from(season, amends) {
+    if not has_heard(season, id, back.version) {
+      expect shown.has(unheard_line(back.bearer.label))
+      continue
+    }
+
+    [words] = shown.filter(it => it.contains(stories[id].retold(back.version))) else {
+      panic("the version that came back should be on the card once")
+    }
+
+    if words.contains("second hand") {
+      expect words.contains("will suspect you") == back.suspects.has(:barber)
+    } else {
+      suspects = names(back.suspects)
+      expect ["Only {suspects} could", "suspect {suspects},", "suspect {suspects}:"].any(
+        it => words.contains(it)
+      )
+    }
+  }
+}
+
+// Checks each card that has refusals to go with it, and returns how many there were.
+fn check_cards(tab: BrowserTab, moves: [Move]) -> Int {
+  var season = Season(stories), visited = 0
+  for at, move in moves {
+    expect season.play(move)
+    :sharing(visit) = season.stage else continue
+    for place, amends in season.station.amends_for(visit.client) {
+      if not season.station.can_make(amends) { continue }
+      if could_be_thought_over(season, amends).is_empty() { continue }
+      store_moves(tab, moves[..=at])
+      card = ".panel .amends:nth-child({place + 1})"
+      expect_each_refusal(tab, card, season, amends)
+      expect_no_surprise(tab, card, season, amends)
+      visited += 1
+    }
+  }
+
+  visited
+}
+
+// A barber who never makes amends is offered them for longer, while gossip brings more refusals.
+test "a card warns of all that second thoughts could bring back, and has nothing unheard" {
+  set_time_limit(120s)
+  (first, makes_amends) = each((0, false), (100, false), (200, false), (0, true))
+  tab = open_after([])
+  var checked = 0
+  for seed in first..first + 100 {
+    checked += check_cards(tab, random_moves(seed, makes_amends: makes_amends))
+  }
+
+  expect checked > 0
+}
