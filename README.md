@@ -85,8 +85,12 @@ of the other's thinks again, before that week's gossip and lapses. They help on 
 that they refused which has all that they need, and that version comes back as usual. Without one,
 nothing happens, and you may tell them again. Several troubles are taken in the stories' order,
 while the pair are still speaking. A feud that ends in any other way brings no second thoughts.
-Before you choose, you get the usual forecast for each version that you told and that one of the
-pair refused, whether or not it was enough.
+
+Before you choose, each refused version that could be thought over gets its sentence and forecast,
+if you've heard all of it in one telling, whoever told it to them. Each appears once, in the order
+of the refusals. For the rest, there's one line for each person who refused: "Marit refused
+something that you haven't heard in full. If it gets back, you can't tell who'll be blamed." The
+card doesn't say whether a version was enough.
 
 ## The rules that it keeps
 
@@ -230,8 +234,8 @@ These are **only tested**.
 - If a helper is also blamed, the return's cost to them is counted after the 2 that helping earned.
 - "Earliest" in second thoughts goes by when a version was refused. If owning up ends two feuds, and
   both colleagues could help with one trouble, it's the one who refused such a version first.
-- A version that you told gets its forecast even if it reached the one who refused it by gossip. One
-  that you never told gets none, though it can still bring second thoughts.
+- A version that two colleagues refused has one forecast, under both of their names.
+- A refused version comes straight back, so its forecast says nothing of being blurred on the way.
 
 ## The code
 

@@ -287,18 +287,61 @@ test "the outlook for owning up counts you as knowing that version already" {
   expect outlook.station.troubles[0].secret.suspects(rumor) == [:barber, :marit, :dov, :kit]
 }
 
-test "the outlook has no version that you never told, though it may still bring help" {
+test "the outlook has a version that you never told just if you've heard all of it at once" {
+  // Dov refuses what he saw for himself, which is all but the why.
+  seen = whole.blurring(:why)
+  (heard, is_shown) = each<(List<Version>, Bool)>(
+    ([whole], true),
+    ([seen], true),
+    ([whole.blurring(:who), whole.blurring(:place)], false),
+    ([], false),
+  )
   var station = Station([story_of(:marit, [:dov], [:dov])])
-  station.hear(0, :marit, whole)
+  for version in heard { station.hear(0, :marit, version) }
+
   for _ in 0..5 { station.pass_week() }
 
   station.take_branch(from_marit)
-  expect station.outlook(:deliver(from_marit))?.refusals == []
+  outlook = station.outlook(:deliver(from_marit)) else panic("Dov isn't silent")
+  if is_shown {
+    expect outlook.refusals == [Refusal { trouble: 0, helper: :dov, version: seen }]
+    expect outlook.unheard == []
+  } else {
+    expect outlook.refusals == [] and outlook.unheard == [:dov]
+  }
+
   station.make_amends(:deliver(from_marit))
   expect station.troubles[0].secret.help?.helper == :dov
 }
 
-test "second thoughts about a version that you told them bring just the suspects that were foreseen" {
+test "each person who refused what you haven't heard is in the outlook once" {
+  var station = Station([
+    story_of(:dov, [:marit], [:marit]),
+    story_of(:marit, [:dov], [:dov]),
+    story_of(:dov, [:marit], [:marit]),
+  ])
+  for _ in 0..5 { station.pass_week() }
+
+  station.take_branch(from_marit)
+  expect station.outlook(:deliver(from_marit))?.unheard == [:marit, :dov]
+}
+
+test "a version is in the outlook once, however often it was refused, and by however many" {
+  part = whole.blurring(:why)
+  var station =
+    Station([story_of(:yuna, [:tavi, :kit], [:dov]), story_of(:yuna, [], [:tavi, :kit])])
+  station.hear(0, :kit, part)
+  station.hear(1, :yuna, whole)
+  station.tell(0, :dov, part)
+  tellings: List<(Crew, Version)> = [(:kit, whole), (:kit, part), (:tavi, whole), (:kit, whole)]
+  for (helper, version) in tellings { station.tell(1, helper, version) }
+
+  outlook = station.outlook(station.amends()[0]) else panic("you can own up to anyone")
+  expect outlook.versions().keys() == [(1, whole), (1, part)]
+  expect outlook.versions().values() == [[:kit, :tavi], [:kit]]
+}
+
+test "second thoughts bring just the suspects that were foreseen" {
   var season = Season(stories)
   for move in random_moves(each(0..100), makes_amends: true) {
     before = copy season.station
@@ -309,11 +352,14 @@ test "second thoughts about a version that you told them bring just the suspects
     for at, event in events {
       if event.happening is not :thought_again(_) { continue }
       :came_back(back) = events[at + 2].happening else panic("help comes back")
-      was_told = before.events.any(
-        it => it.trouble == event.trouble and it.happening == :told(back.bearer, back.version)
-      )
       refusal = Refusal { trouble: event.trouble, helper: back.bearer, version: back.version }
-      expect outlook.refusals.has(refusal) or not was_told
+      was_heard = before.troubles[event.trouble].secret.can_retell(:barber, back.version)
+      expect if was_heard {
+        outlook.refusals.has(refusal)
+      } else {
+        outlook.unheard.has(back.bearer)
+      }
+
       expect outlook.station.troubles[event.trouble].secret.suspects(back.version) == back.suspects
     }
   }

@@ -83,12 +83,17 @@ view Consequences(client: Crew, outlook: Outlook) {
       <p>"Once they're speaking, either may think again about a trouble that they refused."</p>
     }
   </div>
-  for i, refusal in outlook.refusals key i {
-    trouble = outlook.station.troubles[refusal.trouble]
+  for (id, version), helpers in outlook.versions() {
+    trouble = outlook.station.troubles[id]
     <div class="pile refused">
-      <h4 class="eyebrow">"{refusal.helper.label} refused this. If it gets back"</h4>
-      <p class="prose">"“{trouble.story.retold(refusal.version)}”"</p>
-      <Lineup secret={trouble.secret} version={refusal.version} comes_straight_back={true}/>
+      <h4 class="eyebrow">"{names(helpers)} refused this. If it gets back"</h4>
+      <p class="prose">"“{trouble.story.retold(version)}”"</p>
+      <Lineup secret={trouble.secret} version={version} comes_straight_back={true}/>
     </div>
+  }
+  for helper in outlook.unheard {
+    <p class="refused">
+      "{helper.label} refused something that you haven't heard in full. If it gets back, you can't tell who'll be blamed."
+    </p>
   }
 }

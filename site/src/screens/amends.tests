@@ -5,7 +5,9 @@ import ../rules/season { Move, Season, move_for }
 import ../rules/version { Detail, Version, whole }
 import ../stories/all { stories }
 import ../stories/voices { voice_of }
-import ./helpers { haircut, open_after, quiet_weeks, store_moves, telling_week, unheard_line, version_in }
+import ./helpers {
+  haircut, open_after, quiet_weeks, store_moves, telling_week, unheard_line, version_in,
+}
 
 with test_tabs
 
