@@ -5,6 +5,7 @@ import ./helpers { haircut, open_after, quiet_weeks, ring_for, telling_week }
 
 with test_tabs
 
+const ring = 0
 const helmet = 2
 const stowaway = 3
 const unsent = 6
@@ -223,4 +224,50 @@ test "your choices when a client asks for a detail have that warning too" {
 
   expect tab.is_visible("Tavi wants to know who")
   expect tab.texts(css(".forecast")).map(words => words.ends_with(if_blurred)) == [true, true]
+}
+
+test "a draft warns of a name that a report showed being passed on, however it's blurred" {
+  tab = open_after(
+    quiet_weeks([:tavi])
+      + telling_week(:dov, stowaway, [:who, :what])
+      + quiet_weeks([:marit])
+      + telling_week(:tavi, ring, Detail.all)
+      + haircut(:dov)
+  )
+  for label in ["The ring", "Say who"] {
+    tab.click(label)
+    expect tab.texts(css(".feud"))
+      == ["Dov isn't speaking to Marit, and won't help, having already heard the name."]
+  }
+
+  tab.click("Tell Dov")
+  expect tab.texts(css(".panel .event-loss")).has("Dov could help, but isn't speaking to Marit.")
+}
+
+test "a draft warns of a name that was passed on before you knew of the trouble" {
+  tab = open_after(
+    quiet_weeks([:dov, :kit, :tavi, :dov])
+      + telling_week(:yuna, stowaway, Detail.all)
+      + quiet_weeks([:tavi, :dov])
+      + haircut(:yuna)
+  )
+  for label in ["Noor has unraveled a cardigan", "Say who"] { tab.click(label) }
+
+  expect tab.texts(css(".feud"))
+    == ["Yuna isn't speaking to Noor, and won't help, having already heard the name."]
+}
+
+test "a draft has no feud warning while you haven't heard the who" {
+  tab = open_after(
+    quiet_weeks([:yuna, :noor, :dov, :yuna, :tavi, :marit, :noor, :dov])
+      + telling_week(:tavi, unsent, Detail.all)
+      + quiet_weeks([:yuna, :noor, :dov, :tavi, :noor])
+      + haircut(:dov)
+  )
+  tab.click("Someone can't read the checklists")
+  expect tab.is_visible("Tell Dov") and tab.count(css(".feud")) == 0
+  expect tab.texts(css(".panel > .pile")).all(words => not words.contains("Marit"))
+  for label in ["Diary", "Week 12: Dov's haircut"] { tab.click(label) }
+
+  expect tab.has_text(css("details[open]"), "Tavi passes on the who and the what to Dov.")
 }
