@@ -126,6 +126,30 @@ pub fn Trouble.reaction(self, listener: Crew, version: Version, ties: Ties) -> R
   :needs_more(remedy.needs.details().filter(detail => not version.has(detail)))
 }
 
+// How a client who isn't speaking to the owner would know whose trouble it is.
+pub type FeudWarning = draft_has_name | barber_gave_name
+
+// What the barber can tell of a feud's bearing on a draft, whether or not the client could help.
+pub fn Trouble.feud_warning(self, client: Crew, version: Version, ties: Ties) -> FeudWarning? {
+  // A refusal comes unwarned only if the barber hasn't heard the who, or nobody has passed it on to
+  // the client.
+  claim if result is none and @reaction(client, version, ties) == :refuses {
+    not @secret.is_named_to(:barber) or every telling in @secret.tellings {
+      telling.listener != client or not telling.version.who or telling.teller == @secret.owner
+    }
+  }
+
+  // No warning puts the barber off a client who would have helped.
+  claim result is none or @reaction(client, version, ties) != :will_help
+
+  if ties.standing(client, @secret.owner) != :broken { return none }
+  if @secret.tellings.any(it => it.teller == :barber and it.listener == client and it.version.who) {
+    return :barber_gave_name
+  }
+
+  if version.who { :draft_has_name } else { none }
+}
+
 // What someone does with a secret that they can't help with.
 pub type Habit = keeps_it | asks_the_owner | gossips(leaving_out: Detail)
 

@@ -66,11 +66,7 @@ fn prompt(visit: Visit) -> Line {
 
 view Draft(lead: Lead, client: Crew) {
   var version = lead.version
-  live secret = game.station.troubles[lead.id].secret
-
-  // The client may have the name from someone else, but the barber can't count on knowing that.
-  live gave_name =
-    @secret.tellings.any(it => it.teller == :barber and it.listener == client and it.version.who)
+  live trouble = game.station.troubles[lead.id]
 
   <div class="pile">
     <h3 class="eyebrow">"Tap a detail to blur it"</h3>
@@ -79,11 +75,13 @@ view Draft(lead: Lead, client: Crew) {
         <Phrase lead={lead} detail={detail} version={edit @version}/>
       }
     </div>
-    if (@version.who or @gave_name)
-        and game.station.ties.standing(client, @secret.owner) == :broken {
+    if @trouble.feud_warning(client, @version, game.station.ties) is some(warning) {
       <p class="bad feud">
-        "{client.label} isn't speaking to {@secret.owner.label}, and won't help"
-        if @gave_name { ", since you've already given the name." } else { " if you give the name." }
+        "{client.label} isn't speaking to {@trouble.secret.owner.label}, and won't help"
+        match warning {
+          :draft_has_name => " if you give the name."
+          :barber_gave_name => ", since you've already given the name."
+        }
       </p>
     }
   </div>
@@ -92,7 +90,7 @@ view Draft(lead: Lead, client: Crew) {
     if @version.is_blank() {
       <p>"That's too vague to be worth saying. Keep at least one detail."</p>
     } else {
-      <Lineup secret={@secret} version={@version}/>
+      <Lineup secret={@trouble.secret} version={@version}/>
     }
   </div>
   <MoveButton class="primary" disabled={@version.is_blank()} move={:tell(lead.id, @version)}>
