@@ -27,7 +27,10 @@ Each of the 24 weeks goes the same way.
 Someone sees that a trouble is their sort of thing only when the version has a detail that they
 need, other than the name. So a client who seems to be no use may just have heard the wrong part.
 People also remember a name. Once they've heard whose trouble it is, from anyone, blurring it won't
-get around a feud. The draft warns you of that if you gave the name yourself.
+get around a feud. The draft warns you of that, however you blur it, if you gave the name yourself,
+or if any report so far shows the who being passed to them, even from before you knew of the
+trouble. There's no such warning while you haven't heard the who, or for a name that the client had
+only as a witness. In those two cases a blurred draft can still be refused.
 
 On any screen that's wider than it's tall, down to 640 by 360, a haircut needs no scrolling. The
 whole picture, the client's latest words and both buttons stay in view. What they said earlier

@@ -127,7 +127,7 @@ pub fn Trouble.reaction(self, listener: Crew, version: Version, ties: Ties) -> R
 }
 
 // How a client who isn't speaking to the owner would know whose trouble it is.
-pub type FeudWarning = draft_has_name | barber_gave_name
+pub type FeudWarning = draft_has_name | barber_gave_name | gossip_gave_name
 
 // What the barber can tell of a feud's bearing on a draft, whether or not the client could help.
 pub fn Trouble.feud_warning(self, client: Crew, version: Version, ties: Ties) -> FeudWarning? {
@@ -142,11 +142,17 @@ pub fn Trouble.feud_warning(self, client: Crew, version: Version, ties: Ties) ->
   // No warning puts the barber off a client who would have helped.
   claim result is none or @reaction(client, version, ties) != :will_help
 
-  if ties.standing(client, @secret.owner) != :broken { return none }
-  if @secret.tellings.any(it => it.teller == :barber and it.listener == client and it.version.who) {
-    return :barber_gave_name
-  }
+  // A warning names the owner, so there's none for a barber who hasn't heard the who.
+  claim result is none
+    or any telling in @secret.tellings { telling.listener == :barber and telling.version.who }
 
+  if ties.standing(client, @secret.owner) != :broken { return none }
+  if not @secret.is_named_to(:barber) { return none }
+  namings = @secret.tellings.filter(it => it.listener == client and it.version.who)
+  if namings.any(it => it.teller == :barber) { return :barber_gave_name }
+
+  // The reports show all gossip, but not what a witness had from the owner.
+  if namings.any(it => it.teller != @secret.owner) { return :gossip_gave_name }
   if version.who { :draft_has_name } else { none }
 }
 

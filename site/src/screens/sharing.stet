@@ -81,6 +81,7 @@ view Draft(lead: Lead, client: Crew) {
         match warning {
           :draft_has_name => " if you give the name."
           :barber_gave_name => ", since you've already given the name."
+          :gossip_gave_name => ", having already heard the name."
         }
       </p>
     }

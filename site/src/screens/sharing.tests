@@ -140,7 +140,7 @@ test "someone who was given the name three weeks ago still refuses, and the draf
   expect tab.count(css(".panel .event-help")) == 0 and tab.has_text(css(".notebook"), "The ring")
 }
 
-test "a blurred draft doesn't warn of a name that the client had from someone else" {
+test "a blurred draft doesn't warn of a name that the client had only as a witness" {
   clients: List<Crew> = [:noor, :marit, :kit, :tavi, :yuna, :marit, :kit]
   tab = open_after(quiet_weeks(clients) + haircut(:dov))
 
