@@ -306,6 +306,7 @@ proof fn same_suspects(earlier: Secret, later: Secret, count: Int) {
 // worse than could be foreseen.
 pub proof fn blame_is_no_worse(now: Secret, later: Secret, told: Version, back: Version) {
   require later.follows_from(now) and told.covers(back) and not back.is_blank()
+
   spec (foreseen, suspects) = (now.suspects(told), later.suspects(back))
 
   // Everyone who was going to share the blame still does.

@@ -131,12 +131,13 @@ pub type FeudWarning = draft_has_name | barber_gave_name | gossip_gave_name
 
 // What the barber can tell of a feud's bearing on a draft, whether or not the client could help.
 pub fn Trouble.feud_warning(self, client: Crew, version: Version, ties: Ties) -> FeudWarning? {
-  // A refusal comes unwarned only if the barber hasn't heard the who, or nobody has passed it on to
-  // the client.
+  // A refusal comes unwarned only if the barber hasn't heard the who, or the client has it only as
+  // a witness.
   claim if result is none and @reaction(client, version, ties) == :refuses {
-    not @secret.is_named_to(:barber) or every telling in @secret.tellings {
-      telling.listener != client or not telling.version.who or telling.teller == @secret.owner
-    }
+    not @secret.is_named_to(:barber)
+      or (not version.who and every telling in @secret.tellings {
+        telling.listener != client or not telling.version.who or telling.teller == @secret.owner
+      })
   }
 
   // No warning puts the barber off a client who would have helped.
