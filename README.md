@@ -152,6 +152,17 @@ the step, and that each trouble is then thought over, in order and before the we
 - On second thoughts, help comes on the earliest refused version that's enough. Without one, nothing
   changes.
 
+Forecasts and warnings. These are about which one you get, and their words are only tested.
+
+- **Whoever would be suspected of a draft is still suspected when any part of it gets back,** so the
+  blame is shared at least as widely. If you weren't among them, you become a suspect only if the
+  draft warned of blurring, or the owner has since come to count you as knowing more.
+- Before amends, a refused version that could be thought over gets a forecast just if you've heard
+  all of it in one telling. Otherwise the person who refused it gets a line.
+- **A draft is refused without a feud warning only if** you haven't heard the who, or the client had
+  the name only as a witness. A client whom you're warned about won't help with that draft, and
+  there's no warning before you've heard the who.
+
 The reports and the notebook:
 
 - Every telling, good deed and return in a report really happened, and its suspects are the right
@@ -184,18 +195,21 @@ These are **only tested**.
 - The words for a rumor's source, in the chair and on its card. Both are compared with the plain
   model's in all of its seasons, a hundred of which have a discreet barber who hears many rumors.
 - A retelling has the phrases of its sharp details and no others.
-- The ties that you're shown before making amends, and that second thoughts about a version that you
-  told bring just the suspects who were forecast. The words of a branch are the same whatever the
+- The ties that you're shown before making amends. The words of a branch are the same whatever the
   secrets are, and only reading shows that they hint at none.
-- Your blame is never worse than the forecast warned of. The tests miss a case where it is, which
-  REVIEWS.md gives.
+- That your blame is never worse than a forecast's words warned of. For drafts, that's tried on
+  generated secrets. For amends, the cards of 400 seasons are read for each refused version, once
+  and in order, and compared with what second thoughts really bring.
+- Which of the three feud warnings a draft has. In thirty seasons, that's compared with the reports.
+- That a haircut stays in view. Five sideways phones are played by emulated touch, and two of the
+  wordiest haircuts by their buttons on 28 sizes of screen. No real phone has been tried.
 - The notes on people's habits, a client's remarks on their own troubles, and the names in their
   account of who knows are true of what happened. A good deed is searched for words such as "finds
   out", since the helper may have been told. The rest of the prose is checked only by reading.
 - That a good save comes back, and that any other gets the notice. Editions are raised by hand, but
   a test fails if eighty seasons, or one that was saved earlier, go differently under the same one.
   Forty of those, and the saved one, are from before there were amends.
-- The endings, the haircut, when its sounds are played, the feud warning, and the pictures.
+- The endings, the haircut, when its sounds are played, and the pictures.
 
 ## What the crew know without being told
 
@@ -211,7 +225,8 @@ These are **only tested**.
 
 - **How every trouble ends, and to whom it gets back,** since the whole station sees that. The
   report also names the owner when someone refuses to help. So a card for owning up names the owner,
-  even for a nameless rumor. You can't repeat any of it.
+  even for a nameless rumor, and a refused version is listed under the feud that it was refused
+  over. You can't repeat any of it.
 - **A card's deadline,** even for a rumor.
 - **Whose a nameless rumor is, if its owner is in the chair.** You can't tell it to them, so it's
   missing from your choices.

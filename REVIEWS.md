@@ -109,3 +109,8 @@ everything fits, and at 915 by 412 the buttons are beside the picture.
 **The right answer** is that you can read the client while you cut, and reach every clipping and the
 buttons. SPEC.md says, "Everyone on the station talks while you chase their floating clippings", and
 README.md offers a finger for it. Nothing is lost, and turning the phone upright gets around it.
+
+## Since those reviews
+
+Both bugs are fixed, and the first two gaps are closed, by the ticket "Four faults". On the third
+gap, the owner decided that a save that can't be continued stays as it is.
