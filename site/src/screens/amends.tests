@@ -1,5 +1,5 @@
 // Making amends, as the player sees it.
-import test_tabs { css }
+import test_tabs { BrowserTab, css }
 import ../rules/playthrough { whole_season }
 import ../rules/season { Move, Season, move_for }
 import ../rules/version { Detail, Version, whole }
@@ -12,9 +12,12 @@ import ./helpers {
 with test_tabs
 
 const ring = 0
+const shakes = 1
 const helmet = 2
 const stowaway = 3
 const cardigan = 4
+const small_print = 7
+const examiners = 11
 
 // Yuna suspects you and Kit.
 const kit_is_blamed =
@@ -243,4 +246,65 @@ test "a refused version that you haven't heard gets a warning, and nothing more"
   expect tab.count(css(".lineup")) == 0 and not tab.screen().contains("The shakes")
   tab.click("Deliver Marit's words")
   expect tab.is_visible("Marit and Dov are speaking again") and tab.count(css(".event-help")) == 0
+}
+
+// Both the notebook and the panel have this card, once.
+fn expect_card(tab: BrowserTab, title: Str, sentence: Str, source: Str) {
+  for part in [".notebook", ".panel"] {
+    titles = tab.texts(css("{part} .amends h3"))
+    expect titles.count(it => it == title) == 1
+    card = "{part} .amends:nth-child({(titles.find(title) else panic("it's there")) + 1})"
+    expect tab.texts(css("{card} > p")) == [sentence, source]
+  }
+}
+
+test "a card for owning up has the version that came back, without a name that it didn't have" {
+  moves = quiet_weeks([:yuna]) + telling_week(:dov, helmet, [:place, :why]) + quiet_weeks([:noor])
+  expect_card(
+    open_after(moves + haircut(:yuna)),
+    "Own up to Yuna",
+    "Someone is dreading part of the job in the suit room ever since a helmet filled with water.",
+    "The helmet, week 2. Yuna blamed you.",
+  )
+}
+
+test "a card for owning up to a nameless rumor keeps the name out of its sentence and title" {
+  moves = quiet_weeks([:dov])
+    + telling_week(:yuna, shakes, [:who, :what])
+    + telling_week(:noor, helmet, [:who, :what])
+    + telling_week(:dov, helmet, [:place, :why])
+    + telling_week(:yuna, stowaway, [:what, :place])
+    + quiet_weeks([:noor])
+  expect_card(
+    open_after(moves + haircut(:tavi)),
+    "Own up to Tavi",
+    "Someone has a sourdough starter dying behind the galley oven for one reason or another.",
+    "Someone has a sourdough starter dying, week 5. Tavi blamed Dov and Kit.",
+  )
+}
+
+test "you can own up to a silent client even if no tie will change" {
+  up_to_week_11 = quiet_weeks([:noor, :dov, :tavi, :kit])
+    + telling_week(:dov, cardigan, [:who, :place])
+    + quiet_weeks([:noor, :kit, :yuna])
+    + telling_week(:tavi, cardigan, [:who, :why])
+    + quiet_weeks([:marit])
+    + haircut(:noor)
+  tab = open_after(
+    then_amends(up_to_week_11)
+      + [:next_week]
+      + telling_week(:yuna, small_print, Detail.all)
+      + quiet_weeks([:marit, :kit])
+      + telling_week(:dov, examiners, [:who, :what])
+      + haircut(:noor)
+  )
+  expect tab.texts(css(".caption")) == ["Noor isn't talking, but can still hear you."]
+  card = ".panel .amends:last-child"
+  expect tab.has_text(css("{card} .source"), "week 15")
+  expect tab.texts(css("{card} .changes p")) == ["No tie will change."]
+  tab.click("Own up for week 15")
+  expect tab.has_text(
+    css(".panel .event-amends"),
+    "You own up to Noor for what got back in week 15",
+  )
 }

@@ -98,3 +98,43 @@ test "the report quotes what you said, with nothing added" {
     "You tell Yuna: “Dov has been hiding a shaking hand somewhere aboard for one reason or another.”"
   )
 }
+
+test "a lone suspect who isn't you is named, even for a trouble that you weren't told" {
+  tab = open_after(quiet_weeks([:tavi, :noor, :dov, :kit, :tavi]) + haircut(:dov) + [:keep_quiet])
+  words = "Through Kit, it gets back to Marit: the who, the what and the where. As far as Marit knows, only Noor could have told."
+  expect tab.texts(css(".panel article"))
+    .any(it => it.starts_with("Something you weren't told") and it.contains(words))
+  expect tab.is_visible(words)
+  expect tab.is_visible("Marit and Noor have stopped speaking")
+  expect tab.is_visible("Marit and Kit are now friends")
+}
+
+test "with nothing to pass on, you keep quiet, and the week is a quiet one" {
+  tab = open_after(haircut(:marit))
+  expect tab.texts(css(".panel .prose")) == [
+    "You have nobody else's troubles to pass on just now. When you hear one, seat a colleague who could help with it.",
+  ]
+  tab.click("Keep quiet, and earn a little trust")
+  expect tab.texts(css(".caption"))
+    == ["You talk about the weather over Chile. Marit notices that you don't gossip."]
+  expect tab.texts(css(".panel :is(h3, p, li)"))
+    == ["A quiet week. The sun comes up 112 times.", "Marit trusts you more"]
+}
+
+test "a draft needs a detail, and one that's too vague to go on changes nothing" {
+  tab = ring_for(:dov)
+  for label in ["Say who", "Say what", "Say where", "Say why"] { tab.click(label) }
+
+  expect tab.is_visible("That's too vague to be worth saying. Keep at least one detail.")
+  expect tab.count(css(".lineup")) == 0
+  for label in ["Say what", "Tell Dov"] { tab.click(label) }
+
+  expect tab.is_visible("Dov wants to know where")
+  tab.click("Shrug")
+  expect tab.texts(css(".caption"))
+    == ["Dov: “That might be my sort of thing, but it's much too vague to go on.”"]
+  expect tab.texts(css(".panel :is(h3, p, li)")) == [
+    "The ring",
+    "You tell Dov: “Someone has lost a wedding ring somewhere aboard for one reason or another.”",
+  ]
+}

@@ -6,9 +6,32 @@ import ../rules/station { Amends, Reckoning, Refusal }
 import ../rules/version { Version }
 import ../stories/all { stories }
 import ../words/phrases { names }
-import ./helpers { open_after, said_in_chair, store_moves, unheard_line }
+import ./helpers {
+  haircut, open_after, quiet_weeks, said_in_chair, store_moves, telling_week, unheard_line,
+}
 
 with test_tabs
+
+const stowaway = 3
+const unsent = 6
+
+test "a card with both kinds of refusal has the one that you've heard first" {
+  moves = quiet_weeks([:marit, :kit, :yuna, :tavi, :marit, :yuna, :tavi, :kit])
+    + telling_week(:marit, stowaway, [:why])
+    + quiet_weeks([:yuna])
+    + telling_week(:tavi, unsent, [:why])
+    + telling_week(:marit, unsent, [:who, :what])
+    + quiet_weeks([:yuna])
+  tab = open_after(moves + haircut(:dov))
+  expect tab.texts(css(".panel .amends:has(.refused) .source")) == ["From Marit."]
+  expect tab.texts(css("div.refused > *, p.refused")) == [
+    "Marit refused this. If it gets back",
+    "“Dov can't finish a letter to a daughter somewhere aboard for one reason or another.”",
+    "You have this at second hand. Its owner will suspect others, and not you, unless they confide in you before it gets back, or you own up to it.",
+    "Marit refused something that you haven't heard in full. If it gets back, you can't tell who'll be blamed.",
+  ]
+  expect tab.count(css(".lineup")) == 0
+}
 
 // This goes by the ties, the reports and the rules in README.md.
 fn could_be_thought_over(season: Season, amends: Amends) -> List<Refusal> {
