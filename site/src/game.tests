@@ -4,7 +4,8 @@ import random
 import sha256
 import test_tabs { BrowserTab, css, open_tab }
 import ./rules/playthrough { random_moves, random_season }
-import ./screens/helpers { open_after, quiet_weeks, ring_for, store_moves }
+import ./rules/weeks { quiet_weeks }
+import ./screens/helpers { open_after, ring_for, store_moves }
 
 with test_tabs
 

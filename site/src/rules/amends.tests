@@ -1,29 +1,13 @@
 // The rules for making amends, each in a short season.
-import ../stories/all { stories }
+import ../stories/all { cardigan, helmet, ring, stories }
 import ./ending { Tally }
 import ./people { Crew, Person }
 import ./playthrough { random_moves }
-import ./season { Move, Report, Season }
+import ./season { Report, Season }
 import ./station { Branch, Refusal, Regret, Station }
 import ./story { Remedy, Story, Witness }
 import ./version { Detail, Version, whole }
-
-const ring = 0
-const helmet = 2
-const cardigan = 4
-
-// A whole week, in which the barber makes these moves after the haircut.
-fn Season.week_with(edit self, client: Crew, moves: [Move]) {
-  for move in [Move.seat(client), :finish_cut] + moves + [:next_week] { expect @play(move) }
-}
-
-fn Season.seat(edit self, clients: [Crew]) {
-  for client in clients { @week_with(client, [:keep_quiet]) }
-}
-
-fn Season.tell_to(edit self, client: Crew, id: Size, details: [Detail]) {
-  @week_with(client, [:tell(id, Version.keeping(details))])
-}
+import ./weeks { haircut, play_on, quiet_weeks, season_after, telling_week, week_with }
 
 fn Season.regrets(self, owner: Crew) -> List<Regret> {
   @station.amends()
@@ -32,7 +16,7 @@ fn Season.regrets(self, owner: Crew) -> List<Regret> {
 
 fn Season.own_up_to(edit self, client: Crew) {
   [regret] = @regrets(client) else panic("there's just one thing to own up to")
-  @week_with(client, [:own_up(regret.id)])
+  play_on(edit self, week_with(client, [:own_up(regret.id)]))
 }
 
 fn Season.tie(self, one: Person, other: Person) -> Int { @station.ties.between(one, other) }
@@ -46,10 +30,7 @@ fn Season.last_suspects(self, id: Size) -> List<Person>? {
 
 // Yuna suspects the barber and Kit.
 fn after_the_helmet() -> Season {
-  var season = Season(stories)
-  season.seat([:yuna, :dov])
-  season.tell_to(:tavi, helmet, [:who, :what, :place])
-  season
+  season_after(quiet_weeks([:yuna, :dov]) + telling_week(:tavi, helmet, [:who, :what, :place]))
 }
 
 test "owning up clears a colleague, costs a little trust, and can be done once" {
@@ -59,8 +40,7 @@ test "owning up clears a colleague, costs a little trust, and can be done once" 
   used = season.regrets(:yuna)[0].id
   season.own_up_to(:yuna)
   expect season.tie(:yuna, :kit) == 3 and season.tie(:yuna, :barber) == 2
-  season.seat([:marit, :noor])
-  expect season.play(:seat(:yuna)) and season.play(:finish_cut)
+  play_on(edit season, quiet_weeks([:marit, :noor]) + haircut(:yuna))
   expect season.regrets(:yuna) == [] and not season.play(:own_up(used))
 }
 
@@ -77,10 +57,9 @@ test "you can own up only to a return, to its owner, and once their hair is cut"
 }
 
 test "a lone suspect who owns up is trusted more, but not by the friends who were warned" {
-  var season = Season(stories)
-  season.seat([:marit])
-  season.tell_to(:kit, ring, Detail.all)
-  season.seat([:tavi])
+  var season = season_after(
+    quiet_weeks([:marit]) + telling_week(:kit, ring, Detail.all) + quiet_weeks([:tavi])
+  )
   expect season.last_suspects(ring) == [:barber] and season.tie(:marit, :barber) == 1
   season.own_up_to(:marit)
   expect [Person.marit, :yuna, :kit].map(it => season.tie(it, :barber)) == [3, 2, 2]
@@ -88,29 +67,25 @@ test "a lone suspect who owns up is trusted more, but not by the friends who wer
 }
 
 test "there's nothing to own up to among three suspects" {
-  var season = Season(stories)
-  season.seat([:marit])
-  season.tell_to(:kit, ring, [:place])
+  season = season_after(quiet_weeks([:marit]) + telling_week(:kit, ring, [:place]))
   expect season.last_suspects(ring)?.size == 3 and season.station.amends() == []
 }
 
 test "a colleague regains only what the return really cost them" {
-  var season = Season(stories)
-  season.seat([:yuna, :tavi, :noor, :dov, :yuna, :tavi])
+  var season = season_after(quiet_weeks([:yuna, :tavi, :noor, :dov, :yuna, :tavi]))
   expect season.tie(:yuna, :kit) == 1 and season.regrets(:yuna) == []
-  season.week_with(:dov, [:tell(helmet, whole.blurring(:why)), :shrug])
+  play_on(edit season, week_with(:dov, [:tell(helmet, whole.blurring(:why)), :shrug]))
   expect season.last_suspects(helmet) == [:barber, :kit] and season.tie(:yuna, :kit) == 0
   season.own_up_to(:yuna)
   expect season.tie(:yuna, :kit) == 1
 }
 
 test "you needn't have been a suspect, and you're counted as knowing it from then on" {
-  var season = Season(stories)
-  season.seat([:marit])
-  season.tell_to(:kit, ring, [:place])
-  season.seat([:noor, :marit])
+  var season = season_after(
+    quiet_weeks([:marit]) + telling_week(:kit, ring, [:place]) + quiet_weeks([:noor, :marit])
+  )
   expect season.station.troubles[helmet].secret.heard_by(:barber) == [whole.blurring(:place)]
-  season.tell_to(:tavi, helmet, [:who, :what])
+  play_on(edit season, telling_week(:tavi, helmet, [:who, :what]))
   expect season.last_suspects(helmet) == [:marit, :kit]
   ties = [Person.marit, :kit, :barber]
   expect ties.map(it => season.tie(:yuna, it)) == [3, 1, 4]
@@ -126,12 +101,11 @@ const from_marit = Branch { from: :marit, to: :dov }
 const from_noor = Branch { from: :noor, to: :yuna }
 
 test "a branch comes when there's nothing to confide, and changes nothing until it's delivered" {
-  var season = Season(stories)
-  season.seat([:marit, :kit, :yuna])
+  var season = season_after(quiet_weeks([:marit, :kit, :yuna]))
   expect season.station.branches == []
-  season.seat([:marit])
+  play_on(edit season, quiet_weeks([:marit]))
   expect season.station.branches == [from_marit] and season.tie(:marit, :dov) == 1
-  season.week_with(:dov, [:deliver(:marit)])
+  play_on(edit season, week_with(:dov, [:deliver(:marit)]))
   expect season.station.branches == [] and season.tie(:marit, :dov) == 2
 
   // It took the place of keeping quiet.
@@ -139,14 +113,12 @@ test "a branch comes when there's nothing to confide, and changes nothing until 
 }
 
 test "a pair has only one branch, whichever of them gave it" {
-  var season = Season(stories)
-  season.seat([:noor, :yuna, :kit, :noor, :yuna])
+  season = season_after(quiet_weeks([:noor, :yuna, :kit, :noor, :yuna]))
   expect season.cuts[4].confidence is none and season.station.branches == [from_noor]
 }
 
 test "a branch can be delivered only to the one whom it's for" {
-  var season = Season(stories)
-  season.seat([:marit, :kit, :yuna, :marit])
+  var season = season_after(quiet_weeks([:marit, :kit, :yuna, :marit]))
   client: Crew = each(:dov, :tavi)
   expect season.play(:seat(client)) and not season.play(:deliver(:marit))
   expect season.play(:finish_cut)
@@ -155,59 +127,63 @@ test "a branch can be delivered only to the one whom it's for" {
 }
 
 test "a silent client takes no branch, but hears you own up" {
-  var season = Season(stories)
-  season.seat([:noor, :yuna])
-  season.tell_to(:marit, helmet, Detail.all)
-  season.seat([:noor])
-  expect season.play(:seat(:yuna)) and season.play(:finish_cut)
+  var season = season_after(
+    quiet_weeks([:noor, :yuna])
+      + telling_week(:marit, helmet, Detail.all)
+      + quiet_weeks([:noor])
+      + haircut(:yuna)
+  )
   expect season.tie(:yuna, :barber) == 0 and not season.play(:deliver(:noor))
   expect season.play(:own_up(season.regrets(:yuna)[0].id))
   expect season.tie(:yuna, :barber) == 2 and season.station.branches == [from_noor]
 }
 
 test "a branch is dropped when the pair make up without it" {
-  var season = Season(stories)
-  season.seat([:marit, :kit, :yuna, :marit])
-  season.tell_to(:dov, ring, [:what, :place])
+  season = season_after(
+    quiet_weeks([:marit, :kit, :yuna, :marit]) + telling_week(:dov, ring, [:what, :place])
+  )
   expect season.tie(:marit, :dov) == 3 and season.station.branches == []
 }
 
 fn Season.helper(self, id: Size) -> Crew? { @station.troubles[id].secret.help?.helper }
 
 test "a branch brings second thoughts, and the refused version comes back as usual" {
-  var season = Season(stories)
-  season.seat([:marit])
-  season.tell_to(:dov, ring, [:who, :what, :place])
-  season.seat([:yuna, :marit])
-  season.week_with(:dov, [:deliver(:marit)])
+  season = season_after(
+    quiet_weeks([:marit])
+      + telling_week(:dov, ring, [:who, :what, :place])
+      + quiet_weeks([:yuna, :marit])
+      + week_with(:dov, [:deliver(:marit)])
+  )
   expect season.cuts[4].branch is none and season.helper(ring) == :dov
   expect [Person.dov, :noor, :barber].map(it => season.tie(:marit, it)) == [4, 1, 4]
   expect season.regrets(:marit).map(it => it.back.suspects) == [[:barber, :noor]]
 }
 
 test "two refused versions aren't spliced, and you may tell them again" {
-  var season = Season(stories)
-  season.seat([:noor])
-  season.tell_to(:yuna, cardigan, [:who, :what])
-  season.seat([:kit, :noor])
-  season.tell_to(:yuna, cardigan, [:why])
+  var season = season_after(
+    quiet_weeks([:noor])
+      + telling_week(:yuna, cardigan, [:who, :what])
+      + quiet_weeks([:kit, :noor])
+      + telling_week(:yuna, cardigan, [:why])
+  )
   expect season.station.events.count(it => it.happening is :refused(:yuna, _)) == 2
-  season.seat([:dov, :marit])
-  season.week_with(:yuna, [:deliver(:noor)])
+  play_on(edit season, quiet_weeks([:dov, :marit]) + week_with(:yuna, [:deliver(:noor)]))
   expect season.tie(:noor, :yuna) == 2 and season.helper(cardigan) is none
-  season.seat([:dov, :marit])
-  season.tell_to(:yuna, cardigan, [:what, :why])
+  play_on(edit season, quiet_weeks([:dov, :marit]) + telling_week(:yuna, cardigan, [:what, :why]))
   expect season.helper(cardigan) == :yuna
 }
 
 test "owning up can end a feud too, and the client may be the one who thinks again" {
-  var season = Season(stories)
-  season.seat([:marit, :dov, :noor])
-  season.tell_to(:tavi, cardigan, [:what, :why])
-  season.tell_to(:kit, ring, [:who, :place])
+  var season = season_after(
+    quiet_weeks([:marit, :dov, :noor])
+      + telling_week(:tavi, cardigan, [:what, :why])
+      + telling_week(:kit, ring, [:who, :place])
+  )
   expect season.tie(:marit, :noor) <= 1
-  season.tell_to(:marit, cardigan, [:who, :what, :place])
-  season.seat([:tavi, :noor])
+  play_on(
+    edit season,
+    telling_week(:marit, cardigan, [:who, :what, :place]) + quiet_weeks([:tavi, :noor]),
+  )
   expect season.helper(cardigan) is none
   expect season.station.branches.has(Branch { from: :noor, to: :marit })
   season.own_up_to(:marit)

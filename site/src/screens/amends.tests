@@ -1,23 +1,14 @@
 // Making amends, as the player sees it.
 import test_tabs { BrowserTab, css }
 import ../rules/playthrough { whole_season }
-import ../rules/season { Move, Season, move_for }
+import ../rules/season { Move, move_for }
 import ../rules/version { Detail, Version, whole }
-import ../stories/all { stories }
+import ../rules/weeks { haircut, quiet_weeks, season_after, telling_week, week_with }
+import ../stories/all { cardigan, examiners, helmet, ring, shakes, small_print, stories, stowaway }
 import ../stories/voices { voice_of }
-import ./helpers {
-  haircut, open_after, quiet_weeks, store_moves, telling_week, unheard_line, version_in,
-}
+import ./helpers { open_after, store_moves, unheard_line, version_in }
 
 with test_tabs
-
-const ring = 0
-const shakes = 1
-const helmet = 2
-const stowaway = 3
-const cardigan = 4
-const small_print = 7
-const examiners = 11
 
 // Yuna suspects you and Kit.
 const kit_is_blamed =
@@ -32,7 +23,7 @@ const dov_has_refused =
 
 // These moves, and then the first amends that can be made to the client in the chair.
 fn then_amends(moves: List<Move>) -> List<Move> {
-  season = Season.replay(stories, moves)
+  season = season_after(moves)
   open = season.station.amends_for(season.cuts[season.cuts.size - 1].client)
   moves + [move_for(open[0])]
 }
@@ -98,8 +89,7 @@ test "before you own up, the page shows what the ties will become" {
 
 test "a feud that won't end isn't said to" {
   moves = quiet_weeks([:yuna, :tavi, :noor, :dov, :yuna, :tavi])
-    + haircut(:dov)
-    + [:tell(helmet, whole.blurring(:why)), :shrug, :next_week]
+    + week_with(:dov, [:tell(helmet, whole.blurring(:why)), :shrug])
   tab = open_after(moves + haircut(:yuna))
   expect tab.texts(css(".changes p"))[1..] == ["Yuna and Kit will go from 0 to 1: not speaking."]
 }

@@ -2,8 +2,9 @@ import test_tabs { BrowserTab, css }
 import ../rules/playthrough { random_moves }
 import ../rules/season { Season }
 import ../rules/station { Happening }
+import ../rules/weeks { haircut, quiet_weeks }
 import ../stories/all { stories }
-import ./helpers { haircut, open_after, quiet_weeks, said_in_chair, store_moves, was_confided }
+import ./helpers { open_after, said_in_chair, store_moves, was_confided }
 
 with test_tabs
 

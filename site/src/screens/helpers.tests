@@ -6,7 +6,8 @@ import ../rules/people { Crew }
 import ../rules/playthrough { random_moves }
 import ../rules/season { Move, Season }
 import ../rules/story { Story }
-import ../rules/version { Detail, Version }
+import ../rules/version { Version }
+import ../rules/weeks { haircut, quiet_weeks }
 import ../stories/all { stories }
 
 pub fn open_after(moves: List<Move>) -> BrowserTab {
@@ -19,16 +20,6 @@ pub fn open_after(moves: List<Move>) -> BrowserTab {
 // A page that's open follows this, as it would a move in another tab.
 pub fn store_moves(tab: BrowserTab, moves: List<Move>) {
   tab.store(:local, "season", "\{\"edition\":{rules_edition},\"moves\":{json.encode(moves)}}")
-}
-
-pub fn quiet_weeks(clients: [Crew]) -> List<Move> {
-  clients.flat_map(client => haircut(client) + [:keep_quiet, :next_week])
-}
-
-pub fn haircut(client: Crew) -> List<Move> { [:seat(client), :finish_cut] }
-
-pub fn telling_week(client: Crew, id: Size, details: [Detail]) -> List<Move> {
-  haircut(client) + [:tell(id, Version.keeping(details)), :next_week]
 }
 
 // Marit has told the barber about her ring, and it's the barber's turn to talk to the next client.

@@ -2,13 +2,14 @@
 import test_tabs { BrowserTab, css }
 import ../rules/people { Crew, crew }
 import ../rules/playthrough { each_version }
-import ../rules/season { Move, Season }
+import ../rules/season { Move }
 import ../rules/story { Story }
 import ../rules/version { Detail, whole }
+import ../rules/weeks { haircut, quiet_weeks, season_after }
 import ../stories/all { stories }
 import ../stories/marit { the_ring }
 import ../stories/noor { the_examiners }
-import ./helpers { haircut, open_after, quiet_weeks, store_moves, version_in }
+import ./helpers { open_after, store_moves, version_in }
 
 with test_tabs
 
@@ -82,7 +83,7 @@ test "whatever a client asks about any story, each answer has its own lineup" {
       for answered in [remedy.needs, remedy.needs.adding(:why), whole] {
         so_far = answered.blurring(asked)
         moves = just_after(story, remedy.helper) + [:tell(id, so_far)]
-        if so_far.is_blank() or Season.replay(stories, moves).stage is not :asked(_, _) { continue }
+        if so_far.is_blank() or season_after(moves).stage is not :asked(_, _) { continue }
         store_moves(tab, moves)
         quotes = tab.texts(css(".panel .prose"))
         expect quotes.map(words => version_in(words, story)) == [answered, so_far]

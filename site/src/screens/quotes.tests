@@ -6,18 +6,19 @@ import ../rules/season { Season }
 import ../rules/station { Event, Happening, Reckoning }
 import ../rules/trouble { Trouble }
 import ../rules/version { Version }
-import ../stories/all { stories }
+import ../rules/weeks { haircut, quiet_weeks }
+import ../stories/all { ring, stories }
 import ../words/narration { narrate }
-import ./helpers { haircut, open_after, quiet_weeks, said_in_chair, version_in, visit_moments }
+import ./helpers { open_after, said_in_chair, version_in, visit_moments }
 
 with test_tabs
 
 test "whichever version you say, the report and the diary quote that one" {
   version = each_version()
-  tab = open_after(quiet_weeks([:marit]) + haircut(:yuna) + [:tell(0, version)])
+  tab = open_after(quiet_weeks([:marit]) + haircut(:yuna) + [:tell(ring, version)])
   for label in ["Diary", "Week 2: Yuna's haircut"] { tab.click(label) }
 
-  expect tab.texts(css(".event-talk")).map(words => version_in(words, stories[0]))
+  expect tab.texts(css(".event-talk")).map(words => version_in(words, stories[ring]))
     == [version, version]
 }
 
@@ -50,7 +51,11 @@ test "whichever version is passed on or gets back, its sentence has just those d
   back = Reckoning { bearer: :kit, version, suspects: [:barber], costs: Map() }
   happening: Happening =
     each(:told(:kit, version), :gossiped(:tavi, :kit, version), :came_back(back))
-  check_event(narrate(Trouble(stories[0]), happening), Event { week: 1, trouble: 0, happening })
+  check_event(narrate(Trouble(stories[ring]), happening), Event {
+    week: 1,
+    trouble: ring,
+    happening,
+  })
 }
 
 // A report groups the week's events by trouble.

@@ -1,5 +1,6 @@
 import test_tabs { css, open_tab }
-import ./helpers { haircut, open_after, quiet_weeks, ring_for }
+import ../rules/weeks { haircut, quiet_weeks }
+import ./helpers { open_after, ring_for }
 
 with test_tabs
 

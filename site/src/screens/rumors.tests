@@ -3,8 +3,9 @@ import test_tabs { BrowserTab, css }
 import ../rules/lead { leads }
 import ../rules/people { Crew }
 import ../rules/season { Season }
+import ../rules/weeks { haircut, quiet_weeks }
 import ../stories/all { stories }
-import ./helpers { haircut, open_after, quiet_weeks, said_in_chair, visit_moments, was_confided }
+import ./helpers { open_after, said_in_chair, visit_moments, was_confided }
 
 with test_tabs
 

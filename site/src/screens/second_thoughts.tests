@@ -4,16 +4,12 @@ import ../rules/playthrough { random_moves }
 import ../rules/season { Move, Season, move_for }
 import ../rules/station { Amends, Reckoning, Refusal }
 import ../rules/version { Version }
-import ../stories/all { stories }
+import ../rules/weeks { haircut, quiet_weeks, telling_week }
+import ../stories/all { stories, stowaway, unsent }
 import ../words/phrases { names }
-import ./helpers {
-  haircut, open_after, quiet_weeks, said_in_chair, store_moves, telling_week, unheard_line,
-}
+import ./helpers { open_after, said_in_chair, store_moves, unheard_line }
 
 with test_tabs
-
-const stowaway = 3
-const unsent = 6
 
 test "a card with both kinds of refusal has the one that you've heard first" {
   moves = quiet_weeks([:marit, :kit, :yuna, :tavi, :marit, :yuna, :tavi, :kit])

@@ -1,15 +1,11 @@
 import test_tabs { BrowserTab, css }
 import ../rules/people { Crew }
 import ../rules/version { Version, whole }
-import ./helpers { haircut, open_after, quiet_weeks, ring_for, telling_week }
+import ../rules/weeks { haircut, quiet_weeks, telling_week, week_with }
+import ../stories/all { helmet, ring, second_opinion, stowaway, unsent }
+import ./helpers { open_after, ring_for }
 
 with test_tabs
-
-const ring = 0
-const helmet = 2
-const stowaway = 3
-const unsent = 6
-const second_opinion = 13
 
 const rumor = "Someone has been having panic attacks"
 
@@ -71,8 +67,7 @@ test "a client who asks for a detail is shown with the cost of each answer" {
 test "no help is promised for a name that a feud would spoil" {
   tab = open_after(
     quiet_weeks([:marit])
-      + haircut(:kit)
-      + [:tell(0, whole.blurring(:why)), :next_week]
+      + telling_week(:kit, ring, [:who, :what, :place])
       + quiet_weeks([:noor])
       + haircut(:marit)
   )
@@ -124,8 +119,7 @@ test "someone who was given the name three weeks ago still refuses, and the draf
   named = each(whole.blurring(:why), Version { who: true })
   tab = open_after(
     quiet_weeks([:marit])
-      + haircut(:dov)
-      + [:tell(0, named), :next_week]
+      + week_with(:dov, [:tell(ring, named)])
       + quiet_weeks([:yuna, :kit])
       + haircut(:dov)
   )
@@ -153,7 +147,7 @@ test "a blurred draft doesn't warn of a name that the client had only as a witne
 }
 
 test "there's no warning for a name that you gave, if there's no feud" {
-  told = haircut(:yuna) + [:tell(0, whole), :next_week]
+  told = telling_week(:yuna, ring, Detail.all)
   tab = open_after(quiet_weeks([:marit]) + told + quiet_weeks([:dov, :kit]) + haircut(:yuna))
   tab.click("The ring")
   expect tab.is_visible("Tell Yuna") and tab.count(css(".feud")) == 0

@@ -3,16 +3,11 @@ import test_tabs { BrowserTab, css }
 import ../rules/people { Crew }
 import ../rules/season { Move }
 import ../rules/version { Detail, Version }
-import ../stories/all { stories }
-import ./helpers { haircut, open_after, quiet_weeks, telling_week }
+import ../rules/weeks { haircut, quiet_weeks, telling_week }
+import ../stories/all { helmet, ring, shakes, stories, stowaway, unsent }
+import ./helpers { open_after }
 
 with test_tabs
-
-const ring = 0
-const shakes = 1
-const helmet = 2
-const stowaway = 3
-const letter = 6
 
 fn sentence(id: Size, details: [Detail]) -> Text { stories[id].retold(Version.keeping(details)) }
 
@@ -62,7 +57,7 @@ test "a source goes back only one step" {
   expect_rumor(tab, words, "I had it from Tavi.")
   expect card(tab, "Someone has been having panic attacks")
     == [words, "Dov told you in week 7, and had it from Tavi."]
-  expect card(tab, "Unsent") == [sentence(letter, Detail.all), wish(letter)]
+  expect card(tab, "Unsent") == [sentence(unsent, Detail.all), wish(unsent)]
 }
 
 test "when a sentence gives way to a fuller one, its line goes with it" {
@@ -80,14 +75,14 @@ test "when a sentence gives way to a fuller one, its line goes with it" {
 test "each sentence has its own line, until the owner confides all of it" {
   tab = open_after(quiet_weeks([:yuna, :kit, :tavi, :noor, :kit, :yuna, :noor, :kit, :yuna]))
   expect card(tab, "Dov can't finish a letter to a daughter") == [
-    sentence(letter, [:who, :what, :place]),
+    sentence(unsent, [:who, :what, :place]),
     "Kit told you in week 8, and had it straight from Dov.",
-    sentence(letter, [:who, :what, :why]),
+    sentence(unsent, [:who, :what, :why]),
     "Yuna told you in week 9, and had it straight from Dov.",
   ]
   for label in ["Seat Dov", "Just listen", "Your turn to talk"] { tab.click(label) }
 
-  expect card(tab, "Unsent") == [sentence(letter, Detail.all), wish(letter)]
+  expect card(tab, "Unsent") == [sentence(unsent, Detail.all), wish(unsent)]
 }
 
 test "a rumor keeps its line beside a guarded confidence that lacks some of it" {
@@ -98,10 +93,10 @@ test "a rumor keeps its line beside a guarded confidence that lacks some of it" 
       + haircut(:dov)
   )
   expect card(tab, "Unsent") == [
-    sentence(letter, [:who, :what, :why]),
+    sentence(unsent, [:who, :what, :why]),
     "Yuna told you in week 7, and had it straight from Dov.",
-    sentence(letter, [:who, :what, :place]),
-    wish(letter),
+    sentence(unsent, [:who, :what, :place]),
+    wish(unsent),
   ]
 }
 
@@ -111,12 +106,12 @@ test "a rumor loses its line when its owner confides that same version" {
       + telling_week(:yuna, shakes, Detail.all)
       + quiet_weeks([:marit, :kit])
   )
-  words = sentence(letter, [:who, :what, :place])
+  words = sentence(unsent, [:who, :what, :place])
   expect card(tab, "Dov can't finish a letter to a daughter")
     == [words, "Kit told you in week 8, and had it straight from Dov."]
   for label in ["Seat Dov", "Just listen", "Your turn to talk"] { tab.click(label) }
 
-  expect card(tab, "Unsent") == [words, wish(letter)]
+  expect card(tab, "Unsent") == [words, wish(unsent)]
 }
 
 test "a card for owning up to a rumor has no such line" {

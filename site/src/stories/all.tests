@@ -1,5 +1,20 @@
 import ../rules/people { crew }
+import ../rules/station { TroubleId }
 import ../rules/version { Detail, Version, whole }
+
+fn position_of(story: Story) -> TroubleId { stories.find(story) else panic("it isn't in the game") }
+
+// These are for any test that names a story in a move.
+pub const ring = position_of(marit.the_ring)
+pub const shakes = position_of(dov.the_shakes)
+pub const helmet = position_of(yuna.the_helmet)
+pub const stowaway = position_of(tavi.the_stowaway)
+pub const cardigan = position_of(noor.the_cardigan)
+pub const knocking = position_of(kit.the_knocking)
+pub const unsent = position_of(dov.unsent)
+pub const small_print = position_of(marit.small_print)
+pub const examiners = position_of(noor.the_examiners)
+pub const second_opinion = position_of(yuna.second_opinion)
 
 test "a retelling has the words of its sharp details, and of no others" (version: Version) {
   for story in stories {

@@ -1,16 +1,16 @@
 import ../rules/people { crew }
 import ../rules/playthrough { each_version, random_moves }
-import ../rules/season { Move }
 import ../rules/station { Happening }
 import ../rules/story { Story, Witness }
 import ../rules/ties { Mood }
 import ../rules/version { Version, whole }
-import ../stories/all { stories }
+import ../rules/weeks { haircut, quiet_weeks, season_after, telling_week, week_with }
+import ../stories/all { knocking, ring, stories, unsent }
 import ../stories/marit { the_ring }
 import ../stories/yuna { the_helmet }
 
 fn marits_lines(mood: Mood, version: Version) -> List<Text> {
-  confidence = Account { trouble: 0, version }
+  confidence = Account { trouble: ring, version }
   visit = Visit { week: 1, client: :marit, mood, confidence, hearsay: none }
   script(Season(stories), visit).map(it => it.text)
 }
@@ -47,11 +47,9 @@ test "a client who had it first hand names the owner only if the version does" {
     == if version.who { "I had it straight from Marit." } else { "I had it first hand." }
 }
 
-fn week(client: Crew, move: Move) -> List<Move> { [:seat(client), :finish_cut, move, :next_week] }
-
 fn marits_remark_after(version: Version) -> Text? {
-  moves = week(:marit, :keep_quiet) + week(:kit, :tell(0, version)) + week(:dov, :keep_quiet)
-  season = Season.replay(stories, moves)
+  moves = quiet_weeks([:marit]) + week_with(:kit, [:tell(ring, version)]) + quiet_weeks([:dov])
+  season = season_after(moves)
   aftermath(season, Visit(season.station, :marit))
 }
 
@@ -62,19 +60,18 @@ test "a client remarks on how their secret came back" {
 }
 
 test "a sideline is known once the haircut in which it came out is over" {
-  expect known_sidelines(Season.replay(stories, [:seat(:kit)]), :kit).is_empty()
-  season = Season.replay(stories, [:seat(:kit), :finish_cut])
+  expect known_sidelines(season_after([:seat(:kit)]), :kit).is_empty()
+  season = season_after(haircut(:kit))
   expect known_sidelines(season, :kit) == ["Fits down any duct"]
 }
 
 test "a client doesn't say that they told the barber about a trouble that they kept to themselves" {
-  clients: List<Crew> = [:yuna, :kit, :dov, :yuna, :kit, :tavi, :yuna]
-  moves = clients.flat_map(client => week(client, :keep_quiet))
-    + week(:marit, :tell(6, Version { what: true, why: true }))
-  season = Season.replay(stories, moves)
+  moves = quiet_weeks([:yuna, :kit, :dov, :yuna, :kit, :tavi, :yuna])
+    + telling_week(:marit, unsent, [:what, :why])
+  season = season_after(moves)
 
   // Dov confided his shakes, which lapsed. It was Yuna who told the barber about his letter.
-  expect season.station.troubles[6].secret.help?.helper == :marit
+  expect season.station.troubles[unsent].secret.help?.helper == :marit
   expect aftermath(season, Visit(season.station, :dov))
     == "I've had a bad few weeks. I expect you heard. It's too late now."
 }
@@ -125,11 +122,10 @@ test "a client's remark is true of a trouble of theirs, and of one they confided
 }
 
 test "an owner's account of who knows includes someone who has already brought it back" {
-  clients: List<Crew> = [:noor, :tavi, :yuna, :noor, :marit, :yuna]
-  season = Season.replay(stories, clients.flat_map(client => week(client, :keep_quiet)))
+  season = season_after(quiet_weeks([:noor, :tavi, :yuna, :noor, :marit, :yuna]))
 
   // Kit let only Yuna and Tavi in on the knocking, but Tavi told Dov, and Dov asked Kit about it.
-  expect not season.station.troubles[5].secret.belief_about(:dov).is_blank()
+  expect not season.station.troubles[knocking].secret.belief_about(:dov).is_blank()
   expect script(season, Visit(season.station, :kit)).any(it => it.text.contains("Dov"))
 }
 
@@ -161,12 +157,11 @@ test "each of the crew has their own words for making amends, and they name nobo
 test "a client doesn't say that they told you something that you only owned up to" {
   // Yuna has a second trouble to confide, so the barber has this one only from Marit.
   rumor = Story { ..the_helmet, due: 20, witnesses: [Witness(:marit, [:who, :what])] }
-  repeat = week(:marit, :tell(0, Version.keeping([:who, :what])))
-  clients: List<Crew> = [:marit, :dov, :kit, :marit, :dov, :kit]
-  moves = clients.flat_map(client => week(client, :keep_quiet))
+  repeat = telling_week(:marit, 0, [:who, :what])
+  moves = quiet_weeks([:marit, :dov, :kit, :marit, :dov, :kit])
     + repeat
-    + week(:yuna, :own_up(1))
-    + week(:dov, :keep_quiet)
+    + week_with(:yuna, [:own_up(1)])
+    + quiet_weeks([:dov])
     + repeat
   season = Season.replay([rumor, Story { ..rumor, witnesses: [] }], moves)
   expect aftermath(season, Visit(season.station, :yuna))
