@@ -1,6 +1,6 @@
 import test_tabs { css, open_tab, wait }
 import ./rules/playthrough { whole_season }
-import ./screens/helpers { open_after, ring_for }
+import ./screens/helpers { click_through_haircut, open_after, ring_for }
 
 with test_tabs
 
@@ -74,8 +74,7 @@ test "a double click makes one move" {
 test "the game goes on when it can't be saved" {
   tab = open_tab("/")
   tab.set_storage_full(true)
-  for label in ["Seat Kit", "Just listen", "Your turn to talk"] { tab.click(label) }
-
+  click_through_haircut(tab, :kit)
   expect tab.is_visible("Anything to tell Kit?")
 }
 

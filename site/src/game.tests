@@ -5,7 +5,7 @@ import sha256
 import test_tabs { BrowserTab, css, open_tab }
 import ./rules/playthrough { random_moves, random_season }
 import ./rules/weeks { quiet_weeks }
-import ./screens/helpers { open_after, ring_for, store_moves }
+import ./screens/helpers { click_through_haircut, open_after, ring_for, store_moves }
 
 with test_tabs
 
@@ -115,8 +115,7 @@ test "the notice goes with the first move, even if that can't be saved" {
   tab = open_after([:answer])
   tab.set_storage_full(true)
   expect tab.is_visible(notice)
-  for label in ["Seat Kit", "Just listen", "Your turn to talk"] { tab.click(label) }
-
+  click_through_haircut(tab, :kit)
   expect tab.is_visible("Anything to tell Kit?") and not tab.is_visible(notice)
 }
 

@@ -6,7 +6,7 @@ import ../rules/version { Detail, Version, whole }
 import ../rules/weeks { haircut, quiet_weeks, season_after, telling_week, week_with }
 import ../stories/all { cardigan, examiners, helmet, ring, shakes, small_print, stories, stowaway }
 import ../stories/voices { voice_of }
-import ./helpers { open_after, store_moves, unheard_line, version_in }
+import ./helpers { click_through_haircut, open_after, store_moves, unheard_line, version_in }
 
 with test_tabs
 
@@ -144,9 +144,8 @@ test "a chance to own up has a card and a mark until it's used" {
   expect tab.texts(cards) == ["Own up to Yuna"]
   expect tab.texts(css(".errands:not(:empty)")) == ["You could own up"]
   expect tab.has_text("Seat Yuna", "You could own up")
-  for label in ["Seat Yuna", "Just listen", "Your turn to talk", "Own up for week 3", "Next week"] {
-    tab.click(label)
-  }
+  click_through_haircut(tab, :yuna)
+  for label in ["Own up for week 3", "Next week"] { tab.click(label) }
 
   tab.reload()
   expect tab.is_visible("Month 2 · Week 5 of 24")
@@ -160,10 +159,8 @@ test "a branch is something to tell you, and then has a card and marks whom it's
   expect tab.texts(cards) == ["An olive branch for Dov"]
   expect tab.texts(css(".errands:not(:empty)")) == ["A branch from Marit"]
   expect tab.has_text("Seat Dov", "A branch from Marit")
-  for label in ["Seat Dov", "Just listen", "Your turn to talk", "Deliver Marit's words"] {
-    tab.click(label)
-  }
-
+  click_through_haircut(tab, :dov)
+  tab.click("Deliver Marit's words")
   tab.reload()
   expect tab.texts(cards) == ["Own up to Marit"]
 }

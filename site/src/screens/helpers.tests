@@ -1,4 +1,4 @@
-// Ways to open the page partway through a season.
+// Ways to open the page partway through a season, to play on by its buttons, and to read it back.
 import json
 import test_tabs { BrowserTab, open_blank_tab }
 import ../game { rules_edition }
@@ -27,6 +27,20 @@ pub fn ring_for(client: Crew) -> BrowserTab {
   tab = open_after(quiet_weeks([:marit]) + haircut(client))
   tab.click("The ring")
   tab
+}
+
+pub const keep_quiet = "Keep quiet, and earn a little trust"
+
+// This goes from "Who's next?" to the barber's turn.
+pub fn click_through_haircut(tab: BrowserTab, client: Crew) {
+  for label in ["Seat {client.label}", "Just listen", "Your turn to talk"] { tab.click(label) }
+}
+
+pub fn click_through_quiet_weeks(tab: BrowserTab, clients: [Crew]) {
+  for client in clients {
+    click_through_haircut(tab, client)
+    for label in [keep_quiet, "Next week"] { tab.click(label) }
+  }
 }
 
 // This goes by what was said in the chair, and not by the secret's own record.

@@ -1,6 +1,6 @@
 import test_tabs { css, open_tab }
 import ../rules/weeks { haircut, quiet_weeks }
-import ./helpers { open_after, ring_for }
+import ./helpers { keep_quiet, open_after, ring_for }
 
 with test_tabs
 
@@ -51,7 +51,7 @@ test "gossip about a trouble that the barber hasn't heard gives none of it away"
 test "a second tab follows the same game" {
   first = ring_for(:dov)
   second = open_tab("/")
-  second.click("Keep quiet, and earn a little trust")
+  second.click(keep_quiet)
   expect first.texts(css(".panel .good")) == ["Dov trusts you more"]
 }
 
@@ -115,7 +115,7 @@ test "with nothing to pass on, you keep quiet, and the week is a quiet one" {
   expect tab.texts(css(".panel .prose")) == [
     "You have nobody else's troubles to pass on just now. When you hear one, seat a colleague who could help with it.",
   ]
-  tab.click("Keep quiet, and earn a little trust")
+  tab.click(keep_quiet)
   expect tab.texts(css(".caption"))
     == ["You talk about the weather over Chile. Marit notices that you don't gossip."]
   expect tab.texts(css(".panel :is(h3, p, li)"))

@@ -1,9 +1,11 @@
-import test_tabs { BrowserTab, css }
+import test_tabs { css }
 import ../rules/people { Crew }
 import ../rules/version { Version, whole }
 import ../rules/weeks { haircut, quiet_weeks, telling_week, week_with }
 import ../stories/all { helmet, ring, second_opinion, stowaway, unsent }
-import ./helpers { open_after, ring_for }
+import ./helpers {
+  click_through_haircut, click_through_quiet_weeks, keep_quiet, open_after, ring_for,
+}
 
 with test_tabs
 
@@ -95,7 +97,7 @@ test "hearsay isn't given a title that tells more than the rumor did" {
   // All that Dov said was that someone has been having panic attacks. The helmet is the reason.
   expect tab.has_text(css(".notebook"), rumor)
   expect not tab.screen().contains("helmet")
-  tab.click("Keep quiet, and earn a little trust")
+  tab.click(keep_quiet)
   tab.click("Diary")
   tab.click("Week 6: Kit's haircut")
   expect tab.is_visible("Tavi passes on the what to Dov.") and not tab.screen().contains("helmet")
@@ -106,11 +108,10 @@ test "a rumor isn't called safe when its owner could still confide it before it 
   tab = open_after(quiet_weeks(clients) + haircut(:kit))
   tab.click("Dov can't finish a letter to a daughter")
   was_warned = tab.has_text(css(".panel"), "unless they confide in you before it gets back")
-  for label in ["Tell Kit", "Next week", "Seat Dov", "Just listen", "Your turn to talk"] {
-    tab.click(label)
-  }
+  for label in ["Tell Kit", "Next week"] { tab.click(label) }
 
-  tab.click("Keep quiet, and earn a little trust")
+  click_through_haircut(tab, :dov)
+  tab.click(keep_quiet)
   expect tab.has_text(css(".panel"), "That narrows it to you and Yuna, and Dov cools toward both.")
   expect was_warned
 }
@@ -167,10 +168,8 @@ test "a rumor's draft warns that it could be blurred to the part that you've own
   )
   for label in ["Own up for week 15", "Next week"] { tab.click(label) }
 
-  for client in ["Noor", "Kit", "Yuna", "Noor"] { seat_quietly(tab, client) }
-
-  for label in ["Seat Tavi", "Just listen", "Your turn to talk"] { tab.click(label) }
-
+  click_through_quiet_weeks(tab, [:noor, :kit, :yuna, :noor])
+  click_through_haircut(tab, :tavi)
   clear = "You have this at second hand. Its owner will suspect others, and not you, unless they confide in you before it gets back, or you own up to it."
   tab.click("Yuna is worried about something")
   expect tab.is_visible("{clear} {if_blurred}")
@@ -183,20 +182,12 @@ test "a rumor's draft warns that it could be blurred to the part that you've own
   expect tab.is_visible(clear)
   for label in ["Say who", "Tell Tavi", "Next week"] { tab.click(label) }
 
-  for label in ["Seat Yuna", "Just listen", "Your turn to talk", keep_quiet] { tab.click(label) }
-
+  click_through_haircut(tab, :yuna)
+  tab.click(keep_quiet)
   expect tab.has_text(
     css(".panel"),
     "That narrows it to you and Marit, and Yuna cools toward both.",
   )
-}
-
-const keep_quiet = "Keep quiet, and earn a little trust"
-
-fn seat_quietly(tab: BrowserTab, client: Str) {
-  for label in ["Seat {client}", "Just listen", "Your turn to talk", keep_quiet, "Next week"] {
-    tab.click(label)
-  }
 }
 
 // Dov has confided all of "Unsent" but the why, which you have from Yuna.

@@ -5,7 +5,7 @@ import ../rules/season { Move }
 import ../rules/version { Detail, Version }
 import ../rules/weeks { haircut, quiet_weeks, telling_week }
 import ../stories/all { helmet, ring, shakes, stories, stowaway, unsent }
-import ./helpers { open_after }
+import ./helpers { click_through_haircut, open_after }
 
 with test_tabs
 
@@ -64,8 +64,7 @@ test "when a sentence gives way to a fuller one, its line goes with it" {
   tab = open_after(quiet_weeks([:tavi, :kit, :dov, :tavi, :kit, :dov, :tavi]))
   expect card(tab, "Someone has been having panic attacks")
     == [sentence(helmet, [:what, :place]), "Tavi told you in week 7, and had it from Kit."]
-  for label in ["Seat Kit", "Just listen", "Your turn to talk"] { tab.click(label) }
-
+  click_through_haircut(tab, :kit)
   expect card(tab, "Yuna has been having panic attacks") == [
     sentence(helmet, [:who, :what, :place]),
     "Kit told you in week 8, and had it straight from Yuna.",
@@ -80,8 +79,7 @@ test "each sentence has its own line, until the owner confides all of it" {
     sentence(unsent, [:who, :what, :why]),
     "Yuna told you in week 9, and had it straight from Dov.",
   ]
-  for label in ["Seat Dov", "Just listen", "Your turn to talk"] { tab.click(label) }
-
+  click_through_haircut(tab, :dov)
   expect card(tab, "Unsent") == [sentence(unsent, Detail.all), wish(unsent)]
 }
 
@@ -109,8 +107,7 @@ test "a rumor loses its line when its owner confides that same version" {
   words = sentence(unsent, [:who, :what, :place])
   expect card(tab, "Dov can't finish a letter to a daughter")
     == [words, "Kit told you in week 8, and had it straight from Dov."]
-  for label in ["Seat Dov", "Just listen", "Your turn to talk"] { tab.click(label) }
-
+  click_through_haircut(tab, :dov)
   expect card(tab, "Unsent") == [words, wish(unsent)]
 }
 
@@ -123,8 +120,7 @@ test "a card for owning up to a rumor has no such line" {
     sentence(helmet, [:who, :what, :why]),
     "Marit told you in week 4, and had it straight from Yuna.",
   ]
-  for label in ["Seat Tavi", "Just listen", "Your turn to talk"] { tab.click(label) }
-
+  click_through_haircut(tab, :tavi)
   tab.click(css(".offers [aria-label='{title}']"))
   for label in ["Say why", "Tell Tavi"] { tab.click(label) }
 
