@@ -2,7 +2,7 @@
 import ../stories/all { cardigan, helmet, ring, stories }
 import ./ending { Tally }
 import ./people { Crew, Person }
-import ./playthrough { random_moves }
+import ./playthrough { random_moves, visit_moments }
 import ./season { Report, Season }
 import ./station { Branch, Refusal, Regret, Station }
 import ./story { Remedy, Story, Witness }
@@ -318,11 +318,10 @@ test "a version is in the outlook once, however often it was refused, and by how
 }
 
 test "second thoughts bring just the suspects that were foreseen" {
-  var season = Season(stories)
-  for move in random_moves(each(0..100), makes_amends: true) {
-    before = copy season.station
-    expect season.play(move)
-    :review(Report { amends: some(amends), .. }) = season.stage else continue
+  var latest = Station(stories)
+  visit_moments(random_moves(each(0..100), makes_amends: true), (season, _) => {
+    before = replace(edit latest, season.station)
+    :review(Report { amends: some(amends), .. }) = season.stage else return
     outlook = before.outlook(amends) else panic("the move was allowed")
     events = season.station.events[before.events.size..]
     for at, event in events {
@@ -338,5 +337,5 @@ test "second thoughts bring just the suspects that were foreseen" {
 
       expect outlook.station.troubles[event.trouble].secret.suspects(back.version) == back.suspects
     }
-  }
+  })
 }

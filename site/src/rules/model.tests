@@ -6,12 +6,13 @@ import ../words/phrases { rumor_note }
 import ../words/script { script }
 import ./lead { leads }
 import ./people { Crew, Person, crew }
-import ./playthrough { Manner, random_moves, whole_season }
+import ./playthrough { Manner, random_moves, visit_moments, whole_season }
 import ./season { Move, Season }
 import ./station { Amends, Branch, Event, Happening, Reckoning, Regret, TroubleId }
 import ./ties { Shift, Warmth }
 import ./version { Detail, Version }
 import ./visit { Account }
+import ./weeks { season_after }
 
 // A memory has the owner's name only if the telling did.
 data Memory { from: Person, details: List<Detail>, name: Person? }
@@ -344,16 +345,15 @@ fn Model.expect_cards_of(self, season: Season) {
 
 // The model takes only the barber's choices from the season: whom to seat, and what to say to them.
 fn expect_same_as_model(moves: [Move]) {
-  var model = Model(), season = Season(stories), sources = List<Text>()
-  for move in moves {
-    expect season.play(move)
+  var model = Model(), sources = List<Text>()
+  visit_moments(moves, (season, _) => {
     if season.stage is :cutting(visit) {
       sources.append(
         script(season, visit).map(it => it.text).filter(it => it.starts_with("I had it "))
       )
     }
 
-    if season.stage is not :review(_) { continue }
+    if season.stage is not :review(_) { return }
     at = season.reports.size - 1
     (cut, earlier) = (season.cuts[at], copy model)
     events = season.station.events.filter(event => event.week == at + 1)
@@ -372,9 +372,10 @@ fn expect_same_as_model(moves: [Move]) {
     expect season.station.amends() == model.amends()
     expect sources == model.sources
     model.expect_cards_of(season)
-  }
+  })
 
-  expect season.cuts.size == season.reports.size == 24
+  last = season_after(moves)
+  expect last.cuts.size == last.reports.size == 24
 }
 
 test "every week of a random season goes as it does in the model" {

@@ -126,6 +126,16 @@ pub fn random_moves(seed: Int, makes_amends: Bool = false, discretion: F64 = 0.0
   moves
 }
 
+// The one walk through a season. After each move, `visit` gets the season and the moves so far,
+// which store_moves will show on a page.
+pub fn visit_moments(moves: [Move], visit: fn(Season, [Move])) {
+  var season = Season(stories)
+  for at, move in moves {
+    expect season.play(move)
+    visit(season, moves[..=at])
+  }
+}
+
 // A plain model of one secret. It's fed from the haircuts and the events, which are what the player
 // is shown, and never looks at the secret's own record.
 type Model { reached: List<(Person, List<Detail>)> = [], believed: Set<(Person, Detail)> = Set() }

@@ -1,8 +1,8 @@
 import test_tabs { BrowserTab, css }
-import ../rules/playthrough { random_moves }
+import ../rules/playthrough { random_moves, random_season, visit_moments }
 import ../rules/season { Season }
 import ../rules/station { Happening }
-import ../rules/weeks { haircut, quiet_weeks }
+import ../rules/weeks { haircut, quiet_weeks, season_after }
 import ../stories/all { stories }
 import ./helpers { open_after, said_in_chair, store_moves, was_confided }
 
@@ -53,28 +53,27 @@ test "no screen before landing has a title, a what or a why that the barber hasn
   set_time_limit(120s)
   moves = random_moves(seeds[each(0..seeds.size)])
   tab = open_after([])
-  var season = Season(stories)
-  for at, move in moves[..moves.size - 1] {
-    expect season.play(move)
-    store_moves(tab, moves[..=at])
+  visit_moments(moves[..moves.size - 1], (season, so_far) => {
+    store_moves(tab, so_far)
     expect_nothing_unheard(tab, season)
     if season.stage is :review(report) {
       expect tab.texts(css(".panel h3")) == headings(season, report.week)
     }
-  }
+  })
 
+  last = season_after(moves)
   tab.click("Diary")
-  for report in season.reports {
+  for report in last.reports {
     tab.click("Week {report.week}: {report.client.label}'s haircut")
-    expect tab.texts(css("details[open] h3")) == headings(season, report.week)
-    expect_nothing_unheard(tab, season)
+    expect tab.texts(css("details[open] h3")) == headings(last, report.week)
+    expect_nothing_unheard(tab, last)
   }
 }
 
 test "those seasons do have unheard troubles spread, get help, come back, be refused and lapse" {
   var missed = List<Happening>()
   for seed in seeds {
-    season = Season.replay(stories, random_moves(seed))
+    season = random_season(seed)
     for event in season.station.events {
       if said_in_chair(season, event.trouble).is_empty() { missed.push(event.happening) }
     }
@@ -89,14 +88,12 @@ test "making amends shows no title, what or why that the barber hasn't heard" {
   set_time_limit(120s)
   moves = random_moves(each(17, 150), makes_amends: true)
   tab = open_after([])
-  var season = Season(stories)
-  for at, move in moves[..moves.size - 1] {
-    expect season.play(move)
-    store_moves(tab, moves[..=at])
+  visit_moments(moves[..moves.size - 1], (season, so_far) => {
+    store_moves(tab, so_far)
     expect_nothing_unheard(tab, season)
     expect tab.count(css(".notebook .amends")) == season.station.amends().size
       or season.reports.size == 24
-  }
+  })
 
-  expect season.station.events.count(it => it.happening is :thought_again(_)) >= 3
+  expect season_after(moves).station.events.count(it => it.happening is :thought_again(_)) >= 3
 }

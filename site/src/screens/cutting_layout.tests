@@ -1,9 +1,8 @@
 // A haircut is all in view on any screen that's wider than it's tall.
 import test_tabs { BrowserTab, css, open_blank_tab, wait }
 import ../rules/haircut { head, lock_angles, room_height, room_width }
-import ../rules/playthrough { random_moves }
-import ../rules/season { Move, Season }
-import ../stories/all { stories }
+import ../rules/playthrough { random_moves, visit_moments }
+import ../rules/season { Move }
 import ../words/script { script }
 import ./helpers { store_moves }
 
@@ -88,12 +87,10 @@ fn wordiest_haircuts() -> List<List<Move>> {
   var found = List<(List<Move>, List<Int>)>()
   for seed in 0..20 {
     moves = random_moves(seed, makes_amends: true, discretion: 0.5)
-    var season = Season(stories)
-    for at, move in moves {
-      expect season.play(move)
-      :cutting(visit) = season.stage else continue
-      found.push((moves[..=at].list(), script(season, visit).map(line => Int(line.text.size))))
-    }
+    visit_moments(moves, (season, so_far) => {
+      :cutting(visit) = season.stage else return
+      found.push((so_far.list(), script(season, visit).map(line => Int(line.text.size))))
+    })
   }
 
   [found.max_by(it => it.1.max() else 0), found.max_by(it => it.1.sum())].filter_map(it => it?.0)

@@ -2,7 +2,7 @@
 import test_tabs { BrowserTab, css }
 import ../rules/lead { Lead, leads }
 import ../rules/people { Crew }
-import ../rules/playthrough { random_moves }
+import ../rules/playthrough { random_moves, visit_moments }
 import ../rules/season { Season }
 import ../stories/all { stories }
 import ./helpers { open_after, said_in_chair, store_moves }
@@ -42,17 +42,14 @@ test "in whole seasons, each draft for a client in a feud has the warning that t
   (first, tab) = (each(0..3) * 10, open_after([]))
   var shown = List<Text>()
   for seed in first..first + 10 {
-    moves = random_moves(seed, discretion: 0.3)
-    var season = Season(stories)
-    for at, move in moves {
-      expect season.play(move)
-      :sharing(visit) = season.stage else continue
+    visit_moments(random_moves(seed, discretion: 0.3), (season, so_far) => {
+      :sharing(visit) = season.stage else return
       foes = season.station.ties.colleagues(visit.client, :broken)
       for lead in leads(season.station).filter(it => foes.has(stories[it.id].owner)) {
-        store_moves(tab, moves[..=at])
+        store_moves(tab, so_far)
         shown.append(check_draft(tab, season, lead, visit.client))
       }
-    }
+    })
   }
 
   for words in ["if you give", "already given", "already heard"] {

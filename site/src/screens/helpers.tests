@@ -3,12 +3,10 @@ import json
 import test_tabs { BrowserTab, open_blank_tab }
 import ../game { rules_edition }
 import ../rules/people { Crew }
-import ../rules/playthrough { random_moves }
 import ../rules/season { Move, Season }
 import ../rules/story { Story }
 import ../rules/version { Version }
 import ../rules/weeks { haircut, quiet_weeks }
-import ../stories/all { stories }
 
 pub fn open_after(moves: List<Move>) -> BrowserTab {
   tab = open_blank_tab()
@@ -51,25 +49,6 @@ pub fn said_in_chair(season: Season, id: Int) -> List<Version> {
 
 pub fn was_confided(season: Season, id: Int) -> Bool {
   season.cuts.any(cut => cut.confidence?.trouble == id)
-}
-
-// Shows each moment of a random season that's wanted, and returns how many there were.
-pub fn visit_moments(
-  seed: Int,
-  is_wanted: fn(Season) -> Bool,
-  check: fn(BrowserTab, Season),
-) -> Int {
-  (moves, tab) = (random_moves(seed), open_after([]))
-  var season = Season(stories), visited = 0
-  for at, move in moves {
-    expect season.play(move)
-    if not is_wanted(season) { continue }
-    store_moves(tab, moves[..=at])
-    check(tab, season)
-    visited += 1
-  }
-
-  visited
 }
 
 // The version that a player would take from these words.

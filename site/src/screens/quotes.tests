@@ -1,7 +1,7 @@
 // Wherever the page repeats a telling, it has that telling's details and no others.
 import test_tabs { BrowserTab, css }
 import ../rules/lead { leads }
-import ../rules/playthrough { each_version, random_moves, random_season }
+import ../rules/playthrough { each_version, random_moves, random_season, visit_moments }
 import ../rules/season { Season }
 import ../rules/station { Event, Happening, Reckoning }
 import ../rules/trouble { Trouble }
@@ -9,7 +9,7 @@ import ../rules/version { Version }
 import ../rules/weeks { haircut, quiet_weeks }
 import ../stories/all { ring, stories }
 import ../words/narration { narrate }
-import ./helpers { open_after, said_in_chair, version_in, visit_moments }
+import ./helpers { open_after, said_in_chair, store_moves, version_in }
 
 with test_tabs
 
@@ -78,14 +78,16 @@ fn check_cards(tab: BrowserTab, season: Season) {
 
 test "every report and card in a season has just the details that were passed on" {
   set_time_limit(120s)
-  visited = visit_moments(
-    each(1, 8),
-    season => season.stage is :review(_),
-    (tab, season) => {
-      check_report(tab, season)
-      check_cards(tab, season)
-    },
-  )
+  tab = open_after([])
+  var visited = 0
+  visit_moments(random_moves(each(1, 8)), (season, so_far) => {
+    if season.stage is not :review(_) { return }
+    store_moves(tab, so_far)
+    check_report(tab, season)
+    check_cards(tab, season)
+    visited += 1
+  })
+
   expect visited == 24
 }
 

@@ -2,10 +2,11 @@
 import test_tabs { BrowserTab, css }
 import ../rules/lead { leads }
 import ../rules/people { Crew }
+import ../rules/playthrough { random_moves, visit_moments }
 import ../rules/season { Season }
 import ../rules/weeks { haircut, quiet_weeks }
 import ../stories/all { stories }
-import ./helpers { open_after, said_in_chair, visit_moments, was_confided }
+import ./helpers { open_after, said_in_chair, store_moves, was_confided }
 
 with test_tabs
 
@@ -69,9 +70,14 @@ fn has_nameless_rumor(season: Season) -> Bool {
 
 test "every card, button and draft has its owner's name just if the barber has heard it" {
   set_time_limit(120s)
-  visited = visit_moments(each(8, 57, 143), has_nameless_rumor, (tab, season) => {
+  tab = open_after([])
+  var visited = 0
+  visit_moments(random_moves(each(8, 57, 143)), (season, so_far) => {
+    if not has_nameless_rumor(season) { return }
+    store_moves(tab, so_far)
     check_cards(tab, season)
     if season.stage is :sharing(visit) { check_offers(tab, season, visit.client) }
+    visited += 1
   })
 
   expect visited > 0

@@ -1,6 +1,6 @@
 // What a card for amends says of second thoughts, in whole seasons.
 import test_tabs { BrowserTab, css }
-import ../rules/playthrough { random_moves }
+import ../rules/playthrough { random_moves, visit_moments }
 import ../rules/season { Move, Season, move_for }
 import ../rules/station { Amends, Reckoning, Refusal }
 import ../rules/version { Version }
@@ -111,20 +111,19 @@ fn expect_no_surprise(tab: BrowserTab, card: Str, season: Season, amends: Amends
 
 // Checks each card that has refusals to go with it, and returns how many there were.
 fn check_cards(tab: BrowserTab, moves: [Move]) -> Int {
-  var season = Season(stories), visited = 0
-  for at, move in moves {
-    expect season.play(move)
-    :sharing(visit) = season.stage else continue
+  var visited = 0
+  visit_moments(moves, (season, so_far) => {
+    :sharing(visit) = season.stage else return
     for place, amends in season.station.amends_for(visit.client) {
       if not season.station.can_make(amends) { continue }
       if could_be_thought_over(season, amends).is_empty() { continue }
-      store_moves(tab, moves[..=at])
+      store_moves(tab, so_far)
       card = ".panel .amends:nth-child({place + 1})"
       expect_each_refusal(tab, card, season, amends)
       expect_no_surprise(tab, card, season, amends)
       visited += 1
     }
-  }
+  })
 
   visited
 }

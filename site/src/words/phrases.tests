@@ -1,5 +1,5 @@
 import ../rules/people { crew }
-import ../rules/playthrough { each_version, random_moves }
+import ../rules/playthrough { each_version, random_moves, visit_moments }
 import ../rules/season { Season }
 import ../rules/secret { Telling }
 import ../rules/ties { blame_among }
@@ -105,12 +105,11 @@ fn kept_to_note(member: Crew, before: Season, after: Season) -> Bool {
 }
 
 test "what the notebook says of each person's habits is true of every move in forty seasons" {
-  var season = Season(stories)
-  for move in random_moves(each(0..40)) {
-    before = copy season
-    expect season.play(move)
+  var before = Season(stories)
+  visit_moments(random_moves(each(0..40)), (season, _) => {
     expect crew.filter(member => not kept_to_note(member, before, season)) == []
-  }
+    before = season
+  })
 }
 
 test "a forecast doesn't say that you're clear of a rumor that you've owned up to" {

@@ -1,5 +1,5 @@
 import ../rules/people { crew }
-import ../rules/playthrough { each_version, random_moves }
+import ../rules/playthrough { each_version, random_moves, visit_moments }
 import ../rules/station { Happening }
 import ../rules/story { Story, Witness }
 import ../rules/ties { Mood }
@@ -76,21 +76,11 @@ test "a client doesn't say that they told the barber about a trouble that they k
     == "I've had a bad few weeks. I expect you heard. It's too late now."
 }
 
-// The game as it stands at each haircut of a random season.
-fn haircuts(seed: Int, makes_amends: Bool) -> List<(Season, Visit)> {
-  var season = Season(stories), found = List<(Season, Visit)>()
-  for move in random_moves(seed, makes_amends: makes_amends) {
-    expect season.play(move)
-    if season.stage is :cutting(visit) { found.push((copy season, visit)) }
-  }
-
-  found
-}
-
 test "a client's remark is true of a trouble of theirs, and of one they confided if it says so" {
-  for (season, visit) in haircuts(each(0..100), each(false, true)) {
+  visit_moments(random_moves(each(0..100), makes_amends: each(false, true)), (season, _) => {
+    :cutting(visit) = season.stage else return
     cuts = season.cuts.filter(cut => cut.client == visit.client)
-    since = cuts.last()?.week else continue
+    since = cuts.last()?.week else return
     recent = season.station.events.filter(
       event => event.week >= since and stories[event.trouble].owner == visit.client
     )
@@ -118,7 +108,7 @@ test "a client's remark is true of a trouble of theirs, and of one they confided
       )
       some(remark) => remark.contains("too late") and recent.any(it => it.happening == :lapsed)
     }
-  }
+  })
 }
 
 test "an owner's account of who knows includes someone who has already brought it back" {
@@ -130,8 +120,9 @@ test "an owner's account of who knows includes someone who has already brought i
 }
 
 test "an owner names just the colleagues who they believe know something, as of that haircut" {
-  for (season, visit) in haircuts(each(0..100), each(false, true)) {
-    own = visit.confidence else continue
+  visit_moments(random_moves(each(0..100), makes_amends: each(false, true)), (season, _) => {
+    :cutting(visit) = season.stage else return
+    own = visit.confidence else return
     (story, secret) = (stories[own.trouble], season.station.troubles[own.trouble].secret)
     account =
       confession(season.station, own).filter(it => it.tone == :clue and it.text != story.wish)
@@ -144,7 +135,7 @@ test "an owner names just the colleagues who they believe know something, as of 
       at_first = story.witnesses.first_where(it => it.member == member)?.knows else Version {}
       expect believed == at_first or mentions.any(it => it.text != story.who_knows)
     }
-  }
+  })
 }
 
 test "each of the crew has their own words for making amends, and they name nobody" {
