@@ -2,11 +2,11 @@
 import test_tabs { BrowserTab, css }
 import ../rules/playthrough { whole_season }
 import ../rules/season { Move, move_for }
-import ../rules/version { Detail, Version, whole }
+import ../rules/version { Detail, whole }
 import ../rules/weeks { haircut, quiet_weeks, season_after, telling_week, week_with }
-import ../stories/all { cardigan, examiners, helmet, ring, shakes, small_print, stories, stowaway }
+import ../stories/all { cardigan, examiners, helmet, ring, shakes, small_print, stowaway }
 import ../stories/voices { voice_of }
-import ./helpers { click_through_haircut, open_after, store_moves, unheard_line, version_in }
+import ./helpers { click_through_haircut, open_after, store_moves }
 
 with test_tabs
 
@@ -18,7 +18,7 @@ const kit_is_blamed =
 const you_are_blamed =
   quiet_weeks([:marit]) + telling_week(:kit, ring, Detail.all) + quiet_weeks([:tavi])
 
-const dov_has_refused =
+pub const dov_has_refused =
   quiet_weeks([:marit]) + telling_week(:dov, ring, [:who, :what, :place]) + quiet_weeks([:yuna])
 
 // These moves, and then the first amends that can be made to the client in the chair.
@@ -72,7 +72,7 @@ test "owning up isn't noted as passing the secret on" {
   expect tab.texts(css(".told")) == ["You've told Marit."]
 }
 
-const ends_a_feud =
+pub const ends_a_feud =
   "Once they're speaking, either may think again about a trouble that they refused."
 
 test "before you own up, the page shows what the ties will become" {
@@ -92,33 +92,6 @@ test "a feud that won't end isn't said to" {
     + week_with(:dov, [:tell(helmet, whole.blurring(:why)), :shrug])
   tab = open_after(moves + haircut(:yuna))
   expect tab.texts(css(".changes p"))[1..] == ["Yuna and Kit will go from 0 to 1: not speaking."]
-}
-
-test "before you deliver a branch, the page warns of what second thoughts would bring back" {
-  tab = open_after(dov_has_refused + quiet_weeks([:marit]) + haircut(:dov))
-  expect tab.texts(css(".changes p")) == ["Marit and Dov will go from 1 to 2: civil.", ends_a_feud]
-  expect tab.texts(css(".refused .prose"))
-    == ["“Marit has lost a wedding ring behind the vent in Node Two for one reason or another.”"]
-  expect tab.texts(css(".forecast")) == ["Marit would suspect you and Noor, and cool toward both."]
-  tab.click("Deliver Marit's words")
-  expect tab.has_text(css(".panel .event-help"), "Dov opens the vent")
-}
-
-test "each refused version has its forecast, even if it wasn't enough" {
-  moves = quiet_weeks([:noor])
-    + telling_week(:yuna, cardigan, [:who, :what])
-    + quiet_weeks([:kit, :noor])
-    + telling_week(:yuna, cardigan, [:why])
-    + quiet_weeks([:dov, :marit])
-  tab = open_after(moves + haircut(:yuna))
-  expect tab.texts(css(".refused .prose")).map(words => version_in(words, stories[cardigan]))
-    == [Version.keeping([:who, :what]), Version { why: true }]
-  expect tab.texts(css(".forecast")) == [
-    "Noor would suspect you, Dov and Tavi: too many to blame.",
-    "Only you could have told. Noor would be sure of it.",
-  ]
-  tab.click("Deliver Noor's words")
-  expect tab.is_visible("Yuna and Noor are speaking again") and tab.count(css(".event-help")) == 0
 }
 
 // Yuna is silent, and you have Noor's branch for her.
@@ -177,62 +150,19 @@ test "the cards go once the last haircut is over" {
   expect open_after(moves[..moves.size - 1]).count(cards) == 0
 }
 
-test "a branch's card goes, undelivered, when owning up ends the same feud" {
-  moves = quiet_weeks([:marit, :dov, :noor])
-    + telling_week(:tavi, cardigan, [:what, :why])
-    + telling_week(:kit, ring, [:who, :place])
-    + telling_week(:marit, cardigan, [:who, :what, :place])
-    + quiet_weeks([:tavi, :noor])
-  tab = open_after(moves + haircut(:marit))
-  expect tab.texts(cards).has("An olive branch for Marit")
+// You have Noor's branch for Marit, and owning up to Marit would end that feud too.
+pub const two_ways_to_end_a_feud = quiet_weeks([:marit, :dov, :noor])
+  + telling_week(:tavi, cardigan, [:what, :why])
+  + telling_week(:kit, ring, [:who, :place])
+  + telling_week(:marit, cardigan, [:who, :what, :place])
+  + quiet_weeks([:tavi, :noor])
 
-  // Marit also refused what you told Tavi, once Kit passed it on. Either move would end the feud.
-  forecasts: List<Text> = [
-    "Noor would suspect you and Dov, and cool toward both.",
-    "Only you could have told. Noor would be sure of it.",
-  ]
-  expect tab.texts(css(".forecast")) == forecasts + forecasts
+test "a branch's card goes, undelivered, when owning up ends the same feud" {
+  tab = open_after(two_ways_to_end_a_feud + haircut(:marit))
+  expect tab.texts(cards).has("An olive branch for Marit")
   tab.click("Own up for week 5")
   expect tab.has_text(css(".panel"), "Marit orders Noor to hand over the wool")
   expect not tab.texts(cards).has("An olive branch for Marit")
-}
-
-test "a choice with a lineup fits a small phone" {
-  tab = open_after(dov_has_refused + quiet_weeks([:marit]) + haircut(:dov))
-  tab.resize(340, 700)
-  expect not tab.overflows_horizontally(css("html"))
-}
-
-test "a refused version has its forecast if you've heard it, whoever told it to them" {
-  moves = quiet_weeks([:tavi])
-    + telling_week(:yuna, stowaway, Detail.all)
-    + telling_week(:kit, helmet, [:what])
-    + telling_week(:noor, helmet, Detail.all)
-    + telling_week(:tavi, cardigan, Detail.all)
-    + telling_week(:yuna, cardigan, [:what, :place])
-  tab = open_after(moves + haircut(:noor))
-  expect tab.texts(css(".refused .prose")) == [
-    "“Someone has unraveled a cardigan in the greenhouse fan for one reason or another.”",
-    "“Noor has unraveled a cardigan somewhere aboard and is too ashamed to admit borrowing it.”",
-  ]
-  expect tab.texts(css(".refused:has(.lineup) .forecast")) == [
-    "Noor would suspect you and Dov, and cool toward both.",
-    "Only you could have told. Noor would be sure of it.",
-  ]
-  expect not tab.screen().contains("haven't heard in full")
-  tab.click("Deliver Yuna's words")
-  expect tab.has_text(css(".panel .event-return"), "Only you could have told.")
-}
-
-test "a refused version that you haven't heard gets a warning, and nothing more" {
-  moves = quiet_weeks([:kit, :marit, :noor, :tavi])
-    + telling_week(:marit, cardigan, [:who, :what, :place])
-    + quiet_weeks([:yuna])
-  tab = open_after(moves + haircut(:dov))
-  expect tab.texts(css(".refused")) == [unheard_line("Marit")]
-  expect tab.count(css(".lineup")) == 0 and not tab.screen().contains("The shakes")
-  tab.click("Deliver Marit's words")
-  expect tab.is_visible("Marit and Dov are speaking again") and tab.count(css(".event-help")) == 0
 }
 
 // Both the notebook and the panel have this card, once.

@@ -60,7 +60,3 @@ pub fn version_in(words: Str, story: Story) -> Version {
     why: words.contains(story.why.retold),
   }
 }
-
-pub fn unheard_line(helper: Str) -> Text {
-  "{helper} refused something that you haven't heard in full. If it gets back, you can't tell who'll be blamed."
-}

@@ -1,15 +1,79 @@
-// What a card for amends says of second thoughts, in whole seasons.
+// What a card for amends says of second thoughts: the refused versions, and their forecasts.
 import test_tabs { BrowserTab, css }
 import ../rules/playthrough { random_moves, visit_moments }
 import ../rules/season { Move, Season, move_for }
 import ../rules/station { Amends, Reckoning, Refusal }
-import ../rules/version { Version }
+import ../rules/version { Detail, Version }
 import ../rules/weeks { haircut, quiet_weeks, telling_week }
-import ../stories/all { stories, stowaway, unsent }
+import ../stories/all { cardigan, helmet, stories, stowaway, unsent }
 import ../words/phrases { names }
-import ./helpers { open_after, said_in_chair, store_moves, unheard_line }
+import ./amends { dov_has_refused, ends_a_feud, two_ways_to_end_a_feud }
+import ./helpers { open_after, said_in_chair, store_moves, version_in }
 
 with test_tabs
+
+test "before you deliver a branch, the page warns of what second thoughts would bring back" {
+  tab = open_after(dov_has_refused + quiet_weeks([:marit]) + haircut(:dov))
+  expect tab.texts(css(".changes p")) == ["Marit and Dov will go from 1 to 2: civil.", ends_a_feud]
+  expect tab.texts(css(".refused .prose"))
+    == ["“Marit has lost a wedding ring behind the vent in Node Two for one reason or another.”"]
+  expect tab.texts(css(".forecast")) == ["Marit would suspect you and Noor, and cool toward both."]
+  tab.click("Deliver Marit's words")
+  expect tab.has_text(css(".panel .event-help"), "Dov opens the vent")
+}
+
+test "each refused version has its forecast, even if it wasn't enough" {
+  moves = quiet_weeks([:noor])
+    + telling_week(:yuna, cardigan, [:who, :what])
+    + quiet_weeks([:kit, :noor])
+    + telling_week(:yuna, cardigan, [:why])
+    + quiet_weeks([:dov, :marit])
+  tab = open_after(moves + haircut(:yuna))
+  expect tab.texts(css(".refused .prose")).map(words => version_in(words, stories[cardigan]))
+    == [Version.keeping([:who, :what]), Version { why: true }]
+  expect tab.texts(css(".forecast")) == [
+    "Noor would suspect you, Dov and Tavi: too many to blame.",
+    "Only you could have told. Noor would be sure of it.",
+  ]
+  tab.click("Deliver Noor's words")
+  expect tab.is_visible("Yuna and Noor are speaking again") and tab.count(css(".event-help")) == 0
+}
+
+test "a refused version has its forecast if you've heard it, whoever told it to them" {
+  moves = quiet_weeks([:tavi])
+    + telling_week(:yuna, stowaway, Detail.all)
+    + telling_week(:kit, helmet, [:what])
+    + telling_week(:noor, helmet, Detail.all)
+    + telling_week(:tavi, cardigan, Detail.all)
+    + telling_week(:yuna, cardigan, [:what, :place])
+  tab = open_after(moves + haircut(:noor))
+  expect tab.texts(css(".refused .prose")) == [
+    "“Someone has unraveled a cardigan in the greenhouse fan for one reason or another.”",
+    "“Noor has unraveled a cardigan somewhere aboard and is too ashamed to admit borrowing it.”",
+  ]
+  expect tab.texts(css(".refused:has(.lineup) .forecast")) == [
+    "Noor would suspect you and Dov, and cool toward both.",
+    "Only you could have told. Noor would be sure of it.",
+  ]
+  expect not tab.screen().contains("haven't heard in full")
+  tab.click("Deliver Yuna's words")
+  expect tab.has_text(css(".panel .event-return"), "Only you could have told.")
+}
+
+fn unheard_line(helper: Str) -> Text {
+  "{helper} refused something that you haven't heard in full. If it gets back, you can't tell who'll be blamed."
+}
+
+test "a refused version that you haven't heard gets a warning, and nothing more" {
+  moves = quiet_weeks([:kit, :marit, :noor, :tavi])
+    + telling_week(:marit, cardigan, [:who, :what, :place])
+    + quiet_weeks([:yuna])
+  tab = open_after(moves + haircut(:dov))
+  expect tab.texts(css(".refused")) == [unheard_line("Marit")]
+  expect tab.count(css(".lineup")) == 0 and not tab.screen().contains("The shakes")
+  tab.click("Deliver Marit's words")
+  expect tab.is_visible("Marit and Dov are speaking again") and tab.count(css(".event-help")) == 0
+}
 
 test "a card with both kinds of refusal has the one that you've heard first" {
   moves = quiet_weeks([:marit, :kit, :yuna, :tavi, :marit, :yuna, :tavi, :kit])
@@ -27,6 +91,23 @@ test "a card with both kinds of refusal has the one that you've heard first" {
     "Marit refused something that you haven't heard in full. If it gets back, you can't tell who'll be blamed.",
   ]
   expect tab.count(css(".lineup")) == 0
+}
+
+test "when either move would end a feud, each card has the refused versions" {
+  tab = open_after(two_ways_to_end_a_feud + haircut(:marit))
+
+  // Marit also refused what you told Tavi, once Kit passed it on.
+  forecasts: List<Text> = [
+    "Noor would suspect you and Dov, and cool toward both.",
+    "Only you could have told. Noor would be sure of it.",
+  ]
+  expect tab.texts(css(".forecast")) == forecasts + forecasts
+}
+
+test "a choice with a lineup fits a small phone" {
+  tab = open_after(dov_has_refused + quiet_weeks([:marit]) + haircut(:dov))
+  tab.resize(340, 700)
+  expect not tab.overflows_horizontally(css("html"))
 }
 
 // This goes by the ties, the reports and the rules in README.md.

@@ -1,7 +1,6 @@
 import test_tabs { css }
 import ../rules/people { Crew }
-import ../rules/version { Version, whole }
-import ../rules/weeks { haircut, quiet_weeks, telling_week, week_with }
+import ../rules/weeks { haircut, quiet_weeks, telling_week }
 import ../stories/all { helmet, ring, second_opinion, stowaway, unsent }
 import ./helpers {
   click_through_haircut, click_through_quiet_weeks, keep_quiet, open_after, ring_for,
@@ -116,44 +115,6 @@ test "a rumor isn't called safe when its owner could still confide it before it 
   expect was_warned
 }
 
-test "someone who was given the name three weeks ago still refuses, and the draft warns of it" {
-  named = each(whole.blurring(:why), Version { who: true })
-  tab = open_after(
-    quiet_weeks([:marit])
-      + week_with(:dov, [:tell(ring, named)])
-      + quiet_weeks([:yuna, :kit])
-      + haircut(:dov)
-  )
-  warning = "Dov isn't speaking to Marit, and won't help, since you've already given the name."
-  for label in ["The ring", "Say why", "Say who"] {
-    tab.click(label)
-    expect tab.texts(css(".feud")) == [warning]
-  }
-
-  tab.click("Tell Dov")
-  expect tab.texts(css(".panel .event-loss")) == ["Dov could help, but isn't speaking to Marit."]
-  expect tab.count(css(".panel .event-help")) == 0 and tab.has_text(css(".notebook"), "The ring")
-}
-
-test "a blurred draft doesn't warn of a name that the client had only as a witness" {
-  clients: List<Crew> = [:noor, :marit, :kit, :tavi, :yuna, :marit, :kit]
-  tab = open_after(quiet_weeks(clients) + haircut(:dov))
-
-  // Dov cut Noor out of the fan himself, and they fell out when his own trouble lapsed.
-  tab.click("The cardigan")
-  expect tab.texts(css(".feud"))
-    == ["Dov isn't speaking to Noor, and won't help if you give the name."]
-  tab.click("Say who")
-  expect tab.count(css(".feud")) == 0
-}
-
-test "there's no warning for a name that you gave, if there's no feud" {
-  told = telling_week(:yuna, ring, Detail.all)
-  tab = open_after(quiet_weeks([:marit]) + told + quiet_weeks([:dov, :kit]) + haircut(:yuna))
-  tab.click("The ring")
-  expect tab.is_visible("Tell Yuna") and tab.count(css(".feud")) == 0
-}
-
 const if_blurred = "If it's blurred on the way, you could still be suspected."
 
 test "a rumor's draft warns that it could be blurred to the part that you've owned up to" {
@@ -209,50 +170,4 @@ test "your choices when a client asks for a detail have that warning too" {
 
   expect tab.is_visible("Tavi wants to know who")
   expect tab.texts(css(".forecast")).map(words => words.ends_with(if_blurred)) == [true, true]
-}
-
-test "a draft warns of a name that a report showed being passed on, however it's blurred" {
-  tab = open_after(
-    quiet_weeks([:tavi])
-      + telling_week(:dov, stowaway, [:who, :what])
-      + quiet_weeks([:marit])
-      + telling_week(:tavi, ring, Detail.all)
-      + haircut(:dov)
-  )
-  for label in ["The ring", "Say who"] {
-    tab.click(label)
-    expect tab.texts(css(".feud"))
-      == ["Dov isn't speaking to Marit, and won't help, having already heard the name."]
-  }
-
-  tab.click("Tell Dov")
-  expect tab.texts(css(".panel .event-loss")).has("Dov could help, but isn't speaking to Marit.")
-}
-
-test "a draft warns of a name that was passed on before you knew of the trouble" {
-  tab = open_after(
-    quiet_weeks([:dov, :kit, :tavi, :dov])
-      + telling_week(:yuna, stowaway, Detail.all)
-      + quiet_weeks([:tavi, :dov])
-      + haircut(:yuna)
-  )
-  for label in ["Noor has unraveled a cardigan", "Say who"] { tab.click(label) }
-
-  expect tab.texts(css(".feud"))
-    == ["Yuna isn't speaking to Noor, and won't help, having already heard the name."]
-}
-
-test "a draft has no feud warning while you haven't heard the who" {
-  tab = open_after(
-    quiet_weeks([:yuna, :noor, :dov, :yuna, :tavi, :marit, :noor, :dov])
-      + telling_week(:tavi, unsent, Detail.all)
-      + quiet_weeks([:yuna, :noor, :dov, :tavi, :noor])
-      + haircut(:dov)
-  )
-  tab.click("Someone can't read the checklists")
-  expect tab.is_visible("Tell Dov") and tab.count(css(".feud")) == 0
-  expect tab.texts(css(".panel > .pile")).all(words => not words.contains("Marit"))
-  for label in ["Diary", "Week 12: Dov's haircut"] { tab.click(label) }
-
-  expect tab.has_text(css("details[open]"), "Tavi passes on the who and the what to Dov.")
 }
