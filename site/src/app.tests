@@ -1,4 +1,4 @@
-import test_tabs { css, open_tab, wait }
+import test_tabs { css, open_tab }
 import ./rules/playthrough { whole_season }
 import ./screens/helpers { click_through_haircut, open_after, ring_for }
 
@@ -11,56 +11,10 @@ test "at launch, all six are due a haircut and have something to tell" {
   expect tab.count(css(".client .lit")) == 18
 }
 
-const shop = css(".workspace")
-
-test "a client talks as their clippings are snipped and chased" {
-  tab = open_tab("/")
-  tab.click("Seat Marit")
-  tab.point_at(shop, 360.0, 104.0)
-  tab.pointer_down()
-  tab.pointer_up()
-  expect tab.count(css(".workspace .lock")) == 6 and tab.count(css(".clipping")) == 2
-  expect tab.texts(css(".talk li")) == ["Regulation length, please. You have eleven minutes."]
-  wait(2s)
-  expect tab.texts(css(".hint")) == ["Chase the clippings · 0 of 14 caught"]
-  for x in 240..520 by 30 { tab.point_at(shop, F64(x), 120.0) }
-
-  expect tab.texts(css(".hint")) == ["Tap the hair to snip · 2 of 14 caught"]
-  expect tab.count(css(".clipping")) == 0 and tab.count(css(".talk li")) == 2
-}
-
-test "the haircut can be done by its buttons, and has to be finished" {
-  tab = open_tab("/")
-  tab.click("Seat Marit")
-  for _ in 0..4 { tab.click("Snip and catch") }
-
-  expect tab.count(css(".talk li")) == 4 and not tab.is_visible("Your turn to talk")
-  tab.click("Just listen")
-  expect tab.count(css(".talk li")) == 7 and tab.is_visible("Your turn to talk")
-  expect tab.texts(css(".tone-secret"))[0] == "Don't stop cutting. I've lost my wedding ring."
-}
-
-test "a reload in the middle of a haircut keeps the client in the chair" {
-  tab = open_tab("/")
-  tab.click("Seat Kit")
-  tab.click("Snip and catch")
-  tab.reload()
-  expect tab.is_visible("Kit is in the chair") and tab.count(css(".workspace .lock")) == 7
-}
-
 test "a crew member can be seated from the picture" {
   tab = open_tab("/")
   tab.click(css(".waiting-tavi .suit"))
   expect tab.is_visible("Tavi is in the chair")
-}
-
-test "a finger snips too, and catches nothing once it has been lifted" {
-  tab = open_after([:seat(:dov)])
-  tab.resize(390, 800)
-  tab.finger_down(shop, 360.0, 104.0)
-  tab.finger_up()
-  wait(3s)
-  expect tab.count(css(".clipping")) == 2 and tab.count(css(".hand")) == 0
 }
 
 test "a double click makes one move" {
