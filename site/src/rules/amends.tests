@@ -2,7 +2,7 @@
 import ../stories/all { cardigan, helmet, ring, stories }
 import ./ending { Tally }
 import ./people { Crew, Person }
-import ./playthrough { random_moves, visit_moments }
+import ./playthrough { random_moves, returns_on_second_thoughts, visit_moments }
 import ./season { Report, Season }
 import ./station { Branch, Refusal, Regret, Station }
 import ./story { Remedy, Story, Witness }
@@ -323,19 +323,16 @@ test "second thoughts bring just the suspects that were foreseen" {
     before = replace(edit latest, season.station)
     :review(Report { amends: some(amends), .. }) = season.stage else return
     outlook = before.outlook(amends) else panic("the move was allowed")
-    events = season.station.events[before.events.size..]
-    for at, event in events {
-      if event.happening is not :thought_again(_) { continue }
-      :came_back(back) = events[at + 2].happening else panic("help comes back")
-      refusal = Refusal { trouble: event.trouble, helper: back.bearer, version: back.version }
-      was_heard = before.troubles[event.trouble].secret.can_retell(:barber, back.version)
+    for (id, back) in returns_on_second_thoughts(season.station.events[before.events.size..]) {
+      refusal = Refusal { trouble: id, helper: back.bearer, version: back.version }
+      was_heard = before.troubles[id].secret.can_retell(:barber, back.version)
       expect if was_heard {
         outlook.refusals.has(refusal)
       } else {
         outlook.unheard.has(back.bearer)
       }
 
-      expect outlook.station.troubles[event.trouble].secret.suspects(back.version) == back.suspects
+      expect outlook.station.troubles[id].secret.suspects(back.version) == back.suspects
     }
   })
 }

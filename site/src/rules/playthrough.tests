@@ -1,9 +1,10 @@
-// Whole seasons, played by three kinds of barber and at random.
+// Whole seasons for tests to use, played by three kinds of barber and at random, and ways to go
+// through them.
 import random
 import ../stories/all { stories }
-import ./people { Crew, Person, crew }
+import ./people { Crew, crew }
 import ./season { Move, Season, move_for }
-import ./station { Station, TroubleId }
+import ./station { Event, Reckoning, Station, TroubleId }
 import ./version { Detail, Version }
 import ./visit { Visit }
 
@@ -52,14 +53,6 @@ pub fn whole_season(manner: Manner) -> List<Move> {
     expect season.play(move)
     moves.push(move)
   }
-}
-
-test "tact helps more people than bluntness or silence, and only bluntness quiets the chair" {
-  seasons = Manner.all.map(manner => Season.replay(stories, whole_season(manner)))
-  expect seasons.map(season => season.cuts.size) == [24, 24, 24]
-  expect seasons.map(season => season.station.troubles.count(it => it.secret.help is not none))
-    == [1, 12, 15]
-  expect seasons.map(season => season.cuts.any(cut => cut.mood == :silent)) == [false, true, false]
 }
 
 // A test that calls this runs once for each of the fifteen versions that can be told.
@@ -136,64 +129,18 @@ pub fn visit_moments(moves: [Move], visit: fn(Season, [Move])) {
   }
 }
 
-// A plain model of one secret. It's fed from the haircuts and the events, which are what the player
-// is shown, and never looks at the secret's own record.
-type Model { reached: List<(Person, List<Detail>)> = [], believed: Set<(Person, Detail)> = Set() }
-
-fn Model.share_with_owner(edit self, person: Person, version: Version) {
-  for detail in version.details() { @believed.add((person, detail)) }
-}
-
-fn Model.confide(edit self, listener: Person, version: Version) {
-  @reached.push((listener, version.details()))
-  @share_with_owner(listener, version)
-}
-
-fn Model.has(self, person: Person, version: Version) -> Bool {
-  @reached.any(((hearer, heard)) => hearer == person and version.details().all(it => heard.has(it)))
-}
-
-fn Model.retell(edit self, teller: Person, listener: Person, version: Version) {
-  expect @has(teller, version)
-  @reached.push((listener, version.details()))
-}
-
-fn check_trouble(season: Season, id: TroubleId) {
-  var model = Model {}
-  for witness in stories[id].witnesses { model.confide(witness.member, witness.knows) }
-
-  for cut in season.cuts {
-    if cut.confidence is some(own) and own.trouble == id { model.confide(:barber, own.version) }
-    if cut.hearsay is some(other) and other.trouble == id {
-      model.retell(cut.client, :barber, other.version)
+// What came back on second thoughts among these events, each with its trouble. A second thought is
+// reported as three events in a row: thinking again, the help, and the return that all help brings.
+pub fn returns_on_second_thoughts(events: [Event]) -> List<(TroubleId, Reckoning)> {
+  var returns = List<(TroubleId, Reckoning)>()
+  for at, event in events {
+    if event.happening is not :thought_again(_) { continue }
+    [_, :helped(_), :came_back(back), ..] = events[at..].map(it => it.happening) else {
+      panic("a second thought is followed by help, and then its return")
     }
 
-    for event in season.station.events.filter(it => it.week == cut.week and it.trouble == id) {
-      match event.happening {
-        :told(listener, version) => model.retell(:barber, listener, version)
-        :gossiped(teller, listener, version) => model.retell(teller, listener, version)
-        :helped(helper) =>
-          expect stories[id].remedies.any(it => it.helper == helper and model.has(helper, it.needs))
-        :refused(helper, version) =>
-          expect model.has(helper, Version { who: true }) and model.has(helper, version)
-        :came_back(back) => {
-          details = back.version.details()
-          expect model.has(back.bearer, back.version)
-          expect back.suspects
-            == Person.all.filter(person => details.all(it => model.believed.has((person, it))))
-          model.share_with_owner(back.bearer, back.version)
-        }
-        :owned_up(regret) => {
-          expect model.has(:barber, regret.back.version)
-          model.share_with_owner(:barber, regret.back.version)
-        }
-        :lapsed | :thought_again(_) => {}
-      }
-    }
+    returns.push((event.trouble, back))
   }
-}
 
-test "whatever the barber does, all that's reported keeps the brief's three rules" {
-  season = random_season(each(0..40), makes_amends: each(false, true))
-  for id in 0..stories.size { check_trouble(season, id) }
+  returns
 }

@@ -1,5 +1,5 @@
 import ../stories/all { cardigan, helmet, ring, shakes, small_print, stories }
-import ./playthrough { each_version }
+import ./playthrough { Manner, each_version, whole_season }
 import ./story { Remedy }
 import ./version { whole }
 import ./weeks { haircut, play_on, quiet_weeks, season_after, telling_week }
@@ -161,4 +161,12 @@ test "a helper doesn't forget whose trouble it is" {
   )
   expect season.stage is :review(Report { reaction: some(:refuses), .. })
   expect season.station.troubles[ring].secret.help is none
+}
+
+test "tact helps more people than bluntness or silence, and only bluntness quiets the chair" {
+  seasons = Manner.all.map(manner => season_after(whole_season(manner)))
+  expect seasons.map(season => season.cuts.size) == [24, 24, 24]
+  expect seasons.map(season => season.station.troubles.count(it => it.secret.help is not none))
+    == [1, 12, 15]
+  expect seasons.map(season => season.cuts.any(cut => cut.mood == :silent)) == [false, true, false]
 }

@@ -1,10 +1,10 @@
 // What a card for amends says of second thoughts: the refused versions, and their forecasts.
 import test_tabs { BrowserTab, css }
-import ../rules/playthrough { random_moves, visit_moments }
+import ../rules/playthrough { random_moves, returns_on_second_thoughts, visit_moments }
 import ../rules/season { Move, Season, move_for }
-import ../rules/station { Amends, Reckoning, Refusal }
+import ../rules/station { Amends, Reckoning, Refusal, TroubleId }
 import ../rules/version { Detail, Version }
-import ../rules/weeks { haircut, quiet_weeks, telling_week }
+import ../rules/weeks { haircut, play_on, quiet_weeks, telling_week }
 import ../stories/all { cardigan, helmet, stories, stowaway, unsent }
 import ../words/phrases { names }
 import ./amends { dov_has_refused, ends_a_feud, two_ways_to_end_a_feud }
@@ -154,17 +154,10 @@ fn expect_each_refusal(tab: BrowserTab, card: Str, season: Season, amends: Amend
 }
 
 // The returns that making these amends really brings, each with its trouble.
-fn returns_from(season: Season, amends: Amends) -> List<(Int, Reckoning)> {
-  var after = copy season, returns = List<(Int, Reckoning)>()
-  expect after.play(move_for(amends))
-  events = after.station.events[season.station.events.size..]
-  for at, event in events {
-    if event.happening is not :thought_again(_) { continue }
-    :came_back(back) = events[at + 2].happening else panic("help comes back")
-    returns.push((event.trouble, back))
-  }
-
-  returns
+fn returns_from(season: Season, amends: Amends) -> List<(TroubleId, Reckoning)> {
+  var after = copy season
+  play_on(edit after, [move_for(amends)])
+  returns_on_second_thoughts(after.station.events[season.station.events.size..])
 }
 
 fn expect_no_surprise(tab: BrowserTab, card: Str, season: Season, amends: Amends) {
