@@ -1,4 +1,5 @@
-// The rules for making amends, each in a short season.
+// The rules for making amends, each in a short season: owning up, branches, second thoughts, and
+// then the outlook.
 import ../stories/all { cardigan, helmet, ring, stories }
 import ./ending { Tally }
 import ./people { Crew, Person }

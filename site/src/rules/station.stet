@@ -6,7 +6,7 @@ import ./ties { Ties, Warmth, blame_among, max_warmth }
 import ./trouble { Deed, Trouble }
 import ./version { Version }
 
-part amends
+part amends, owning_up, branches, second_thoughts, outlook
 
 // A gossip holds out this long with something that the owner told them in person.
 const weeks_a_confidence_keeps = 4
