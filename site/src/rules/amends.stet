@@ -44,6 +44,7 @@ pub fn Station.can_make(self, amends: Amends) -> Bool {
   }
 }
 
+// The move, and then the second thoughts that it brings.
 pub fn Station.make_amends(edit self, amends: Amends) {
   proved require @can_make(amends)
 
@@ -51,8 +52,8 @@ pub fn Station.make_amends(edit self, amends: Amends) {
   claim @tells_only_owners_since(old self)
 
   earlier = copy @ties
-  @mend(amends)
-  for id in 0..@troubles.size { @think_again(id, earlier) }
+  @own_up_or_deliver(amends)
+  for id in 0..@troubles.size { @help_on_second_thoughts(id, earlier) }
 }
 
 spec fn Station.tells_only_owners_since(self, earlier: Station) -> Bool {
@@ -64,7 +65,7 @@ spec fn Station.tells_only_owners_since(self, earlier: Station) -> Bool {
 }
 
 // The move itself, without second thoughts.
-fn Station.mend(edit self, amends: Amends) {
+fn Station.own_up_or_deliver(edit self, amends: Amends) {
   proved require @can_make(amends)
   claim @tells_only_owners_since(old self)
 

@@ -18,7 +18,7 @@ pub fn Station.outlook(self, amends: Amends) -> Outlook? {
         == (@has_heard(it.trouble, it.version) and any event in outlook.station.events {
           event.trouble == it.trouble
             and event.happening == :refused(it.helper, it.version)
-            and outlook.station.is_worth_a_thought(event, @ties)
+            and outlook.station.is_refusal_over_ended_feud(event, @ties)
         })
     }
   }
@@ -28,7 +28,7 @@ pub fn Station.outlook(self, amends: Amends) -> Outlook? {
       outlook.unheard.has(member) == any event in outlook.station.events {
         event.happening is :refused(helper, version)
           and helper == member
-          and outlook.station.is_worth_a_thought(event, @ties)
+          and outlook.station.is_refusal_over_ended_feud(event, @ties)
           and not @has_heard(event.trouble, version)
       }
     }
@@ -37,7 +37,7 @@ pub fn Station.outlook(self, amends: Amends) -> Outlook? {
   // Nothing can come back on second thoughts without a forecast, or else a warning.
   claim if result is some(outlook) {
     every id, trouble in @troubles {
-      if outlook.station.second_thought(id, @ties) is some(it) {
+      if outlook.station.first_refusal_to_help_on(id, @ties) is some(it) {
         if trouble.secret.can_retell(:barber, it.version) {
           outlook.refusals.has(it)
         } else {
@@ -49,9 +49,9 @@ pub fn Station.outlook(self, amends: Amends) -> Outlook? {
 
   if not @can_make(amends) { return none }
   var after = copy self, refusals = List<Refusal>(), unheard = List<Crew>()
-  after.mend(amends)
+  after.own_up_or_deliver(amends)
   for event in after.events {
-    it = after.refusal_to_rethink(event, @ties) else continue
+    it = after.refusal_over_ended_feud(event, @ties) else continue
     if @has_heard(it.trouble, it.version) {
       if not refusals.has(it) { refusals.push(it) }
     } else if not unheard.has(it.helper) {

@@ -159,8 +159,8 @@ pub fn Season.play(edit self, move: Move) -> Bool {
 
   // Nobody helps, or takes a secret back to its owner, except in answer to a telling or on second
   // thoughts about one.
-  claim never uses Trouble.solve except [Station.follow_up, Station.think_again]
-  claim if move is not (:own_up(_) | :deliver(_)) { Station.think_again never called }
+  claim never uses Trouble.solve except [Station.follow_up, Station.help_on_second_thoughts]
+  claim if move is not (:own_up(_) | :deliver(_)) { Station.help_on_second_thoughts never called }
   claim never uses Trouble.bring_back except [Station.follow_up]
 
   match (copy @stage, move) {

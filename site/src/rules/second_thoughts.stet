@@ -1,10 +1,12 @@
-// When amends end a feud, whoever refused to help because of it thinks again.
+// When amends end a feud, whoever refused to help because of it thinks again. That takes three
+// steps: find the refusals over a feud that has ended, pick the first that had enough to help on,
+// and help. Each `is_` function is for the claims, and shares no code with the step that it checks.
 part of station
 
 pub data Refusal { trouble: TroubleId, helper: Crew, version: Version }
 
 // Whether this event refused an open trouble, over a feud that has ended since the earlier ties.
-spec fn Station.is_worth_a_thought(self, event: Event, earlier: Ties) -> Bool {
+spec fn Station.is_refusal_over_ended_feud(self, event: Event, earlier: Ties) -> Bool {
   trouble = @troubles[event.trouble]
   event.happening is :refused(helper, _)
     and trouble.is_open(@week)
@@ -12,9 +14,9 @@ spec fn Station.is_worth_a_thought(self, event: Event, earlier: Ties) -> Bool {
     and @ties.between(helper, trouble.secret.owner) >= 2
 }
 
-fn Station.refusal_to_rethink(self, event: Event, earlier: Ties) -> Refusal? {
+fn Station.refusal_over_ended_feud(self, event: Event, earlier: Ties) -> Refusal? {
   proved require event.trouble < @troubles.size
-  claim (result is not none) == @is_worth_a_thought(event, earlier)
+  claim (result is not none) == @is_refusal_over_ended_feud(event, earlier)
   claim if result is some(it) {
     it.trouble == event.trouble and event.happening == :refused(it.helper, it.version)
   }
@@ -29,28 +31,29 @@ fn Station.refusal_to_rethink(self, event: Event, earlier: Ties) -> Refusal? {
 }
 
 // Whether this event refused a version of the trouble that would now be enough.
-spec fn Station.is_worth_undoing(self, event: Event, id: TroubleId, earlier: Ties) -> Bool {
+spec fn Station.is_refusal_to_help_on(self, event: Event, id: TroubleId, earlier: Ties) -> Bool {
   event.trouble == id
-    and @is_worth_a_thought(event, earlier)
+    and @is_refusal_over_ended_feud(event, earlier)
     and event.happening is :refused(helper, version)
     and @troubles[id].reaction(helper, version, @ties) == :will_help
 }
 
 // The earliest refusal of a trouble that has all that its helper needs, now that they're speaking.
-fn Station.second_thought(self, id: TroubleId, earlier: Ties) -> Refusal? {
+fn Station.first_refusal_to_help_on(self, id: TroubleId, earlier: Ties) -> Refusal? {
   proved require id < @troubles.size
-  claim (result is none) == every event in @events { not @is_worth_undoing(event, id, earlier) }
+  claim (result is none)
+    == every event in @events { not @is_refusal_to_help_on(event, id, earlier) }
   claim if result is some(it) {
     it.trouble == id and any at, event in @events {
-      @is_worth_undoing(event, id, earlier)
+      @is_refusal_to_help_on(event, id, earlier)
         and event.happening == :refused(it.helper, it.version)
-        and every before in 0..at { not @is_worth_undoing(@events[before], id, earlier) }
+        and every before in 0..at { not @is_refusal_to_help_on(@events[before], id, earlier) }
     }
   }
 
   for event in @events {
     if event.trouble != id { continue }
-    refusal = @refusal_to_rethink(event, earlier) else continue
+    refusal = @refusal_over_ended_feud(event, earlier) else continue
     if @troubles[id].reaction(refusal.helper, refusal.version, @ties) == :will_help {
       return refusal
     }
@@ -59,9 +62,9 @@ fn Station.second_thought(self, id: TroubleId, earlier: Ties) -> Refusal? {
   none
 }
 
-fn Station.think_again(edit self, id: TroubleId, earlier: Ties) {
+fn Station.help_on_second_thoughts(edit self, id: TroubleId, earlier: Ties) {
   proved require id < @troubles.size
-  spec thought = (old self).second_thought(id, earlier)
+  spec thought = (old self).first_refusal_to_help_on(id, earlier)
   claim @tells_only_owners_since(old self)
 
   // The help is on the very version that was refused. Without one, nothing happens.
@@ -71,7 +74,7 @@ fn Station.think_again(edit self, id: TroubleId, earlier: Ties) {
     identical(self, old self)
   }
 
-  refusal = @second_thought(id, earlier) else return
+  refusal = @first_refusal_to_help_on(id, earlier) else return
   @record(id, :thought_again(refusal.helper))
   @help(id, refusal.helper, refusal.version)
 }
