@@ -5,7 +5,7 @@ import ./ending { Tally }
 import ./people { Crew, Person }
 import ./playthrough { random_moves, returns_on_second_thoughts, visit_moments }
 import ./season { Report, Season }
-import ./station { Branch, Refusal, Regret, Station }
+import ./station { Branch, Regret, Station }
 import ./story { Remedy, Story, Witness }
 import ./version { Detail, Version, whole }
 import ./weeks { haircut, play_on, quiet_weeks, season_after, telling_week, week_with }
@@ -260,7 +260,7 @@ test "the outlook for owning up counts you as knowing that version already" {
   station.tell(0, :dov, rumor)
   station.tell(0, :kit, rumor)
   outlook = station.outlook(station.amends()[0]) else panic("you can own up to anyone")
-  expect outlook.refusals == [Refusal { trouble: 0, helper: :kit, version: rumor }]
+  expect outlook.heard.keys() == [(0, rumor)] and outlook.heard.values() == [[:kit]]
   expect outlook.station.troubles[0].secret.suspects(rumor) == [:barber, :marit, :dov, :kit]
 }
 
@@ -281,10 +281,10 @@ test "the outlook has a version that you never told just if you've heard all of 
   station.take_branch(from_marit)
   outlook = station.outlook(:deliver(from_marit)) else panic("Dov isn't silent")
   if is_shown {
-    expect outlook.refusals == [Refusal { trouble: 0, helper: :dov, version: seen }]
+    expect outlook.heard.keys() == [(0, seen)] and outlook.heard.values() == [[:dov]]
     expect outlook.unheard == []
   } else {
-    expect outlook.refusals == [] and outlook.unheard == [:dov]
+    expect outlook.heard.is_empty() and outlook.unheard == [:dov]
   }
 
   station.make_amends(:deliver(from_marit))
@@ -314,8 +314,8 @@ test "a version is in the outlook once, however often it was refused, and by how
   for (helper, version) in tellings { station.tell(1, helper, version) }
 
   outlook = station.outlook(station.amends()[0]) else panic("you can own up to anyone")
-  expect outlook.versions().keys() == [(1, whole), (1, part)]
-  expect outlook.versions().values() == [[:kit, :tavi], [:kit]]
+  expect outlook.heard.keys() == [(1, whole), (1, part)]
+  expect outlook.heard.values() == [[:kit, :tavi], [:kit]]
 }
 
 test "second thoughts bring just the suspects that were foreseen" {
@@ -325,10 +325,9 @@ test "second thoughts bring just the suspects that were foreseen" {
     :review(Report { amends: some(amends), .. }) = season.stage else return
     outlook = before.outlook(amends) else panic("the move was allowed")
     for (id, back) in returns_on_second_thoughts(season.station.events[before.events.size..]) {
-      refusal = Refusal { trouble: id, helper: back.bearer, version: back.version }
       was_heard = before.troubles[id].secret.can_retell(:barber, back.version)
       expect if was_heard {
-        outlook.refusals.has(refusal)
+        outlook.heard.get((id, back.version))?.has(back.bearer) == true
       } else {
         outlook.unheard.has(back.bearer)
       }

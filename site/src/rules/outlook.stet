@@ -1,11 +1,19 @@
 // What the barber may know of amends before making them. words/ puts it into sentences.
 part of station
 
-// What the barber is shown before choosing. The station is as it would be before second thoughts.
 pub data Outlook {
-  station: Station,
-  refusals: List<Refusal>,  // The barber has heard all of each of these in one telling.
-  unheard: List<Crew>,      // These people refused something else.
+  station: Station,  // This is as it would be before second thoughts.
+
+  // Each refused version that the barber has heard in one telling, with everyone who refused it.
+  // They're in the order of the refusals.
+  heard: Map<(TroubleId, Version), List<Crew>>,
+
+  // These people refused something else.
+  unheard: List<Crew>,
+}
+
+spec fn Outlook.shows(self, refusal: Refusal) -> Bool {
+  @heard.get((refusal.trouble, refusal.version)) is some(helpers) and helpers.has(refusal.helper)
 }
 
 // It covers each refusal that would be thought over. Whether one was enough isn't for the barber to
@@ -14,13 +22,18 @@ pub fn Station.outlook(self, amends: Amends) -> Outlook? {
   claim (result is not none) == @can_make(amends)
   claim if result is some(outlook) {
     every it: Refusal {
-      outlook.refusals.has(it)
+      outlook.shows(it)
         == (@has_heard(it.trouble, it.version) and any event in outlook.station.events {
           event.trouble == it.trouble
             and event.happening == :refused(it.helper, it.version)
             and outlook.station.is_refusal_over_ended_feud(event, @ties)
         })
     }
+  }
+
+  // No version is listed without someone who refused it.
+  claim if result is some(outlook) {
+    every _, helpers in outlook.heard { not helpers.is_empty() }
   }
 
   claim if result is some(outlook) {
@@ -39,7 +52,7 @@ pub fn Station.outlook(self, amends: Amends) -> Outlook? {
     every id, trouble in @troubles {
       if outlook.station.first_refusal_to_help_on(id, @ties) is some(it) {
         if trouble.secret.can_retell(:barber, it.version) {
-          outlook.refusals.has(it)
+          outlook.shows(it)
         } else {
           outlook.unheard.has(it.helper)
         }
@@ -48,30 +61,21 @@ pub fn Station.outlook(self, amends: Amends) -> Outlook? {
   }
 
   if not @can_make(amends) { return none }
-  var after = copy self, refusals = List<Refusal>(), unheard = List<Crew>()
+  var after = copy self, heard = Map<(TroubleId, Version), List<Crew>>(), unheard = List<Crew>()
   after.own_up_or_deliver(amends)
   for event in after.events {
     it = after.refusal_over_ended_feud(event, @ties) else continue
     if @has_heard(it.trouble, it.version) {
-      if not refusals.has(it) { refusals.push(it) }
+      edit helpers = heard.get_or_insert((it.trouble, it.version), [])
+      if not helpers.has(it.helper) { helpers.push(it.helper) }
     } else if not unheard.has(it.helper) {
       unheard.push(it.helper)
     }
   }
 
-  Outlook { station: after, refusals, unheard }
+  Outlook { station: after, heard, unheard }
 }
 
 fn Station.has_heard(self, id: TroubleId, version: Version) -> Bool {
   @troubles.get(id) is some(trouble) and trouble.secret.can_retell(:barber, version)
-}
-
-// Each refused version once, in the order of the refusals, with everyone who refused it.
-pub fn Outlook.versions(self) -> Map<(TroubleId, Version), List<Person>> {
-  var versions = Map<(TroubleId, Version), List<Person>>()
-  for it in @refusals {
-    versions.get_or_insert((it.trouble, it.version), []).push(it.helper)
-  }
-
-  versions
 }

@@ -1,6 +1,6 @@
 // When amends end a feud, whoever refused to help because of it thinks again. That takes three
 // steps: find the refusals over a feud that has ended, pick the first that had enough to help on,
-// and help. Each `is_` function is for the claims, and shares no code with the step that it checks.
+// and help. Each `is_` function is for the claims, so keep it apart from the step that it checks.
 part of station
 
 pub data Refusal { trouble: TroubleId, helper: Crew, version: Version }

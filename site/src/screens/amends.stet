@@ -83,7 +83,7 @@ view Consequences(client: Crew, outlook: Outlook) {
       <p>"Once they're speaking, either may think again about a trouble that they refused."</p>
     }
   </div>
-  for (id, version), helpers in outlook.versions() {
+  for (id, version), helpers in outlook.heard {
     trouble = outlook.station.troubles[id]
     <div class="pile refused">
       <h4 class="eyebrow">"{names(helpers)} refused this. If it gets back"</h4>
