@@ -322,7 +322,7 @@ test "second thoughts bring just the suspects that were foreseen" {
   var latest = Station(stories)
   visit_moments(random_moves(each(0..100), makes_amends: true), (season, _) => {
     before = replace(edit latest, season.station)
-    :review(Report { amends: some(amends), .. }) = season.stage else return
+    :review(Report { turn: :make_amends(amends), .. }) = season.stage else return
     outlook = before.outlook(amends) else panic("the move was allowed")
     for (id, back) in returns_on_second_thoughts(season.station.events[before.events.size..]) {
       was_heard = before.troubles[id].secret.can_retell(:barber, back.version)

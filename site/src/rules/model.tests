@@ -358,12 +358,10 @@ fn expect_same_as_model(moves: [Move]) {
     (cut, earlier) = (season.cuts[at], copy model)
     events = season.station.events.filter(event => event.week == at + 1)
     expect (cut.confidence, cut.hearsay, cut.branch) == model.haircut(cut.client)
-    if events.first() is some(Event { trouble, happening: :told(_, version), .. }) {
-      model.tell(trouble, cut.client, version)
-    } else if season.reports[at].amends is some(amends) {
-      model.make_amends(cut.client, amends)
-    } else {
-      model.warm(cut.client, :barber, 1)
+    match season.reports[at].turn {
+      :tell(account, _) => model.tell(account.trouble, cut.client, account.version)
+      :make_amends(amends) => model.make_amends(cut.client, amends)
+      :keep_quiet => model.warm(cut.client, :barber, 1)
     }
 
     model.pass_week()

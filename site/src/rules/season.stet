@@ -45,17 +45,11 @@ pub type Stage =
   | review(Report)
   | landed
 
-// What the barber does once the hair is cut.
-type Turn = tell(Account) | keep_quiet | make_amends(Amends)
+// What the barber does once the hair is cut. A telling comes with what the client makes of it.
+pub type Turn = tell(Account, Reaction) | keep_quiet | make_amends(Amends)
 
-// A finished week. It has neither a reaction nor amends if the barber kept quiet.
-pub data Report {
-  week: Int,
-  client: Crew,
-  reaction: Reaction?,
-  amends: Amends?,
-  shifts: List<Shift>,
-}
+// A finished week.
+pub data Report { week: Int, client: Crew, turn: Turn, shifts: List<Shift> }
 
 pub type Season {
   pub readonly station: Station,
@@ -153,7 +147,8 @@ pub fn Season.play(edit self, move: Move) -> Bool {
     match (old @station.troubles[id]).reaction(visit.client, version, old @station.ties) {
       :needs_more([detail]) =>
         @stage == :asked(visit, Question { so_far: Account { trouble: id, version }, detail })
-      reaction => @stage is :review(report) and report.reaction == reaction
+      reaction => @stage is :review(report)
+        and report.turn == :tell(Account { trouble: id, version }, reaction)
     }
   }
 
@@ -167,7 +162,7 @@ pub fn Season.play(edit self, move: Move) -> Bool {
     (:booking, :seat(client)) if @weeks_to_regrow(client) == 0 =>
       @stage = :cutting(Visit(@station, client))
     (:cutting(visit), :finish_cut) => @finish_cut(visit)
-    (:sharing(visit), :tell(trouble, version)) => return @offer(visit, Account { trouble, version })
+    (:sharing(visit), :tell(trouble, version)) => return @tell(visit, Account { trouble, version })
     (:sharing(visit), :keep_quiet) => @end_week(visit.client, :keep_quiet)
     (:sharing(visit), :own_up(id)) => {
       regret = @station.regret(id) else return false
@@ -175,8 +170,8 @@ pub fn Season.play(edit self, move: Move) -> Bool {
     }
     (:sharing(visit), :deliver(from)) if from != visit.client =>
       return @make_amends(visit.client, :deliver(Branch { from, to: visit.client }))
-    (:asked(visit, question), :answer) => return @tell(visit.client, question.answered())
-    (:asked(visit, question), :shrug) => return @tell(visit.client, question.so_far)
+    (:asked(visit, question), :answer) => return @tell(visit, question.answered())
+    (:asked(visit, question), :shrug) => return @tell(visit, question.so_far)
     (:review(report), :next_week) => @stage = if report.week < last_week {
       :booking
     } else {
@@ -211,12 +206,17 @@ fn Season.finish_cut(edit self, visit: Visit) {
   @stage = :sharing(visit)
 }
 
-// The client can't know whether the barber has the answer, or whose name it would be, so neither
-// has any bearing on whether they ask.
-fn Season.offer(edit self, visit: Visit, account: Account) -> Bool {
+// Every telling comes through here. It ends the week, unless the client asks for one more detail,
+// which they do only once. They can't know whether the barber has the answer, or whose name it
+// would be, so neither has any bearing on whether they ask.
+fn Season.tell(edit self, visit: Visit, account: Account) -> Bool {
   reaction = @foresee(visit.client, account) else return false
-  :needs_more([detail]) = reaction else return @tell(visit.client, account)
-  @stage = :asked(visit, Question { so_far: account, detail })
+  if @stage is :sharing(_) and reaction is :needs_more([detail]) {
+    @stage = :asked(visit, Question { so_far: account, detail })
+  } else {
+    @end_week(visit.client, :tell(account, reaction))
+  }
+
   true
 }
 
@@ -225,17 +225,7 @@ pub fn Season.foresee(self, client: Crew, account: Account) -> Reaction? {
   claim (result is not none) == @station.can_tell(account.trouble, client, account.version)
 
   if not @station.can_tell(account.trouble, client, account.version) { return none }
-  @reaction(client, account)
-}
-
-fn Season.reaction(self, client: Crew, account: Account) -> Reaction {
   @station.troubles[account.trouble].reaction(client, account.version, @station.ties)
-}
-
-fn Season.tell(edit self, client: Crew, account: Account) -> Bool {
-  if not @station.can_tell(account.trouble, client, account.version) { return false }
-  @end_week(client, :tell(account))
-  true
 }
 
 fn Season.make_amends(edit self, client: Crew, amends: Amends) -> Bool {
@@ -247,14 +237,15 @@ fn Season.make_amends(edit self, client: Crew, amends: Amends) -> Bool {
 // The barber takes their turn, and the rest of the week goes by.
 fn Season.end_week(edit self, client: Crew, turn: Turn) {
   proved require match turn {
-    :tell(account) => @station.can_tell(account.trouble, client, account.version)
+    :tell(account, reaction) => @foresee(client, account) == reaction
     :keep_quiet => true
     :make_amends(made) => @station.can_make(made)
   }
 
   claim @stage is :review(report)
     and report.client == client
-    and if turn is :tell(account) {
+    and report.turn == turn
+    and if turn is :tell(account, _) {
       @station.events.get(old @station.events.size) == Event {
         week: report.week,
         trouble: account.trouble,
@@ -263,22 +254,15 @@ fn Season.end_week(edit self, client: Crew, turn: Turn) {
     }
 
   (week, ties_before) = (@station.week, copy @station.ties)
-  var reaction: Reaction? = none, amends: Amends? = none
   match turn {
-    :tell(account) => {
-      reaction = @reaction(client, account)
-      @station.tell(account.trouble, client, account.version)
-    }
+    :tell(account, _) => @station.tell(account.trouble, client, account.version)
     :keep_quiet => @station.keep_quiet(client)
-    :make_amends(made) => {
-      amends = made
-      @station.make_amends(made)
-    }
+    :make_amends(made) => @station.make_amends(made)
   }
 
   @station.pass_week()
   shifts = @station.ties.shifts_since(ties_before)
-  report = Report { week, client, reaction, amends, shifts }
+  report = Report { week, client, turn, shifts }
   @reports.push(report)
   @stage = :review(report)
 }

@@ -41,8 +41,7 @@ test "a client who is two details short doesn't ask" {
   expect season.stage is :review(Report {
     week: 2,
     client: :dov,
-    reaction: some(:needs_more([:what, :place])),
-    amends: none,
+    turn: :tell(_, :needs_more([:what, :place])),
     shifts: [],
   })
 }
@@ -109,7 +108,7 @@ test "a client asks for a name without knowing that it will make them refuse" {
   expect season.station.ties.standing(:marit, :noor) == :broken
   expect season.stage is :asked(_, Question { detail: :who, .. })
   play_on(edit season, [:answer])
-  expect season.stage is :review(Report { reaction: some(:refuses), .. })
+  expect season.stage is :review(Report { turn: :tell(_, :refuses), .. })
 }
 
 test "a client asks for a detail that the barber never heard, and can only be given a shrug" {
@@ -121,7 +120,7 @@ test "a client asks for a detail that the barber never heard, and can only be gi
   expect season.stage is :asked(_, Question { detail: :who, .. })
   expect not season.play(:answer)
   play_on(edit season, [:shrug])
-  expect season.stage is :review(Report { reaction: some(:needs_more([:who])), .. })
+  expect season.stage is :review(Report { turn: :tell(_, :needs_more([:who])), .. })
 }
 
 test "a replay stops at a move that's refused, and makes up no reply to a question" {
@@ -159,7 +158,7 @@ test "a helper doesn't forget whose trouble it is" {
       + haircut(:dov)
       + [:tell(ring, what_where)]
   )
-  expect season.stage is :review(Report { reaction: some(:refuses), .. })
+  expect season.stage is :review(Report { turn: :tell(_, :refuses), .. })
   expect season.station.troubles[ring].secret.help is none
 }
 

@@ -8,7 +8,7 @@ pub view Chronicle(report: Report) {
   live events = game.station.events.filter(event => event.week == report.week)
   live trouble_ids = Set.of(@events.map(event => event.trouble))
 
-  if report.amends is some(:deliver(branch)) {
+  if report.turn is :make_amends(:deliver(branch)) {
     <article class="pile">
       <h3 class="eyebrow">"An olive branch"</h3>
       <p class="event event-amends">{delivery(branch)}</p>

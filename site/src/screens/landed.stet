@@ -42,8 +42,8 @@ pub view Landed() {
 
 view Figures(tally: Tally) {
   live launch = Ties.at_launch()
-  live owned_up = game.season.reports.count(report => report.amends is some(:own_up(_)))
-  live delivered = game.season.reports.count(report => report.amends is some(:deliver(_)))
+  live owned_up = game.season.reports.count(report => report.turn is :make_amends(:own_up(_)))
+  live delivered = game.season.reports.count(report => report.turn is :make_amends(:deliver(_)))
 
   <ul class="figures">
     <li><b>"{tally.helped}"</b>" of {game.station.troubles.size} troubles solved"</li>

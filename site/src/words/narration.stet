@@ -13,26 +13,18 @@ import ./script { Line }
 // What the client says on the way out.
 pub fn parting(report: Report) -> Line {
   voice = voice_of(report.client)
-  if report.amends is some(amends) {
-    return Line {
-      tone: :chat,
-      text: match amends {
-        :own_up(regret) => if regret.owner_knew() { voice.knew } else { voice.did_not_know }
-        :deliver(_) => voice.moved
-      },
+  text: Text = match report.turn {
+    :tell(_, :will_help) => voice.resolved
+    :tell(_, :refuses) => "For anyone else aboard, I would."
+    :tell(_, :needs_more(_)) => "That might be my sort of thing, but it's much too vague to go on."
+    :tell(_, :cannot_help) => voice.stumped
+    :make_amends(:own_up(regret)) if regret.owner_knew() => voice.knew
+    :make_amends(:own_up(_)) => voice.did_not_know
+    :make_amends(:deliver(_)) => voice.moved
+    :keep_quiet => return Line {
+      tone: :aside,
+      text: "You talk about the weather over Chile. {report.client.label} notices that you don't gossip.",
     }
-  }
-
-  reaction = report.reaction else return Line {
-    tone: :aside,
-    text: "You talk about the weather over Chile. {report.client.label} notices that you don't gossip.",
-  }
-
-  text: Text = match reaction {
-    :will_help => voice.resolved
-    :refuses => "For anyone else aboard, I would."
-    :needs_more(_) => "That might be my sort of thing, but it's much too vague to go on."
-    :cannot_help => voice.stumped
   }
 
   Line { tone: :chat, text }
