@@ -5,7 +5,11 @@ import ../rules/people { Crew, crew }
 import ../rules/season { move_for }
 import ../rules/station { Amends, Outlook }
 import ../stories/voices { voice_of }
-import ../words/narration { foretell, heading }
+import ../words/forecasts {
+  forecast_if_straight_back, may_think_again, no_tie_will_change, refusal_heading, tie_forecast,
+  unheard_refusal_forecast,
+}
+import ../words/narration { heading }
 import ../words/phrases { names }
 import ./lineup { Lineup }
 import ./parts { MoveButton }
@@ -75,25 +79,24 @@ view Consequences(client: Crew, outlook: Outlook) {
   <div class="changes">
     for i, shift in @shifts key i {
       <p class={if shift.after > shift.before { "good" } else { "bad" }}>
-        {foretell(shift)}
+        {tie_forecast(shift)}
       </p>
     }
-    if @shifts.is_empty() { <p>"No tie will change."</p> }
+    if @shifts.is_empty() { <p>{no_tie_will_change}</p> }
     if crew.any(other => @ties.has_made_up(game.station.ties, client, other)) {
-      <p>"Once they're speaking, either may think again about a trouble that they refused."</p>
+      <p>{may_think_again}</p>
     }
   </div>
   for (id, version), helpers in outlook.heard {
     trouble = outlook.station.troubles[id]
+    forecast = forecast_if_straight_back(trouble.secret, version)
     <div class="pile refused">
-      <h4 class="eyebrow">"{names(helpers)} refused this. If it gets back"</h4>
+      <h4 class="eyebrow">{refusal_heading(helpers)}</h4>
       <p class="prose">"“{trouble.story.retold(version)}”"</p>
-      <Lineup secret={trouble.secret} version={version} comes_straight_back={true}/>
+      <Lineup secret={trouble.secret} version={version} forecast={forecast}/>
     </div>
   }
   for helper in outlook.unheard {
-    <p class="refused">
-      "{helper.label} refused something that you haven't heard in full. If it gets back, you can't tell who'll be blamed."
-    </p>
+    <p class="refused">{unheard_refusal_forecast(helper)}</p>
   }
 }

@@ -4,6 +4,7 @@ import ../pictures/shop { Trimmed }
 import ../rules/season { Move, Question }
 import ../rules/version { Detail }
 import ../rules/visit { Account, Visit }
+import ../words/forecasts { answer_forecast, forecast_if_gossips_may_blur }
 import ../words/script { Line }
 import ./lineup { Lineup }
 import ./parts { Caption, MoveButton, Panel, Stage }
@@ -25,7 +26,7 @@ pub view Asked(visit: Visit, question: Question) {
   <Panel title="{visit.client.label} wants to know {question.detail.label}">
     if @outcome is some(reaction) {
       <Choice
-        heading="Answer, and {visit.client.label} will {if reaction == :will_help { "help" } else { "refuse, because of their feud" }}"
+        heading={answer_forecast(visit.client, reaction)}
         account={question.answered()}
         move={:answer}
         is_primary={reaction == :will_help}
@@ -48,11 +49,12 @@ pub view Asked(visit: Visit, question: Question) {
 
 view Choice(heading: Str, account: Account, move: Move, is_primary: Bool, children: view()) {
   live trouble = game.station.troubles[account.trouble]
+  live forecast = forecast_if_gossips_may_blur(@trouble.secret, account.version)
 
   <div class="pile">
     <h3 class="eyebrow">{heading}</h3>
     <p class="prose">"“{@trouble.story.retold(account.version)}”"</p>
-    <Lineup secret={@trouble.secret} version={account.version}/>
+    <Lineup secret={@trouble.secret} version={account.version} forecast={@forecast}/>
     <MoveButton class.primary={is_primary} move={move}>children()</MoveButton>
   </div>
 }

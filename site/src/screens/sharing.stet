@@ -6,6 +6,7 @@ import ../rules/lead { Lead, leads }
 import ../rules/people { Crew }
 import ../rules/version { Detail, Version }
 import ../rules/visit { Visit }
+import ../words/forecasts { feud_forecast, forecast_if_gossips_may_blur }
 import ../words/phrases { habit_note, time_left }
 import ../words/script { Line, known_sidelines }
 import ./amends { AmendsChoices }
@@ -75,15 +76,8 @@ view Draft(lead: Lead, client: Crew) {
         <Phrase lead={lead} detail={detail} version={edit @version}/>
       }
     </div>
-    if @trouble.feud_warning(client, @version, game.station.ties) is some(warning) {
-      <p class="bad feud">
-        "{client.label} isn't speaking to {@trouble.secret.owner.label}, and won't help"
-        match warning {
-          :draft_has_name => " if you give the name."
-          :barber_gave_name => ", since you've already given the name."
-          :gossip_gave_name => ", having already heard the name."
-        }
-      </p>
+    if feud_forecast(@trouble, client, @version, game.station.ties) is some(warning) {
+      <p class="bad feud">{warning}</p>
     }
   </div>
   <div class="pile">
@@ -91,7 +85,8 @@ view Draft(lead: Lead, client: Crew) {
     if @version.is_blank() {
       <p>"That's too vague to be worth saying. Keep at least one detail."</p>
     } else {
-      <Lineup secret={@trouble.secret} version={@version}/>
+      forecast = forecast_if_gossips_may_blur(@trouble.secret, @version)
+      <Lineup secret={@trouble.secret} version={@version} forecast={forecast}/>
     }
   </div>
   <MoveButton class="primary" disabled={@version.is_blank()} move={:tell(lead.id, @version)}>

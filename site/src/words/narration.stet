@@ -119,16 +119,6 @@ pub fn describe(shift: Shift) -> Text {
   "{one} and {other} {change}"
 }
 
-// A change that's still to come, in figures.
-pub fn foretell(shift: Shift) -> Text {
-  change = "from {shift.before} to {shift.after}"
-  if shift.one == :barber {
-    return "{shift.other.label}'s trust in you will go {change}: {mood_at(shift.after).name}."
-  }
-
-  "{shift.one.label} and {shift.other.label} will go {change}: {standing_at(shift.after).label}."
-}
-
 expect describe(Shift { one: :barber, other: :kit, before: 4, after: 0 })
   == "Kit trusts you less, and is now silent"
 
