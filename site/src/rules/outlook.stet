@@ -63,7 +63,16 @@ pub fn Station.outlook(self, amends: Amends) -> Outlook? {
   if not @can_make(amends) { return none }
   var after = copy self, heard = Map<(TroubleId, Version), List<Crew>>(), unheard = List<Crew>()
   after.own_up_or_deliver(amends)
-  for event in after.events {
+  for at, event in after.events {
+    invariant every refusal: Refusal {
+      Outlook { station: after, heard, unheard }.shows(refusal)
+        == (@has_heard(refusal.trouble, refusal.version) and any done in after.events[..at] {
+          done.trouble == refusal.trouble
+            and done.happening == :refused(refusal.helper, refusal.version)
+            and after.is_refusal_over_ended_feud(done, @ties)
+        })
+    }
+
     it = after.refusal_over_ended_feud(event, @ties) else continue
     if @has_heard(it.trouble, it.version) {
       edit helpers = heard.get_or_insert((it.trouble, it.version), [])
