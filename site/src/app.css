@@ -24,7 +24,7 @@ main {
     --height-left: calc(100svh - var(--masthead-height) - 0.4rem);
     --stage-width: min(
       (100% - var(--column-gap)) * 3 / 5,
-      (var(--height-left) - var(--caption-height)) * 720 / 440
+      (var(--height-left) - var(--caption-height)) * var(--room-width) / var(--room-height)
     );
   }
 

@@ -1,6 +1,7 @@
 // The page: a picture on one side, and on the other whatever the barber has to decide.
 import widgets/tooltips { Tooltips }
 import ./game
+import ./rules/haircut { room_height, room_width }
 import ./screens/asked { Asked }
 import ./screens/booking { Booking }
 import ./screens/cutting { Cutting }
@@ -14,7 +15,12 @@ import ./sound { BrowserSpeaker, Speaker }
 with Speaker = BrowserSpeaker {}
 
 view Page() {
-  <div class="page dark" class.cutting={game.season.stage is :cutting(_)}>
+  <div
+    class="page dark"
+    style.--room-width="{room_width}"
+    style.--room-height="{room_height}"
+    class.cutting={game.season.stage is :cutting(_)}
+  >
     <Masthead/>
     if game.is_save_lost {
       <p class="alert warning lost-save" role="alert">

@@ -1,8 +1,11 @@
 // The barbershop, which is one end of a padded module with a good window.
-import ../rules/haircut { head }
+import ../rules/haircut { head, room_height, room_width }
 import ../rules/people { Crew }
 import ../rules/ties { Mood }
 import ./face { Head, Lock }
+
+// Every picture on the stage is the size of the room.
+pub const scene_box = "0 0 {room_width} {room_height}"
 
 pub view Room() {
   <defs>
@@ -17,9 +20,9 @@ pub view Room() {
       <stop offset="1" stop-color="#14304a" stop-opacity="0.7"/>
     </radialGradient>
   </defs>
-  <rect width="720" height="440" fill="url(#padding)"/>
-  <rect width="720" height="440" fill="url(#lamplight)"/>
-  <path d="M0 14H720M0 26H720" stroke="#35596b" stroke-width="7"/>
+  <rect width={room_width} height={room_height} fill="url(#padding)"/>
+  <rect width={room_width} height={room_height} fill="url(#lamplight)"/>
+  <path d="M0 14H{room_width}M0 26H{room_width}" stroke="#35596b" stroke-width="7"/>
   <path d="M60 6v28M240 6v28M480 6v28M660 6v28" stroke="#d9a752" stroke-width="9"/>
   <g transform="translate(118 168)"><Porthole/></g>
   <g transform="translate(654 158)"><Pole/></g>
@@ -87,7 +90,11 @@ pub view Chair() {
   <rect x="350" y="240" width="20" height="70" fill="#c9d2d8"/>
   <rect x="306" y="194" width="108" height="54" rx="24" class="leather"/>
   <rect x="262" y="286" width="196" height="190" rx="44" class="leather"/>
-  <path d="M312 304V440M360 300V440M408 304V440" stroke="#96302b" stroke-width="3"/>
+  <path
+    d="M312 304V{room_height}M360 300V{room_height}M408 304V{room_height}"
+    stroke="#96302b"
+    stroke-width="3"
+  />
   <path d="M262 396H458" stroke="#33415f" stroke-width="18"/>
   <rect x="342" y="382" width="36" height="28" rx="6" fill="#d9a752"/>
   <rect x="222" y="404" width="54" height="60" rx="20" class="leather"/>
@@ -115,7 +122,7 @@ pub view Sitter(member: Crew, mood: Mood, locks: [F64] = []) {
 }
 
 pub view Trimmed(member: Crew, mood: Mood) {
-  <svg class="scene" viewBox="0 0 720 440" role="img" aria-label="{member.label}, freshly trimmed">
+  <svg class="scene" viewBox={scene_box} role="img" aria-label="{member.label}, freshly trimmed">
     <Room/>
     <Chair/>
     <Sitter member={member} mood={mood}/>

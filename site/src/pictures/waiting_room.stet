@@ -2,7 +2,7 @@
 // shortcut for their button in the booking list.
 import ../game
 import ../rules/people { crew }
-import ./shop { Chair, Floater, Room }
+import ./shop { Chair, Floater, Room, scene_box }
 
 // Each has an x, a y and a tilt in degrees, in the same order as the crew.
 const places = [
@@ -12,7 +12,7 @@ const places = [
 pub view WaitingRoom() {
   <svg
     class="scene"
-    viewBox="0 0 720 440"
+    viewBox={scene_box}
     role="img"
     aria-label="The crew float around an empty barber's chair"
   >

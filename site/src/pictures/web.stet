@@ -1,10 +1,11 @@
 // The station's ring, with the crew's friendships strung across it and the way that secrets went.
 import math { tau }
+import ../rules/haircut { room_height, room_width }
 import ../rules/people { Crew, Person, crew_pairs }
 import ../rules/secret { Telling }
 import ../rules/ties { Standing, Ties }
 import ./face { Medallion }
-import ./shop { Earth }
+import ./shop { Earth, scene_box }
 
 const center_x = 360.0
 const center_y = 194.0
@@ -34,7 +35,7 @@ fn toward(from: (F64, F64), to: (F64, F64)) -> Text {
 pub view Web(ties: Ties, tellings: [Telling] = []) {
   <svg
     class="scene web"
-    viewBox="0 0 720 440"
+    viewBox={scene_box}
     role="img"
     aria-label="The crew's friendships, which the notebook also lists"
   >
@@ -68,7 +69,7 @@ pub view Web(ties: Ties, tellings: [Telling] = []) {
 }
 
 view Sky() {
-  <rect width="720" height="440" fill="#0a1020"/>
+  <rect width={room_width} height={room_height} fill="#0a1020"/>
   for star in 1..70 {
     <circle
       cx={star * star * 37 % 719}

@@ -1,7 +1,7 @@
 // The haircut itself. The client says a little more for each clipping that's caught.
 import icons { Icon }
 import ../game
-import ../pictures/shop { Chair, Room, Sitter }
+import ../pictures/shop { Chair, Room, Sitter, scene_box }
 import ../rules/haircut { Clipping, Haircut, Point, room_width, total_clippings }
 import ../rules/visit { Visit }
 import ../sound
@@ -84,7 +84,7 @@ view Workspace(visit: Visit, edit cut: Haircut) {
   <svg
     class="scene workspace is-{visit.client.name}"
     class.busy={not @cut.is_done()}
-    viewBox="0 0 720 440"
+    viewBox={scene_box}
     role="img"
     aria-label="{visit.client.label} in the barber's chair"
     on.pointerdown={
