@@ -13,15 +13,20 @@ main {
   main { grid-template: "stage" "panel" "notebook" / minmax(0, 1fr); gap: 0.6rem; }
 }
 
-/* On a wide screen, a haircut has to fit under the masthead. The picture is sized by its width
-   alone, since the pointer's place is worked out from that. */
+/* On a wide screen, a haircut has to fit under the masthead. This sheet shares out the screen, and
+   each part fits itself. screens/masthead.css gives --masthead-height, screens/parts.css gives
+   --caption-height, and app.stet gives the room's size. The picture is sized by its width alone,
+   since the pointer's place is worked out from that. */
 @media (orientation: landscape) {
   .cutting {
-    --masthead-height: 4.6rem;
-    --caption-height: 5.8rem;
     --least-panel-width: 23rem;
     --column-gap: 1.25rem;
-    --height-left: calc(100svh - var(--masthead-height) - 0.4rem);
+
+    /* This is less than main's row gap, so no sliver of notebook shows under a full-height stage. */
+    --bottom-margin: 0.4rem;
+
+    /* The stage and the panel each get this much. */
+    --height-left: calc(100svh - var(--masthead-height) - var(--bottom-margin));
     --stage-width: min(
       (100% - var(--column-gap)) * 3 / 5,
       (var(--height-left) - var(--caption-height)) * var(--room-width) / var(--room-height)
@@ -34,16 +39,10 @@ main {
       / minmax(0, var(--stage-width)) minmax(var(--least-panel-width), 1fr);
     column-gap: var(--column-gap);
   }
-
-  .cutting :global(.panel) { display: flex; flex-direction: column; max-height: var(--height-left); }
 }
 
+/* A cramped screen. CSS can't name a query, so masthead.css, parts.css and cutting.css repeat this
+   one, and screens/cutting_layout.tests checks that all four change together. */
 @media (orientation: landscape) and (max-width: 56rem), (orientation: landscape) and (max-height: 36rem) {
-  .cutting { --masthead-height: 3rem; --caption-height: 5.3rem; --least-panel-width: 13rem; --column-gap: 0.6rem; }
-  .cutting > :global(header) { flex-wrap: nowrap; column-gap: 1rem; height: var(--masthead-height); padding-block: 0; }
-  .cutting :global(.calendar) { order: 0; width: min(20rem, 35%); }
-  .cutting :global(:is(h1, .panel h2)) { font-size: 1.15rem; }
-  .cutting :global(:is(.caption, .talk)) { font-size: 1rem; line-height: 1.2; }
-  .cutting :global(.caption) { min-height: var(--caption-height); padding: 0.2rem 0.6rem; }
-  .cutting :global(.panel) { gap: 0.5rem; padding: 0.6rem 0.7rem; }
+  .cutting { --least-panel-width: 13rem; --column-gap: 0.6rem; }
 }

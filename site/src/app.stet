@@ -15,13 +15,15 @@ import ./sound { BrowserSpeaker, Speaker }
 with Speaker = BrowserSpeaker {}
 
 view Page() {
+  live is_cutting = game.season.stage is :cutting(_)
+
   <div
     class="page dark"
     style.--room-width="{room_width}"
     style.--room-height="{room_height}"
-    class.cutting={game.season.stage is :cutting(_)}
+    class.cutting={@is_cutting}
   >
-    <Masthead/>
+    <Masthead is_fitted={@is_cutting}/>
     if game.is_save_lost {
       <p class="alert warning lost-save" role="alert">
         "The saved game couldn't be continued, so this is a new season."

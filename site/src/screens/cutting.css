@@ -16,3 +16,8 @@
 @media (orientation: landscape) {
   .so-far { display: flex; flex-direction: column-reverse; overflow: hidden auto; }
 }
+
+/* A cramped screen, as in app.css. */
+@media (orientation: landscape) and (max-width: 56rem), (orientation: landscape) and (max-height: 36rem) {
+  .talk { font-size: 1rem; line-height: 1.2; }
+}

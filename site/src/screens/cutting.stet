@@ -28,9 +28,9 @@ pub view Cutting(visit: Visit) {
 
   <Stage>
     <Workspace visit={visit} cut={edit @cut}/>
-    <Caption line={@lines[@spoken - 1]}/>
+    <Caption line={@lines[@spoken - 1]} is_fitted={true}/>
   </Stage>
-  <Panel title="{visit.client.label} is in the chair">
+  <Panel title="{visit.client.label} is in the chair" is_fitted={true}>
     <div class="row">
       <button disabled={@cut.is_done()} on.click={snip_and_catch()}>
         <Icon name={icons.scissors}/>"Snip and catch"

@@ -119,3 +119,21 @@ test "on any screen that's wider than it's tall, the wordiest haircuts stay in v
     }
   }
 }
+
+// Each of four style sheets has the query for a cramped screen: at most 896 wide, or 576 tall.
+test "the columns, masthead, caption and talk all tighten on the same screens" {
+  (size, is_cramped) =
+    each(((896, 700), true), ((897, 700), false), ((1200, 576), true), ((1200, 577), false))
+  tab = Screen(size).tab
+  tab.tap("Seat Marit")
+  (stage, panel) = (tab.bounding_box(css(".stage")), tab.bounding_box(css(".panel")))
+
+  // The greeting may wrap. A small line is 19.2 pixels tall, and a usual one is 25.1.
+  small_lines = tab.bounding_box(css(".talk li")).height / 19.2
+  expect [
+    panel.x - stage.x - stage.width < 10.0,
+    tab.bounding_box(css(".page > header")).height == 48.0,
+    tab.bounding_box(css(".caption")).height > 84.0,
+    (small_lines - small_lines.round()).abs() < 0.01,
+  ] == [is_cramped; 4]
+}

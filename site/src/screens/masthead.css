@@ -11,3 +11,15 @@ h1 { flex: 1; font: italic clamp(1.2rem, 4vw, 1.8rem) var(--font-heading); }
   header { column-gap: 0; padding-top: 0.4rem; }
   .calendar { order: 1; width: 100%; }
 }
+
+/* What a haircut leaves for the masthead on a wide screen: a touch screen's 2.75rem buttons and the
+   header's padding, rounded up. */
+:root { --masthead-height: 4.6rem; }
+
+/* A cramped screen, as in app.css. */
+@media (orientation: landscape) and (max-width: 56rem), (orientation: landscape) and (max-height: 36rem) {
+  :root { --masthead-height: 3rem; }
+  header.fitted { flex-wrap: nowrap; column-gap: 1rem; height: var(--masthead-height); padding-block: 0; }
+  .fitted h1 { font-size: 1.15rem; }
+  .fitted .calendar { order: 0; width: min(20rem, 35%); }
+}

@@ -8,10 +8,11 @@ import ./help { Help }
 
 const weeks_in_month = 4
 
-pub view Masthead() {
+// A fitted masthead leaves room for a haircut on a wide screen.
+pub view Masthead(is_fitted: Bool) {
   var shows_help = false
 
-  <header>
+  <header class.fitted={is_fitted}>
     <h1>"The Space Station Barber"</h1>
     <Calendar/>
     <div class="tools">

@@ -27,3 +27,20 @@
 @media (max-width: 30rem) {
   .caption { min-height: 5.3rem; font-size: 1rem; }
 }
+
+/* What a haircut leaves for its caption on a wide screen: three lines of style.css's .prose and the
+   caption's padding, rounded up. */
+:root { --caption-height: 5.8rem; }
+
+/* app.css works out --height-left. */
+@media (orientation: landscape) {
+  .panel.fitted { display: flex; flex-direction: column; max-height: var(--height-left); }
+}
+
+/* A cramped screen, as in app.css. There the caption has room for four smaller lines. */
+@media (orientation: landscape) and (max-width: 56rem), (orientation: landscape) and (max-height: 36rem) {
+  :root { --caption-height: 5.3rem; }
+  .caption.fitted { min-height: var(--caption-height); padding: 0.2rem 0.6rem; font-size: 1rem; line-height: 1.2; }
+  .panel.fitted { gap: 0.5rem; padding: 0.6rem 0.7rem; }
+  .fitted h2 { font-size: 1.15rem; }
+}

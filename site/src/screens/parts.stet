@@ -19,20 +19,21 @@ pub view Trust(member: Crew) {
   </span>
 }
 
-// Each screen has a picture on the stage, and a panel beside it.
+// Each screen has a picture on the stage, and a panel beside it. A haircut has to fit a wide screen
+// without scrolling, so its panel and caption are fitted.
 pub view Stage(children: view()) { <div class="stage">children()</div> }
 
 // The heading takes the focus, since the button that led here has just gone.
-pub view Panel(title: Str, children: view()) {
-  <section class="panel" tabindex="-1">
+pub view Panel(title: Str, is_fitted: Bool = false, children: view()) {
+  <section class="panel" class.fitted={is_fitted} tabindex="-1">
     <h2 tabindex="-1" autofocus>{title}</h2>
     children()
   </section>
 }
 
 // Name the speaker if they aren't in the picture.
-pub view Caption(line: Line, speaker: Crew? = none) {
-  <p class="caption prose" class.aside={line.tone == :aside}>
+pub view Caption(line: Line, speaker: Crew? = none, is_fitted: Bool = false) {
+  <p class="caption prose" class.aside={line.tone == :aside} class.fitted={is_fitted}>
     <span key={line.text}>
       if line.tone == :aside {
         {line.text}
