@@ -1,269 +1,234 @@
 # The Space Station Barber
 
-A quiet game about six people, eighteen secrets and one chair. The crew confide in you while you
-chase their floating clippings. Pass on enough for the right colleague to help, but not so much that
-you're the only one who could have told.
+This is a quiet game about six people, eighteen secrets and one chair. For six months, the crew
+confide in you while you chase their floating clippings. Most of their troubles could be solved if
+the right colleague knew. Your job is to pass on enough for that colleague to help, but not so much
+that you're the only one who could have told.
 
-It's a web page of HTML and SVG, written in Stet. Stet's pages are experimental, and this one has
-been tried only in Chromium.
+## Starting it
 
-    stet run      # serves it on port 8080, and needs Node 22.15 or later
-    stet test
-    stet prove
+The game is a web page of HTML and SVG, written in Stet. You need Stet, and Node 22.15 or later. Run
+this in the project's folder, and then open the address that it prints, which is on port 8080.
 
-## How to play
+    stet run
 
-Each of the 24 weeks goes the same way.
+Stet's pages are experimental, and this one has been tried only in Chromium.
 
-1. **Seat someone.** Hair takes three weeks to grow back.
-2. **Cut and listen.** Tap the hair to snip it, and sweep up the clippings with the pointer or a
-   finger. Two buttons do the same from the keyboard, with the same sounds. "Just listen" has one
-   chime.
-3. **Repeat one secret, or keep quiet.** A secret has a who, a what, a where and a why, and you can
-   blur any of them. If you had it from its owner, a lineup shows whom they'd suspect. Or make
-   amends instead, as below.
-4. **See what came of it.** People help, refuse, gossip or go straight to the owner.
+## Your first two weeks
 
-Someone sees that a trouble is their sort of thing only when the version has a detail that they
-need, other than the name. So a client who seems to be no use may just have heard the wrong part.
-People also remember a name. Once they've heard whose trouble it is, from anyone, blurring it won't
-get around a feud. The draft warns you of that, however you blur it, if you gave the name yourself,
-or if any report so far shows the who being passed to them, even from before you knew of the
-trouble. There's no such warning while you haven't heard the who, or for a name that the client had
-only as a witness. In those two cases a blurred draft can still be refused.
+In week 1, you hear a secret.
 
-On any screen that's wider than it's tall, down to 640 by 360, a haircut needs no scrolling. The
-whole picture, the client's latest words and both buttons stay in view. What they said earlier
-scrolls beside the picture.
+1. Under "Who's next?", choose **Marit**.
+2. Tap her hair to snip it, and sweep up the clippings. **Snip and catch** does that by the
+   keyboard, and **Just listen** skips to the end. She says, "Don't stop cutting. I've lost my
+   wedding ring." She also says who else knows, and hints that Dov could help.
+3. Press **Your turn to talk**. You have nobody else's troubles yet, so press **Keep quiet, and earn
+   a little trust**. The report says, "Marit trusts you more". Press **Next week**.
 
-A gossip can drop the very detail that cleared you. So when the owner counts you as knowing some of
-a draft's details, but not all, its forecast adds, "If it's blurred on the way, you could still be
-suspected." That goes for rumors too, and for your two choices when a client asks for a detail.
+In week 2, you pass it on.
 
-The game saves itself in the browser after each move. A reload restarts a half-finished haircut.
-Nothing is left to chance, so the same choices always give the same six months. If a save can't be
-read, has a move that's refused, or was made under other rules, the page says that it couldn't be
-continued and starts a new season. The notice stays until your first move, or you start over. The
-old text is then kept in the browser under "season.unread".
+1. Choose **Dov**, and press **Just listen** and **Your turn to talk**.
+2. Choose **The ring**. Your draft has all four details, and it gets two warnings: "Dov isn't
+   speaking to Marit, and won't help if you give the name." and "Only you could have told. Marit
+   would be sure of it."
+3. Tap **who** and **why** to blur them. The first warning goes, and the second becomes "Marit would
+   suspect you, Tavi and Noor: too many to blame."
+4. Press **Tell Dov**. The report quotes you: "Someone has lost a wedding ring behind the vent in
+   Node Two for one reason or another." Dov opens the vent, nobody is blamed, and the report ends
+   with "Marit and Dov are speaking again".
 
-## Where a rumor came from
+## The rules
 
-Right after passing on a rumor, a client says how they came by that version. They go back one step.
+### A week
 
-| How it first reached them | What they say |
+A season has 24 weeks. Each week you cut one client's hair, which takes three weeks to grow back.
+Then you repeat one secret, keep quiet or make amends, and a report tells what came of it. Nothing
+is left to chance. The ending goes by the troubles solved, the returns traced to you alone, and the
+friendships and feuds that are left. Amends are counted, but that count has no bearing on it.
+
+Every tie between two people runs from 0 to 6. Colleagues at 0 or 1 are in a feud, and from 4 up
+they're friends. A client's tie with you is their trust, and keeping quiet raises it by 1.
+
+| Trust | The client |
 |-|-|
-| From a colleague's gossip | "I had it from Tavi." |
-| From its owner | "I had it straight from Yuna." |
-| From its owner, in a version without the who | "I had it first hand." |
+| 0 | is silent, and tells you nothing. |
+| 1 or 2 | confides their own trouble, but not why. |
+| 3 or 4 | confides all of it. |
+| 5 or 6 | also passes on one rumor that you haven't heard, just as they had it, whatever their habits. |
 
-On a card, each sentence that came to you as a rumor has a line under it, such as "Kit told you in
-week 7, and had it from Tavi." A rumor has no lineup, so that's your best clue to who would take the
-blame. When a sentence gives way to a fuller one, its line goes with it. A sentence that its owner
-has confided has no line, even if you had it as a rumor first. Cards for making amends have none.
+An owner doesn't confide a trouble in its last week, or a version that they count you as knowing.
 
-## Making amends
+### Secrets and help
 
-Two more moves each take the place of telling or keeping quiet that week. The notebook has a card
-for each chance, "Who's next?" marks whom it's for, and you see what the ties will become before you
-choose. The report and the diary tell of both moves. The last screen counts them, but the count has
-no bearing on the ending.
+A secret has a who, a what, a where and a why. You can blur any of them, but must keep one, and you
+can't tell someone their own secret. At first only its owner and the story's witnesses know of it.
 
-**Own up** to a client for a return of their secret. It must have had one or two suspects, and you
-must have earlier repeated at least those details in one telling. You needn't have been a suspect,
-the trouble may be over, and the client may be silent. Each return can be used once.
+**A retold secret never gains detail.** Anyone who repeats a version must have heard all of it in
+one telling, so nobody can splice two together.
 
-- Each colleague who was blamed for it regains the warmth that it really cost them, up to 6.
-- If you were the only suspect, the client trusts you 2 more. Otherwise they trust you 1 less.
-- The client counts you as knowing that version from then on. It isn't another return, so nobody is
-  blamed or warned, and "traced to you alone" doesn't change.
+**Crew members act only on versions that have reached them.** Someone with the right skill
+recognizes a trouble once a version has a detail that they need, other than the name. Until then
+they seem to be no use. If the version has all that they need, they help. A client who is one detail
+short asks for it, even if you don't have it.
 
-**Carry an olive branch.** A client who isn't silent, and has nothing of their own to confide, gives
-you a few words for a colleague they aren't speaking to. It's for the first such colleague in the
-crew list, skipping any pair whose branch you already hold, either way round. Deliver it when that
-colleague is in the chair, unless they're silent, and the pair's tie becomes 2. Until then it
-changes nothing. It's dropped at the end of any week that leaves the pair speaking.
+Someone who recognizes a trouble refuses it if they're in a feud with its owner and have ever heard
+the name, from anyone. A remembered name doesn't supply a detail that they need, and isn't added to
+what they repeat.
 
-**Second thoughts.** When either move ends a feud, one of the pair who had refused an open trouble
-of the other's thinks again, before that week's gossip and lapses. They help on the earliest version
-that they refused which has all that they need, and that version comes back as usual. Without one,
-nothing happens, and you may tell them again. Several troubles are taken in the stories' order,
-while the pair are still speaking. A feud that ends in any other way brings no second thoughts.
+Help warms the owner to the helper by 2 and to you by 1. A trouble that nobody solves in time
+lapses, and costs its owner 2 with one colleague. Either way, talk about it stops.
 
-Before you choose, each refused version that could be thought over gets its sentence and forecast,
-if you've heard all of it in one telling, whoever told it to them. Each appears once, in the order
-of the refusals. For the rest, there's one line for each person who refused: "Marit refused
-something that you haven't heard in full. If it gets back, you can't tell who'll be blamed." The
-card doesn't say whether a version was enough.
+Those who neither help nor refuse follow their habits. Marit and Dov go to the owner if the version
+has the name, unless they're in a feud with them or had it first hand. Tavi, Noor and Kit gossip to
+their closest friend who hasn't heard it, each leaving out one detail. That friend can be the owner,
+if the gossip has never heard the name. Yuna keeps it to herself. People act at once on what you
+tell them, a week after gossip, and four weeks after an owner's confidence.
 
-## The rules that it keeps
+Without being told, the crew know only their own ties and needs, whether they had a version first
+hand, whether a listener has heard it already, and whether the trouble is over.
 
-These are **proved**, for any story and any order of moves.
+### Blame
 
-Secrets and suspects:
+A secret returns when someone takes it to its owner. Helping always returns the very version that
+the helper heard.
 
-- **A retold secret never gains detail.** Anyone who repeats a secret had heard all that they say in
-  one earlier telling. Nobody can splice two partial versions together, not even you. Only the
-  story's witnesses have it from its owner, and you during the owner's haircut.
-- **An owner suspects exactly those who they believe knew all the details that came back.** They
-  believe that someone knows a detail if it has passed between the two of them. What's said behind
-  their back doesn't change that. There's always at least one suspect, and the owner cools toward
-  nobody else for it.
-- **The very version that a helper heard comes back,** and it's the one that decides the suspects.
+**The owner suspects exactly those who they believe knew all the details that came back.** They
+believe that someone knows a detail once it has passed between the two of them, in either direction.
+So bringing a secret back makes someone a suspect only for later returns, and you can share the
+blame without having said a word.
 
-What the crew do:
+A lone suspect loses 4 with the owner, two lose 2 each, and three or more lose nothing. If it could
+only have been you, the owner's friends trust you 1 less too. A helper's 2 is added before any
+blame.
 
-- **Crew members act only on versions that have reached them.** What they haven't heard has no
-  bearing on whether they ask for a detail, help, refuse, go to the owner or gossip, or on what they
-  say to whom. Nor does it, or any deadline, affect what a client passes on in the chair. The
-  exceptions are under "What the crew know without being told".
-- **Until a version has a detail that someone needs,** other than the name, they act just as they
-  would if they couldn't help. They don't ask, and they don't refuse.
-- **Only the willing help.** Someone is willing when they have the skill, the version has the
-  details that they need, and no feud stops them. If you tell someone who's willing, they do help.
-- **Nobody helps a person they're feuding with, once they've heard whose trouble it is,** in this
-  telling or any other. They refuse as soon as they recognize the trouble, and only while the feud
-  lasts. A remembered name doesn't supply a detail that they need, and isn't added to what they
-  repeat or bring back.
+### Making amends
 
-Your moves:
+You can **own up** to a client, once, for a return of their secret that had one or two suspects. You
+must earlier have repeated at least those details in one telling. You needn't have been a suspect,
+the trouble may be over, and the client may be silent. Each colleague who was blamed regains what
+that return really cost them. The client trusts you 2 more if you were the only suspect, and
+otherwise 1 less. They count you as knowing that version from then on, but it isn't another return.
 
-- **You say just the version that you chose,** and the report quotes that version.
-- A move is refused only if it's out of turn, the client's hair hasn't grown back, you can't tell
-  them that version, or you can't make those amends to them. It then changes nothing.
-- A save is accepted only if it has this edition of the rules, none of its text is ignored, and
-  every one of its moves is played.
+A client who isn't silent, and has nothing to confide, gives you an **olive branch**. It's for the
+first colleague in the crew list with whom they're in a feud, skipping any pair whose branch you
+already hold. Deliver it when that colleague is in the chair and isn't silent, and the pair's tie
+becomes 2. It's dropped at the end of any week that leaves the pair speaking.
 
-Making amends:
+When either move ends a feud, one of the pair who had refused an open trouble of the other's has
+**second thoughts**, before that week's gossip and lapses. They help on the earliest version that
+they refused which has all that they need. If there's none, nothing happens, and you may tell them
+again. Troubles are taken in the stories' order, while the pair are still speaking. If two
+colleagues could help, it's the one who refused such a version first. A feud that ends in any other
+way brings no second thoughts.
 
-- **You can own up just when the rule above says so, and never twice for one return.** It's the only
-  way that you say a secret to its owner, and that version had already come back.
-- **Making amends gives nobody a new detail of someone else's secret.**
-- A client offers a branch just when the rule above says so. You hold one only for a pair who aren't
-  speaking.
-- Second thoughts follow only owning up or delivering a branch.
+### What you're shown
 
-The next three rules are proved for each step alone. It's only tested that your move really takes
-the step, and that each trouble is then thought over, in order and before the week's gossip.
+The notebook has a card for each open trouble that has reached you, with its deadline, and one for
+each chance to make amends. A secret gets its title and its owner's wish when they confide it. Until
+then it goes by the rumor's first words, and a trouble that you never heard has no title.
 
-- Owning up gives each colleague back just what that return cost them, though no tie goes above 6.
-  The client's trust changes as above, and no other tie does. The client then counts you as knowing
-  that version, and thinks no differently of what anyone else knows.
-- Delivering a branch sets the pair's tie to 2, and changes no other.
-- On second thoughts, help comes on the earliest refused version that's enough. Without one, nothing
-  changes.
+A client who passes on a rumor says how that version first reached them, going back one step: "I had
+it from Tavi", "I had it straight from Yuna" or, if it came from its owner without the who, "I had
+it first hand". The trouble's card keeps that under the sentence, with who told you and when, until
+the sentence gives way to a fuller one or its owner confides it.
 
-Forecasts and warnings. These are about which one you get, and their words are only tested.
+Reports show all gossip, how every trouble ends, and whose it was when it's refused or returns. So a
+card for amends can name the owner of a nameless rumor. You can also tell whose a rumor is when it's
+missing from your choices, since its owner is in the chair. You can repeat only what you heard
+there.
 
-- **Whoever would be suspected of a draft is still suspected when any part of it gets back,** so the
-  blame is shared at least as widely. If you weren't among them, you become a suspect only if the
-  draft warned of blurring, or the owner has since come to count you as knowing more.
-- Before amends, a refused version that could be thought over gets a forecast just if you've heard
-  all of it in one telling. Otherwise the person who refused it gets a line.
-- **A draft is refused without a feud warning only if** you haven't heard the who, or the client had
-  the name only as a witness. A client whom you're warned about won't help with that draft, and
-  there's no warning before you've heard the who.
+Each draft has a forecast of the blame, with a lineup of suspects if the owner has confided in you.
+If the owner counts you as knowing only some of its details, it adds, "If it's blurred on the way,
+you could still be suspected." Both choices get such a forecast when a client asks for a detail.
 
-The reports and the notebook:
+A draft warns of a feud if it has the name, if you gave that client the name before, or if any
+report showed it being passed to them, even before you knew of the trouble. There's no warning while
+you haven't heard the who, or for a name that the client had only as a witness. In those two cases a
+blurred draft can still be refused.
 
-- Every telling, good deed and return in a report really happened, and its suspects are the right
-  ones for that moment.
-- The notebook has a card for every open trouble that has reached you. A card has only versions that
-  you've heard, and leaves out none that adds anything. It names the owner just if you've heard the
-  name, and has their wish only if they've confided in you.
-- **A rumor's source really gave the client that very version,** and was the first to. It's never
-  you. The owner is named as the source just if it was them and the version has the who. A source
-  depends only on the client's own talks, and nothing that's said later changes it.
-- A sentence on a card has a line under it unless its owner has confided that version. The line has
-  who said it to you, the week in which they did, and their source.
-- Until its owner confides it, a rumor's title, sentences and heading in a report give away nothing
-  more of the story. A trouble that you never heard has no title.
+Before amends, you see what the ties will become, and each refused version that could be thought
+over, if you've heard all of it in one telling. Each appears once, in the order of the refusals,
+with everyone who refused it. It would come straight back, so its forecast says nothing of blurring.
+Anyone who refused something else gets one line that says so. You aren't told which was enough.
 
-The proofs don't cover what the page draws, or rule out a crash. They take each story's witnesses
-and remedies as written, and the numbers for feuds, moods, blame, hair and waiting as they stand.
-These are **only tested**.
+### Saves and screens
 
-- Those numbers, the other changes of warmth, how much a client confides, and lapses. In 403
-  seasons, 250 of them with amends, every week is compared with a separate, plain model of the whole
-  game, in which each person decides from their own memories. That covers the amends on offer, and
-  when a branch is dropped. Eighty are also checked against just the three rules.
-- That nothing is left out: each refusal and piece of gossip gets into the report, and each branch
-  that's offered gets into your notebook. Second thoughts go by the refusals that were reported.
-- That the page shows what the rules give it. In four seasons, every screen before landing is read
-  for a title, a what or a why that you haven't heard. In three, the cards, buttons and drafts of
-  nameless rumors are read for their owners. Quotes are read back and compared with what was said,
-  and lineups with the words above them.
-- The words for a rumor's source, in the chair and on its card. Both are compared with the plain
-  model's in all of its seasons, a hundred of which have a discreet barber who hears many rumors.
-- A retelling has the phrases of its sharp details and no others.
-- The ties that you're shown before making amends. The words of a branch are the same whatever the
-  secrets are, and only reading shows that they hint at none.
-- That your blame is never worse than a forecast's words warned of. For drafts, that's tried on
-  generated secrets. For amends, the cards of 400 seasons are read for each refused version, once
-  and in order, and compared with what second thoughts really bring.
-- Which of the three feud warnings a draft has. In thirty seasons, that's compared with the reports.
-- That a haircut stays in view. Five sideways phones are played by emulated touch, and two of the
-  wordiest haircuts by their buttons on 28 sizes of screen. No real phone has been tried.
-- The notes on people's habits, a client's remarks on their own troubles, and the names in their
-  account of who knows are true of what happened. A good deed is searched for words such as "finds
-  out", since the helper may have been told. The rest of the prose is checked only by reading.
-- That a good save comes back, and that any other gets the notice. Editions are raised by hand, but
-  a test fails if eighty seasons, or one that was saved earlier, go differently under the same one.
-  Forty of those, and the saved one, are from before there were amends.
-- The endings, the haircut, when its sounds are played, and the pictures.
+The game saves itself in the browser after each move, and a reload restarts a half-finished haircut.
+If a save can't be read, has a move that's refused, or was made under other rules, a new season
+starts, with a notice that stays until you move or start over. The old text is then kept in the
+browser's storage as "season.unread", and the page can't bring it back.
 
-## What the crew know without being told
+On any screen that's wider than it's tall, down to 640 by 360, a haircut's picture, latest words and
+buttons stay in view without scrolling. The other screens may need it. A haircut sounds the same by
+its buttons as by the pointer, except that "Just listen" has one chime.
 
-- **Whether someone has heard it already.** A gossip passes over a friend who has heard that much,
-  even from someone else, since the friend would say so. A chatty client spares you in the same way.
-- **Their own part.** They know how they get on with each colleague. Once they recognize a trouble
-  as their sort of thing, they know which other details they'd need.
-- **Whether they had it first hand.** That makes it a confidence, even if it came without a name.
-- **Whether it's over.** Talk about a trouble stops once it's solved or has lapsed. Only its owner
-  knows the deadline, and doesn't confide it in its last week. A chatty client still passes it on.
+## What is proved, and what is only tested
 
-## What you know without being told
+`stet prove` checks these for any story and any order of moves.
 
-- **How every trouble ends, and to whom it gets back,** since the whole station sees that. The
-  report also names the owner when someone refuses to help. So a card for owning up names the owner,
-  even for a nameless rumor, and a refused version is listed under the feud that it was refused
-  over. You can't repeat any of it.
-- **A card's deadline,** even for a rumor.
-- **Whose a nameless rumor is, if its owner is in the chair.** You can't tell it to them, so it's
-  missing from your choices.
+- The three bold sentences under "Secrets and help" and "Blame" always hold. There's always at least
+  one suspect, and the owner cools toward nobody else for that return.
+- Whether someone helps, asks or refuses follows the rules under "Secrets and help". Nothing that
+  they haven't heard affects that, or their gossip, beyond what they know without being told.
+- You say just the version that you chose, and a helper's version is the one that returns. A move is
+  refused only if the rules forbid it, and it then changes nothing.
+- A save is accepted only if it has this edition of the rules, none of its text is ignored, and all
+  of its moves are played.
+- You can own up, and are offered a branch, just when the rules say so. Amends give nobody a new
+  detail of someone else's secret, and nothing else brings second thoughts.
+- Owning up, delivering a branch and a second thought each do what the rules say. That's proved for
+  each step alone. That your move takes those steps, in order, is only tested.
+- Whoever would be suspected of a draft is still suspected when any part of it gets back. You become
+  a suspect unforeseen only if the owner has since come to count you as knowing more.
+- A draft is refused unwarned only in the two cases above, and a client whom you're warned about
+  won't help. Before amends, each refusal that could be thought over is listed as a version just if
+  you've heard it, and otherwise by who refused it. The words of all these warnings are only tested.
+- Every telling, good deed and return in a report really happened, with the right suspects.
+- The notebook has each open trouble that has reached you, with only versions that you've heard, and
+  all that add anything. A rumor's title, sentences and heading give away nothing more of its story.
+  Its source was the first to give the client that very version, and is never you.
 
-## What the brief left open
+The proofs don't cover what the page draws, or rule out a crash. They take the stories, and the
+numbers for feuds, trust, blame, hair and waiting, as written. `stet test` covers the following,
+which are only tested.
 
-- Every tie runs from 0 to 6. A lone suspect loses 4 with the owner, two lose 2 each, and three or
-  more lose nothing. If it could only have been you, the owner's friends trust you 1 less too.
-- Helping gives away what the helper heard, so that version always comes back. Help warms the owner
-  to the helper by 2 and to you by 1. Keeping quiet earns 1 from the client.
-- A client who recognizes a trouble and is one detail short asks for it. They can't know whether you
-  have it, or whether it's a name that will make them refuse.
-- Habits don't hold in the chair. Anyone who's chatty passes on all of a version at once, even Yuna.
-- A client who had a nameless version from its owner doesn't say from whom, since a retold secret
-  never gains detail. That holds even if they, or you, have the name from another telling.
-- A secret gets its title when its owner confides it. Until then it goes by the rumor's first words.
-- A trouble that nobody solves in time costs its owner 2 with one colleague.
-- Bringing a secret back doesn't make someone a suspect, but they count as knowing it from then on.
-- A gossip whom the owner confided in holds out for four weeks before telling a colleague. So you
-  can share the blame without having said a word.
-- An owner doesn't confide a version that they count you as knowing, even if that's only because
-  you owned up.
-- If a helper is also blamed, the return's cost to them is counted after the 2 that helping earned.
-- "Earliest" in second thoughts goes by when a version was refused. If owning up ends two feuds, and
-  both colleagues could help with one trouble, it's the one who refused such a version first.
-- A version that two colleagues refused has one forecast, under both of their names.
-- A refused version comes straight back, so its forecast says nothing of being blurred on the way.
+- In 403 seasons, 250 of them with amends, every week is compared with a plain model of the whole
+  game. That covers those numbers, habits, lapses, the other changes of warmth, when a branch is
+  dropped, the words for a rumor's source, and that no event or branch is left out. A second model
+  checks eighty seasons against just the three rules.
+- The page is read back in a few whole seasons, for quotes, and for any title, what, why or name
+  that you haven't heard. Lineups are compared with the words above them.
+- Forecasts are compared with the real blame, on generated secrets and on the amends of 400 seasons.
+  Feud warnings are compared with the reports of thirty. The ties shown before amends have examples.
+- The notes on habits, and what clients say of their own troubles, are compared with what happened.
+  The rest of the prose is checked only by reading, including that a branch hints at no secret.
+- A good save comes back, and any other gets the notice. A test fails if eighty seasons, or one that
+  was saved earlier, go differently under the same edition.
+- A haircut stays in view on five emulated phones and 28 sizes of screen. No real phone was tried.
+- The endings, the haircut, its sounds, the pictures and the two weeks above have examples.
 
 ## The code
 
-All of it is in site/src. rules/ has the game, with no vars or views, and rules/secret.stet is the
-place to start. rules/amends.stet has owning up, branches and second thoughts, rules/knowledge.stet
-has the proofs about what people go by, and rules/model.tests has the plain model. stories/ has the
-writing, words/ turns events into sentences, pictures/ has the drawings, and screens/ has the rest
-of the page. A save is the list of moves, which name a story or a return by its position. So after
-reordering the stories, changing a rule or recording more events for the same moves, raise
-`rules_edition` in game.stet, which ends games that are under way.
+All of it is in site/src, with the tests beside the code.
+
+- rules/ has the game, with no vars or views. Start with secret.stet, and then read trouble.stet,
+  station.stet and season.stet. amends.stet leads to owning_up.stet, branches.stet and
+  second_thoughts.stet, and outlook.stet has what you may know of amends beforehand. knowledge.stet
+  has the proofs about what people go by.
+- stories/ has the writing, and words/ turns events into sentences. All that the barber is warned of
+  is in words/forecasts.stet.
+- pictures/ has the drawings, and screens/ has the rest of the page. app.css explains how a haircut
+  fits a wide screen.
+
+A test sets up a season with rules/weeks.tests, and names a story by its position in
+stories/all.tests. rules/playthrough.tests generates whole seasons and walks through them, and
+screens/helpers.tests opens the page and clicks through it. The two plain models are
+rules/model.tests and rules/three_rules.tests. Keep them, and each spec function, apart from the
+code that they check and from each other.
+
+A save is the list of moves, which name a story or a return by its position. So after reordering the
+stories, changing a rule or recording more events for the same moves, raise `rules_edition` in
+game.stet. That ends games that are under way.
 
 The page uses Stet's look, dialogs, tabs, tooltips and icons. It leaves out extra/data_table, since
 the lineup and the notebook are a few portrait cards with nothing to sort; toasts, since news has to
