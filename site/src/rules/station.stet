@@ -195,6 +195,7 @@ pub fn Station.keep_quiet(edit self, client: Crew) {
 
 pub fn Station.pass_week(edit self) {
   claim @week == old @week + 1
+  claim every branch in @branches { @ties.standing(branch.from, branch.to) == :broken }
   claim never uses Trouble.retell except [Station.follow_up]
   claim every each_id in 0..old @troubles.size { Station.pass_week_of(id: each_id) called }
 
